@@ -1,0 +1,56 @@
+// Who strikes on which beat. The sound and the beat chart both come from `Passage.part`.
+import ./drums { Drum, Stroke }
+
+// Beats are counted from 1, and beat n sounds at n * beat_ms on the piece's clock.
+pub data Piece { circle: List<Drum>, beats: Int, beat_ms: Int } where beats >= 1 and beat_ms >= 1
+
+pub fn Piece.time_of(self, beat: Int) -> Int { beat * @beat_ms }
+
+pub fn Piece.end_ms(self) -> Int { @time_of(@beats) }
+
+// The latest beat to have sounded by this time.
+pub fn Piece.beat_at(self, ms: Int) -> Int {
+  claim result * @beat_ms <= ms < (result + 1) * @beat_ms
+
+  ms.floor_div(@beat_ms)
+}
+
+// The other drums that strike on the same beat as this stroke.
+pub fn Piece.cover(self, stroke: Stroke) -> List<Drum> {
+  claim every drum: Drum {
+    result.has(drum)
+      == (@circle.has(drum) and drum != stroke.drum and stroke.beat % drum.count == 0)
+  }
+
+  @circle.filter(drum => drum != stroke.drum and stroke.beat % drum.count == 0)
+}
+
+// The beats from `first` to `last` of a piece, with at most one stroke left out.
+pub data Passage { piece: Piece, gap: Stroke?, first: Int, last: Int }
+
+pub fn Piece.whole(self, gap: Stroke? = none) -> Passage {
+  Passage { piece: self, gap, first: 1, last: @beats }
+}
+
+// The beats on which a drum is struck.
+pub fn Passage.part(self, drum: Drum) -> List<Int> {
+  // Apart from the gap, a drummer in the circle strikes on exactly the multiples of their count.
+  claim every beat: Int {
+    result.has(beat)
+      == (@piece.circle.has(drum)
+        and @first <= beat <= @last
+        and beat % drum.count == 0
+        and @gap != some(Stroke { drum, beat }))
+  }
+
+  // No stroke is doubled.
+  claim every i in 1..result.size { result[i - 1] < result[i] }
+
+  var beats = List<Int>()
+  if not @piece.circle.has(drum) { return beats }
+  for beat in @first..=@last {
+    if beat % drum.count == 0 and @gap != some(Stroke { drum, beat }) { beats.push(beat) }
+  }
+
+  beats
+}

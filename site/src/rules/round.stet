@@ -1,0 +1,74 @@
+// A round is a piece with one stroke left out. These are the rules for which stroke that may be.
+import ./drums { Drum, Stroke }
+import ./weave { Piece }
+
+// How long after the gap a tap still catches it.
+pub const catch_ms = 2000
+
+pub table Exposure | title: Str {
+  exposed          | "Exposed"
+  buried           | "Buried"
+}
+
+// The last beat of the clean opening. It goes by the slowest drum in the circle, and not by the
+// one that will skip, so its length says nothing about who that is.
+pub fn opening(piece: Piece) -> Int {
+  claim every drum in piece.circle { 4 * drum.count <= result }
+
+  4 * (piece.circle.map(drum => drum.count).max() else 0)
+}
+
+fn may_skip(piece: Piece, stroke: Stroke) -> Bool {
+  piece.circle.has(stroke.drum)
+    and stroke.beat % stroke.drum.count == 0
+    and stroke.beat > opening(piece) + 2  // The listener gets two beats to settle.
+    and piece.time_of(stroke.beat) + catch_ms <= piece.end_ms()
+}
+
+fn exposure_of(piece: Piece, stroke: Stroke) -> Exposure {
+  if piece.cover(stroke).is_empty() { :exposed } else { :buried }
+}
+
+pub type Round { pub readonly piece: Piece, pub readonly gap: Stroke }
+  claim may_skip(@piece, @gap)
+
+pub fn Round.exposure(self) -> Exposure { exposure_of(@piece, @gap) }
+
+pub fn Round.gap_ms(self) -> Int { @piece.time_of(@gap.beat) }
+
+// Every round in which this drum skips a stroke of this kind.
+pub fn choices(piece: Piece, drum: Drum, exposure: Exposure) -> List<Round> {
+  claim every round in result {
+    round.piece == piece and round.gap.drum == drum and round.exposure() == exposure
+  }
+
+  var rounds = List<Round>()
+  for beat in 1..=piece.beats {
+    gap = Stroke { drum, beat }
+    if may_skip(piece, gap) and exposure_of(piece, gap) == exposure {
+      rounds.push(Round { piece, gap })
+    }
+  }
+
+  rounds
+}
+
+// Nobody is asked to miss a drum that they haven't had four chances to hear, or a stroke that was
+// never due. This is about the parts that are played, and not about how the gap was chosen.
+pub proof fn the_gap_is_fair(round: Round) {
+  spec played = round.piece.whole(gap: round.gap).part(round.gap.drum)
+  claim every nth in 1..=4 {
+    played.has(nth * round.gap.drum.count) and nth * round.gap.drum.count < round.gap.beat
+  }
+
+  claim round.piece.whole().part(round.gap.drum).has(round.gap.beat)
+  claim not played.has(round.gap.beat)
+}
+
+// An exposed gap is a beat on which no drum sounds, and a buried one always has a drum over it.
+pub proof fn exposed_means_silent(round: Round) {
+  spec played = round.piece.whole(gap: round.gap)
+  claim if every drum: Drum { played.part(drum) returns _ } {
+    (round.exposure() == :buried) == any drum: Drum { played.part(drum).has(round.gap.beat) }
+  }
+}

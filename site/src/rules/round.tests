@@ -1,0 +1,26 @@
+const trio = Piece { circle: [:bass, :conga, :block], beats: 60, beat_ms: 400 }
+
+fn beats_for(piece: Piece, drum: Drum, exposure: Exposure) -> List<Int> {
+  choices(piece, drum, exposure).map(round => round.gap.beat)
+}
+
+test "the opening lasts for four strokes of the slowest drum, in whatever order they sit" {
+  expect opening(trio) == 20
+  expect opening(Piece { ..trio, circle: [:bell, :bass] }) == 28
+}
+
+test "a gap falls after the opening, on a stroke of the kind that was asked for" {
+  expect beats_for(trio, :block, :exposed) == [25, 35, 55]
+  expect beats_for(trio, :block, :buried) == [30, 40, 45, 50]
+  expect beats_for(trio, :conga, :exposed) == [27, 33, 39, 51]
+}
+
+test "a gap leaves the whole time to tap before the piece ends" {
+  expect beats_for(Piece { ..trio, beat_ms: 399 }, :block, :exposed) == [25, 35]
+}
+
+test "there's no gap for an absent drummer, or in a piece that's all opening" {
+  expect beats_for(trio, :bell, :exposed).is_empty()
+  expect beats_for(Piece { ..trio, circle: [] }, :bass, :exposed).is_empty()
+  expect beats_for(Piece { ..trio, beats: 20 }, :bass, :exposed).is_empty()
+}

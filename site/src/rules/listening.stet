@@ -1,0 +1,33 @@
+// All that the page may show of a round before it's answered. The gap isn't in it, so a picture
+// that's drawn from a Listening can't give the gap away.
+import ./round { opening }
+import ./weave { Piece }
+
+pub type Listening {
+  pub readonly piece: Piece,
+  pub readonly now_ms: Int,
+  pub readonly tap_ms: Int?,
+}
+  // A tap is never in the opening, or in music that hasn't been heard yet.
+  claim if @tap_ms is some(tap) { dusk_ms(@piece) <= tap <= @now_ms }
+
+// When the opening is over, and the fire dies down.
+pub fn dusk_ms(piece: Piece) -> Int { piece.time_of(opening(piece) + 1) }
+
+pub fn Listening.new(piece: Piece, now_ms: Int) -> Listening {
+  Listening { piece, now_ms, tap_ms: none }
+}
+
+pub fn Listening.is_dark(self) -> Bool { @now_ms >= dusk_ms(@piece) }
+
+pub fn Listening.is_over(self) -> Bool { @now_ms > @piece.end_ms() }
+
+pub fn Listening.can_answer(self) -> Bool { @tap_ms is not none or @is_over() }
+
+// An audio clock can step back a little when the device's delay changes, but this one never does.
+pub fn Listening.advance(edit self, ms: Int) { @now_ms = max(@now_ms, ms) }
+
+// Only the latest tap is kept, so a false alarm can be mended, and drumming along gains nothing.
+pub fn Listening.tap(edit self) {
+  if @is_dark() and not @is_over() { @tap_ms = @now_ms }
+}

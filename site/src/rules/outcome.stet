@@ -1,0 +1,42 @@
+// An answered round, and how it's judged.
+import ./drums { Drum }
+import ./listening { Listening }
+import ./round { Round, catch_ms }
+
+pub data Outcome { round: Round, tap_ms: Int?, named: Drum?, answered_ms: Int }
+
+// Each time is the distance between the tap and the gap.
+pub type Timing = caught(ms: Int) | early(ms: Int) | late(ms: Int) | no_tap
+
+pub fn judge(round: Round, listening: Listening, named: Drum?) -> Outcome {
+  Outcome { round, tap_ms: listening.tap_ms, named, answered_ms: listening.now_ms }
+}
+
+pub fn Outcome.timing(self) -> Timing {
+  tap = @tap_ms else return :no_tap
+  delay = tap - @round.gap_ms()
+  if delay < 0 { :early(-delay) } else if delay <= catch_ms { :caught(delay) } else { :late(delay) }
+}
+
+pub fn Outcome.is_caught(self) -> Bool {
+  claim result
+    == (@tap_ms is some(tap) and 0 <= tap - @round.gap.beat * @round.piece.beat_ms <= 2000)
+
+  @timing() is :caught(_)
+}
+
+// An answer stops the music, so a hasty one can come before anybody has skipped.
+pub fn Outcome.reached_gap(self) -> Bool { @answered_ms >= @round.gap_ms() }
+
+pub fn Outcome.is_named(self) -> Bool {
+  claim result
+    == (@named == some(@round.gap.drum) and @answered_ms >= @round.gap.beat * @round.piece.beat_ms)
+
+  @reached_gap() and @named == some(@round.gap.drum)
+}
+
+// A listener who hears the hole is never robbed of it by the opening, or by the music's ending.
+pub proof fn a_prompt_tap_is_always_taken(round: Round, listening: Listening) {
+  require listening.piece == round.piece and 0 <= listening.now_ms - round.gap_ms() <= 2000
+  claim listening.is_dark() and not listening.is_over()
+}

@@ -1,0 +1,90 @@
+// A night is eleven rounds. Three teach the game, and then come four pairs. The two rounds of a
+// pair play the same piece, with one exposed gap and one buried, in an order that a coin decides.
+import random { Rng }
+import ./outcome { Outcome }
+import ./round { Exposure, Round, choices }
+import ./weave { Piece }
+
+pub type Plan = lesson(Exposure) | first_of_pair | second_of_pair
+
+pub data Level { title: Text, intro: Text, piece: Piece, plan: Plan }
+
+pub const levels: List<Level> = [
+  Level {
+    title: "Two against three",
+    intro: "The oldest cross-rhythm there is. Learn its shape, and wait for it to stumble.",
+    piece: Piece { circle: [:bass, :conga], beats: 42, beat_ms: 320 },
+    plan: :lesson(:exposed),
+  },
+  Level {
+    title: "Five sits down",
+    intro: "The block falls on every fifth beat. Now the weave takes thirty beats to repeat.",
+    piece: Piece { circle: [:bass, :conga, :block], beats: 60, beat_ms: 320 },
+    plan: :lesson(:exposed),
+  },
+  Level {
+    title: "A bell for seven",
+    intro: "The block rests, and the bell comes in. Follow each voice, and not only the silences.",
+    piece: Piece { circle: [:bass, :conga, :bell], beats: 63, beat_ms: 290 },
+    plan: :lesson(:buried),
+  },
+]
+  + pair("The trio", "Three voices that you know, a little quicker.", Piece {
+    circle: [:bass, :conga, :block],
+    beats: 66,
+    beat_ms: 280,
+  })
+  + pair("Odd company", "The bass has gone for firewood, and there's no floor to stand on.", Piece {
+    circle: [:conga, :block, :bell],
+    beats: 75,
+    beat_ms: 230,
+  })
+  + pair(
+    "Four by the fire",
+    "This weave takes 210 beats to repeat, so you can't learn it by heart.",
+    Piece { circle: [:bass, :conga, :block, :bell], beats: 90, beat_ms: 250 },
+  )
+  + pair(
+    "The whole circle",
+    "Everybody plays, and the cymbal counts all the way to eleven.",
+    Piece { circle: [:bass, :conga, :block, :bell, :cymbal], beats: 132, beat_ms: 210 },
+  )
+
+fn pair(title: Str, intro: Str, piece: Piece) -> List<Level> {
+  [
+    Level { title, intro, piece, plan: :first_of_pair },
+    Level {
+      title: "{title}, again",
+      intro: "The same drummers and the same pace, with a new hole.",
+      piece,
+      plan: :second_of_pair,
+    },
+  ]
+}
+
+pub data Night { outcomes: List<Outcome> = [] }
+
+// The level to play next, or none if the night is over.
+pub fn Night.level(self) -> Level? { levels.get(@outcomes.size) }
+
+pub fn Night.caught(self) -> Int { @outcomes.count(outcome => outcome.is_caught()) }
+
+pub fn Night.named(self) -> Int { @outcomes.count(outcome => outcome.is_named()) }
+
+// The drummer is drawn before the beat, or else the busy bass would skip far more than its share.
+pub fn Night.deal(self, edit rng: Rng) -> Round? {
+  level = try @level()
+  exposure: Exposure = match level.plan {
+    :lesson(taught) => taught
+    :first_of_pair => if rng.chance(0.5) { :exposed } else { :buried }
+    :second_of_pair => opposite((try @outcomes.last()).round.exposure())
+  }
+
+  drum = try rng.choice(level.piece.circle)
+  rng.choice(choices(level.piece, drum, exposure))
+}
+
+table opposite(exposure: Exposure) -> Exposure {
+  :exposed => :buried
+  :buried  => :exposed
+}

@@ -1,0 +1,38 @@
+import ./drums { Drum }
+
+fn whole_night(seed: Int) -> Night {
+  var rng = random.new(seed), night = Night {}
+  while night.deal(edit rng) is some(round) {
+    night.outcomes.push(Outcome { round, tap_ms: none, named: none, answered_ms: 0 })
+  }
+
+  night
+}
+
+test "in every level, any drummer can skip either kind of stroke" {
+  for level in levels {
+    for drum in level.piece.circle {
+      for exposure in Exposure.all { expect not choices(level.piece, drum, exposure).is_empty() }
+    }
+  }
+}
+
+test "a night is three lessons, and four pairs with one gap of each kind" (seed: u32) {
+  rounds = whole_night(seed).outcomes.map(outcome => outcome.round)
+  expect rounds.size == 11
+  expect rounds.map(round => round.piece) == levels.map(level => level.piece)
+  expect rounds[..3].map(round => round.exposure()) == [:exposed, :exposed, :buried]
+  for first in [3, 5, 7, 9] {
+    expect rounds[first].piece == rounds[first + 1].piece
+    expect rounds[first].exposure() != rounds[first + 1].exposure()
+  }
+}
+
+test "each drummer skips about as often, and either kind of gap may open a pair" {
+  rounds = List.filled_by(200, seed => whole_night(seed).outcomes[9].round)
+  for drum in Drum.all {
+    expect 25 <= rounds.count(round => round.gap.drum == drum) <= 55
+  }
+
+  expect 80 <= rounds.count(round => round.exposure() == :exposed) <= 120
+}

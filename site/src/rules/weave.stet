@@ -15,6 +15,12 @@ pub fn Piece.beat_at(self, ms: Int) -> Int {
   ms.floor_div(@beat_ms)
 }
 
+// Where a drummer sits, from -1 on the listener's left to 1 on their right.
+pub fn Piece.seat(self, drum: Drum) -> F64 {
+  place = @circle.find(drum) else return 0.0
+  F64(2 * place + 1) / F64(@circle.size) - 1.0
+}
+
 // The other drums that strike on the same beat as this stroke.
 pub fn Piece.cover(self, stroke: Stroke) -> List<Drum> {
   claim every drum: Drum {

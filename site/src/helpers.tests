@@ -1,0 +1,39 @@
+// What the page tests share. They learn what happened as a listener does, from the speaker.
+import test_tabs { BrowserTab, open_tab, wait }
+import ./rules/cues { Cue, Sound }
+import ./rules/drums { Drum }
+import ./sound/speaker { Speaker }
+
+pub data FakeSpeaker { origin_ms: Int = 0 }
+
+pub FakeSpeaker is Speaker {
+  fn play(edit self, _cues: [Cue], from_ms: Int) -> Bool {
+    @origin_ms = Clock.now().ms() - from_ms
+    true
+  }
+
+  fn stop(self) {}
+  fn position_ms(self) -> Int { Clock.now().ms() - @origin_ms }
+  fn mute(self, _sounds: [Sound]) {}
+}
+
+// The beats on which a drum sounds, in what the speaker was last given.
+pub fn heard(drum: Drum, beat_ms: Int) -> List<Int> {
+  played = Speaker.play.calls.last() else return []
+  times = played.args.cues.filter(cue => cue.sound == :stroke(drum)).map(cue => cue.ms)
+  expect times.all(ms => ms % beat_ms == 0)
+  times.map(ms => ms / beat_ms)
+}
+
+pub fn open_page() -> BrowserTab {
+  tab = open_tab("/")
+  tab.set_frame_rate(10)
+  tab
+}
+
+// The fake's clock only catches up at the end of a wait. So the last frame gets a wait of its
+// own, which leaves the page a tenth of a second behind the speaker.
+pub fn listen(time: Duration) {
+  if time > 100ms { wait(time - 100ms) }
+  wait(min(time, 100ms))
+}

@@ -1,0 +1,52 @@
+// Plays a passage, and keeps the page's clock in step with it. It doesn't keep the passage, which
+// may hold a secret gap.
+import ./rules/cues { Sound, cues, start_ms }
+import ./rules/drums { Drum }
+import ./rules/weave { Passage }
+import ./sound/speaker { Speaker }
+
+// The last stroke gets this long to ring.
+const tail_ms = 400
+
+// The time in the piece that's being heard, or none in silence.
+pub var now_ms: Int? = none
+pub var muted: List<Drum> = []
+pub var is_ticking = false
+pub var has_no_sound = false
+
+var end_ms = 0
+
+pub live is_playing = @now_ms is not none
+
+pub fn play(passage: Passage) {
+  mix()
+  @end_ms = passage.piece.time_of(passage.last) + tail_ms
+  @has_no_sound = not Speaker.play(cues(passage), start_ms(passage))
+  @now_ms = if @has_no_sound { none } else { Speaker.position_ms() }
+}
+
+pub fn stop() {
+  Speaker.stop()
+  @now_ms = none
+}
+
+pub fn set_ticking(is_on: Bool) {
+  @is_ticking = is_on
+  mix()
+}
+
+fn mix() {
+  var silent = @muted.map(drum => Sound.stroke(drum))
+  if not @is_ticking { silent.push(:tick) }
+  Speaker.mute(silent)
+}
+
+task follow_speaker {
+  run while @is_playing
+
+  loop {
+    _ = await Window.next_frame()
+    position = Speaker.position_ms()
+    @now_ms = if position < @end_ms { position } else { none }
+  }
+}

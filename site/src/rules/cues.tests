@@ -1,0 +1,23 @@
+import ./drums { Stroke }
+import ./weave { Piece }
+
+const duo = Piece { circle: [:bass, :conga], beats: 6, beat_ms: 100 }
+
+fn times(passage: Passage, sound: Sound) -> List<Int> {
+  cues(passage).filter(cue => cue.sound == sound).map(cue => cue.ms)
+}
+
+test "a piece is counted in, and ticks on every beat, including the gap's" {
+  passage = duo.whole(gap: Stroke { drum: :bass, beat: 4 })
+  expect start_ms(passage) == -300
+  expect times(passage, :count_in) == [-300, -200, -100, 0]
+  expect times(passage, :tick) == [100, 200, 300, 400, 500, 600]
+  expect times(passage, :stroke(:bass)) == [200, 600]
+  expect times(passage, :stroke(:conga)) == [300, 600]
+}
+
+test "a passage from the middle starts at once" {
+  passage = Passage { ..duo.whole(), first: 3 }
+  expect start_ms(passage) == 300
+  expect times(passage, :count_in).is_empty()
+}

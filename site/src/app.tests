@@ -1,4 +1,4 @@
-import test_tabs
+import test_tabs { css }
 import ./helpers { FakeSpeaker, heard, listen, open_page }
 
 with test_tabs, Speaker = FakeSpeaker {}
@@ -14,4 +14,11 @@ test "the whole circle plays without a gap, and stops at the end" {
   expect tab.is_visible("Stop")
   listen(2s)
   expect tab.is_visible("Hear the circle")
+}
+
+test "the beads over each drummer show how far they've counted" {
+  tab = open_page()
+  tab.click("Hear the circle")
+  listen(240ms * (3 + 13) + 150ms)
+  expect Drum.all.map(drum => tab.count(css(".drum-{drum.name} .counted"))) == [1, 1, 3, 6, 2]
 }

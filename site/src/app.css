@@ -1,0 +1,24 @@
+main {
+  display: grid;
+  grid-template-columns: minmax(0, 1fr);
+  gap: 1rem;
+  max-width: 76rem;
+  margin-inline: auto;
+  padding: 1rem clamp(0.6rem, 2.5vw, 1.5rem) 2rem;
+  outline: none;
+}
+
+h1 { font-size: clamp(1.35rem, 3vw, 1.9rem) }
+
+.hearth {
+  display: grid;
+  grid-template-columns: minmax(0, 1fr);
+  overflow: hidden;
+  border: 1px solid var(--edge);
+  border-radius: 20px;
+  background: var(--surface);
+}
+
+@media (min-width: 52rem) {
+  .hearth { grid-template-columns: minmax(0, 1fr) clamp(22rem, 36%, 27rem) }
+}

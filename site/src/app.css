@@ -9,16 +9,3 @@ main {
 }
 
 h1 { font-size: clamp(1.35rem, 3vw, 1.9rem) }
-
-.hearth {
-  display: grid;
-  grid-template-columns: minmax(0, 1fr);
-  overflow: hidden;
-  border: 1px solid var(--edge);
-  border-radius: 20px;
-  background: var(--surface);
-}
-
-@media (min-width: 52rem) {
-  .hearth { grid-template-columns: minmax(0, 1fr) clamp(22rem, 36%, 27rem) }
-}

@@ -1,12 +1,13 @@
 import test_tabs { css }
-import ./helpers { FakeSpeaker, heard, listen, open_page }
+import ./helpers { FakeSpeaker, charted, heard, listen, open_page, silenced }
+import ./rules/drums
 
 with test_tabs, Speaker = FakeSpeaker {}
 
 test "the whole circle plays without a gap, and stops at the end" {
   tab = open_page()
   tab.click("Hear the circle")
-  for drum in Drum.all {
+  for drum in drums.Drum.all {
     expect heard(drum, 240) == List.filled_by(210 / drum.count, n => (n + 1) * drum.count)
   }
 
@@ -20,5 +21,24 @@ test "the beads over each drummer show how far they've counted" {
   tab = open_page()
   tab.click("Hear the circle")
   listen(240ms * (3 + 13) + 150ms)
-  expect Drum.all.map(drum => tab.count(css(".drum-{drum.name} .counted"))) == [1, 1, 3, 6, 2]
+  expect drums.Drum.all.map(drum => tab.count(css(".drum-{drum.name} .counted"))) == [1, 1, 3, 6, 2]
+}
+
+test "the chart shows the strokes that are played, and lights those that are sounding" {
+  tab = open_page()
+  tab.click("Hear the circle")
+  for drum in drums.Drum.all { expect charted(tab, drum) == heard(drum, 240) }
+  listen(240ms * (3 + 70) + 200ms)
+  expect tab.texts(css(".sounding")) == ["70", "70", "70"]
+  expect tab.bounding_box(css(".playhead")).overlaps(tab.bounding_box(css("#chart-window")))
+}
+
+test "drums can be muted, and the tick turned on" {
+  tab = open_page()
+  tab.click("Mute Bell")
+  tab.click("Mute Bass")
+  expect silenced() == [:stroke(:bell), :stroke(:bass), :tick]
+  tab.click("Mute Bell")
+  tab.click("Tick every beat")
+  expect silenced() == [:stroke(:bass)]
 }

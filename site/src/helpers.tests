@@ -1,5 +1,5 @@
 // What the page tests share. They learn what happened as a listener does, from the speaker.
-import test_tabs { BrowserTab, open_tab, wait }
+import test_tabs { BrowserTab, css, open_tab, wait }
 import ./rules/cues { Cue, Sound }
 import ./rules/drums { Drum }
 import ./sound/speaker { Speaker }
@@ -36,4 +36,11 @@ pub fn open_page() -> BrowserTab {
 pub fn listen(time: Duration) {
   if time > 100ms { wait(time - 100ms) }
   wait(min(time, 100ms))
+}
+
+pub fn silenced() -> List<Sound> { Speaker.mute.calls.last()?.args.sounds else [] }
+
+// The beats on which the chart shows a stroke of this drum.
+pub fn charted(tab: BrowserTab, drum: Drum) -> List<Int> {
+  tab.texts(css(".drum-{drum.name} .stroke")).filter_map(text => text.to_int())
 }

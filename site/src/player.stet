@@ -30,6 +30,11 @@ pub fn stop() {
   @now_ms = none
 }
 
+pub fn toggle_muted(drum: Drum) {
+  if @muted.has(drum) { @muted.retain(other => other != drum) } else { @muted.push(drum) }
+  mix()
+}
+
 pub fn set_ticking(is_on: Bool) {
   @is_ticking = is_on
   mix()

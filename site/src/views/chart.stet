@@ -1,0 +1,108 @@
+// The beat chart, which has a lane for each drum and a numbered dot for each stroke.
+import icons { Icon }
+import page
+import ../player
+import ../rules/drums { Drum }
+import ../rules/weave { Passage, Piece }
+
+// How far across the chart a time is, in percent. There's a beat of margin at each end.
+pub fn across(piece: Piece, ms: Int) -> F64 {
+  (100.0 * F64(ms) / F64(piece.time_of(piece.beats + 1))).clamp(0.0, 100.0).round_to(3)
+}
+
+// A chart that's spread out scrolls, and its drums can be muted. Otherwise it fits its box. The
+// children are laid over the lanes.
+pub view Chart(passage: Passage, now_ms: Int?, is_spread: Bool, children: view() = view() {}) {
+  live sounding = now_ms.map(ms => passage.piece.beat_at(ms))
+
+  task follow_playhead {
+    run while is_spread
+    restart on now_ms, passage
+
+    await next_draw()
+    scroll_lanes(passage, now_ms)
+  }
+
+  <div class="chart" class.spread={is_spread} style.--beats={passage.piece.beats + 1}>
+    <div class="labels">
+      for drum in passage.piece.circle { <Label drum={drum} can_mute={is_spread}/> }
+    </div>
+    <div
+      id="chart-window"
+      role="group"
+      aria-label="Beat chart"
+      tabindex={if is_spread { 0 } else { -1 }}
+    >
+      <div id="lanes">
+        for drum in passage.piece.circle {
+          <Lane passage={passage} drum={drum} sounding={@sounding}/>
+        }
+        children()
+        if now_ms is some(ms) {
+          <div class="playhead" style.left="{across(passage.piece, ms)}%"></div>
+        }
+      </div>
+    </div>
+  </div>
+}
+
+// Keeps the gap in the middle of the window, unless that would lose the playhead.
+fn scroll_lanes(passage: Passage, now_ms: Int?) {
+  window = page.rect("#chart-window")?.width else return
+  percent = (page.rect("#lanes")?.width else return) / 100.0
+  piece = passage.piece
+  var left = across(piece, piece.time_of(passage.gap?.beat else 0)) * percent - window / 2.0
+  if now_ms is some(ms) {
+    playhead = across(piece, ms) * percent
+    left = left.clamp(playhead - 0.8 * window, playhead - 0.1 * window)
+  }
+
+  Window.scroll("chart-window", left.to_int_clamped(low: 0), 0)
+}
+
+view Label(drum: Drum, can_mute: Bool) {
+  live is_muted = player.muted.has(drum)
+
+  <button
+    class="label drum-{drum.name}"
+    aria-label="Mute {drum.title}"
+    aria-pressed={@is_muted}
+    disabled={not can_mute}
+    on.click={player.toggle_muted(drum)}
+  >
+    <b>"{drum.count}"</b>
+    <span class="wide-only">{drum.title}</span>
+    if can_mute {
+      <Icon name={if @is_muted { icons.volume_x } else { icons.volume_2 }}/>
+    }
+  </button>
+}
+
+view Lane(passage: Passage, drum: Drum, sounding: Int?) {
+  live part = passage.part(drum)
+
+  piece = passage.piece
+
+  <div
+    class="lane drum-{drum.name}"
+    class.hushed={player.muted.has(drum)}
+    role="group"
+    aria-label="{drum.title} strokes"
+  >
+    <svg viewBox="0 0 {piece.beats + 1} 2" preserveAspectRatio="none" aria-hidden="true">
+      // A thread leads up to each stroke from the one that was due before it.
+      for beat in @part {
+        <path d="M{beat - drum.count} 2q{F64(drum.count) / 2.0} -3.8 {drum.count} 0"/>
+      }
+    </svg>
+    for beat in @part {
+      <span
+        class="stroke"
+        class.sounding={sounding == beat}
+        style.left="{across(piece, piece.time_of(beat))}%"
+      >
+        "{beat}"
+      </span>
+    }
+  </div>
+}

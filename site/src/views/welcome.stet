@@ -1,0 +1,26 @@
+// The first screen, where the whole circle plays with nothing left out.
+import icons { Icon }
+import ../player
+import ../rules/drums { Drum }
+import ../rules/weave { Piece }
+import ./chart { Chart }
+import ./hearth { Hearth }
+import ./loom { Loom }
+
+// It ends on the first beat that 2, 3, 5 and 7 all share.
+const jam = Piece { circle: Drum.all, beats: 210, beat_ms: 240 }.whole()
+
+pub view Welcome() {
+  <Hearth passage={jam}>
+    <h2>"Five drummers. Five primes. One missing stroke."</h2>
+    <p>
+      "Each keeps their own count: every second beat, every third, every fifth. When the fire burns low, one of them leaves a stroke out."
+    </p>
+    <p><strong>"Tap when you hear the hole, and say who left it."</strong></p>
+    <button on.click={if player.is_playing { player.stop() } else { player.play(jam) }}>
+      <Icon name={if player.is_playing { icons.square } else { icons.play }}/>
+      if player.is_playing { "Stop" } else { "Hear the circle" }
+    </button>
+  </Hearth>
+  <Loom title="The weave"><Chart passage={jam} now_ms={player.now_ms} is_spread/></Loom>
+}

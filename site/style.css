@@ -20,6 +20,7 @@ html, body, main { background: var(--night); color: var(--ink) }
 button { min-height: 2.6rem; border-color: var(--edge); background: #251e3d; color: var(--ink) }
 button:hover:enabled { filter: brightness(1.15) }
 button.primary { background: var(--flame); color: #2a1500; font-weight: 700 }
+button.quiet { border-color: transparent; background: none; box-shadow: none; color: var(--soft-ink) }
 :focus-visible { outline-color: var(--ink) }
 
 /* Each drum keeps its color on the stage, on the chart and on its buttons. */

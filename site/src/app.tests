@@ -1,13 +1,13 @@
 import test_tabs { css }
 import ./helpers { FakeSpeaker, charted, heard, listen, open_page, silenced }
-import ./rules/drums
+import ./rules/drums { Drum }
 
 with test_tabs, Speaker = FakeSpeaker {}
 
 test "the whole circle plays without a gap, and stops at the end" {
   tab = open_page()
   tab.click("Hear the circle")
-  for drum in drums.Drum.all {
+  for drum in Drum.all {
     expect heard(drum, 240) == List.filled_by(210 / drum.count, n => (n + 1) * drum.count)
   }
 
@@ -21,13 +21,13 @@ test "the beads over each drummer show how far they've counted" {
   tab = open_page()
   tab.click("Hear the circle")
   listen(240ms * (3 + 13) + 150ms)
-  expect drums.Drum.all.map(drum => tab.count(css(".drum-{drum.name} .counted"))) == [1, 1, 3, 6, 2]
+  expect Drum.all.map(drum => tab.count(css(".drum-{drum.name} .counted"))) == [1, 1, 3, 6, 2]
 }
 
 test "the chart shows the strokes that are played, and lights those that are sounding" {
   tab = open_page()
   tab.click("Hear the circle")
-  for drum in drums.Drum.all { expect charted(tab, drum) == heard(drum, 240) }
+  for drum in Drum.all { expect charted(tab, drum) == heard(drum, 240) }
   listen(240ms * (3 + 70) + 200ms)
   expect tab.texts(css(".sounding")) == ["70", "70", "70"]
   expect tab.bounding_box(css(".playhead")).overlaps(tab.bounding_box(css("#chart-window")))

@@ -1,7 +1,8 @@
 // What the page tests share. They learn what happened as a listener does, from the speaker.
 import test_tabs { BrowserTab, css, open_tab, wait }
 import ./rules/cues { Cue, Sound }
-import ./rules/drums { Drum }
+import ./rules/drums { Drum, Stroke }
+import ./rules/weave { Piece }
 import ./sound/speaker { Speaker }
 
 pub data FakeSpeaker { origin_ms: Int = 0 }
@@ -43,4 +44,25 @@ pub fn silenced() -> List<Sound> { Speaker.mute.calls.last()?.args.sounds else [
 // The beats on which the chart shows a stroke of this drum.
 pub fn charted(tab: BrowserTab, drum: Drum) -> List<Int> {
   tab.texts(css(".drum-{drum.name} .stroke")).filter_map(text => text.to_int())
+}
+
+pub fn listen_until(ms: Int) { listen(Duration.from_ms(ms - Speaker.position_ms())) }
+
+// Starts a round and finds its gap by ear, checking the spec's rules on what's played.
+pub fn start_drums(tab: BrowserTab, piece: Piece) -> Stroke {
+  tab.click("Start the drums")
+  var missing = List<Stroke>()
+  for drum in Drum.all {
+    beats = heard(drum, piece.beat_ms)
+    strokes = if piece.circle.has(drum) { piece.beats / drum.count } else { 0 }
+    due = List.filled_by(strokes, n => (n + 1) * drum.count)
+    expect beats == due.filter(beat => beats.has(beat))
+    for beat in due.filter(beat => not beats.has(beat)) {
+      expect beats.count(earlier => earlier < beat) >= 4
+      missing.push(Stroke { drum, beat })
+    }
+  }
+
+  expect missing.size == 1
+  missing[0]
 }

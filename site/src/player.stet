@@ -2,7 +2,7 @@
 // may hold a secret gap.
 import ./rules/cues { Sound, cues, start_ms }
 import ./rules/drums { Drum }
-import ./rules/weave { Passage }
+import ./rules/weave { Passage, Piece }
 import ./sound/speaker { Speaker }
 
 // The last stroke gets this long to ring.
@@ -23,6 +23,17 @@ pub fn play(passage: Passage) {
   @end_ms = passage.piece.time_of(passage.last) + tail_ms
   @has_no_sound = not Speaker.play(cues(passage), start_ms(passage))
   @now_ms = if @has_no_sound { none } else { Speaker.position_ms() }
+}
+
+// A drum's first stroke is always alone, since no other prime divides its count.
+pub fn audition(piece: Piece, drum: Drum) {
+  play(Passage { ..piece.whole(), first: drum.count, last: drum.count })
+}
+
+// Each screen starts in silence, and with no drum muted.
+pub fn reset() {
+  stop()
+  @muted = []
 }
 
 pub fn stop() {

@@ -1,11 +1,12 @@
 // The stage, and beside it the words and buttons for this moment of the game.
 import ../player
+import ../rules/drums { Drum }
 import ../rules/weave { Passage }
 import ./stage { Stage }
 
-pub view Hearth(passage: Passage, is_dark: Bool = false, children: view()) {
+pub view Hearth(passage: Passage, is_dark: Bool = false, on.pick: Drum, children: view()) {
   <div class="hearth">
-    <Stage passage={passage} now_ms={player.now_ms} is_dark={is_dark}/>
+    <Stage passage={passage} now_ms={player.now_ms} is_dark={is_dark} on.pick={on.pick(value)}/>
     <div class="panel">children()</div>
   </div>
 }

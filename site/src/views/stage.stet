@@ -6,7 +6,7 @@ import ./drummer { Drummer }
 import ./scenery { Clearing, Fire }
 
 // In the dark, nobody is seen to move. If the passage has a gap, everyone looks at who left it.
-pub view Stage(passage: Passage, now_ms: Int?, is_dark: Bool) {
+pub view Stage(passage: Passage, now_ms: Int?, is_dark: Bool, on.pick: Drum) {
   fn pose_of(drum: Drum) -> Pose {
     if now_ms is some(ms) and not is_dark { pose_at(passage, drum, ms) } else { Pose {} }
   }
@@ -26,7 +26,10 @@ pub view Stage(passage: Passage, now_ms: Int?, is_dark: Bool) {
     <Clearing/>
     for drum in passage.piece.circle {
       seat = passage.piece.seat(drum)
-      <g transform="translate({seat * 385.0} {272.0 + 95.0 * seat * seat}) scale({1.02 + 0.2 * seat * seat})">
+      <g
+        transform="translate({seat * 385.0} {272.0 + 95.0 * seat * seat}) scale({1.02 + 0.2 * seat * seat})"
+        on.click={on.pick(drum)}
+      >
         <Drummer
           drum={drum}
           pose={pose_of(drum)}

@@ -1,5 +1,6 @@
 // The first screen, where the whole circle plays with nothing left out.
 import icons { Icon }
+import ../game
 import ../player
 import ../rules/drums { Drum }
 import ../rules/weave { Piece }
@@ -11,12 +12,13 @@ import ./loom { Loom }
 const jam = Piece { circle: Drum.all, beats: 210, beat_ms: 240 }.whole()
 
 pub view Welcome() {
-  <Hearth passage={jam}>
+  <Hearth passage={jam} on.pick={player.audition(jam.piece, value)}>
     <h2>"Five drummers. Five primes. One missing stroke."</h2>
     <p>
       "Each keeps their own count: every second beat, every third, every fifth. When the fire burns low, one of them leaves a stroke out."
     </p>
     <p><strong>"Tap when you hear the hole, and say who left it."</strong></p>
+    <button class="primary" on.click={game.go_on()}>"Play"</button>
     <button on.click={if player.is_playing { player.stop() } else { player.play(jam) }}>
       <Icon name={if player.is_playing { icons.square } else { icons.play }}/>
       if player.is_playing { "Stop" } else { "Hear the circle" }

@@ -1,0 +1,82 @@
+// Where the player is in the night, and the moves that take them on.
+import random
+import ./player
+import ./rules/drums { Drum }
+import ./rules/listening { Listening }
+import ./rules/night { Level, Night }
+import ./rules/outcome { Outcome, judge }
+import ./rules/round { Round }
+import ./sound/speaker { Speaker }
+
+pub type Phase =
+  | welcome
+  | ready(level: Level, was_stopped: Bool)
+  | playing(Listening)
+  | review(number: Int, outcome: Outcome)
+
+pub var phase = Phase.welcome
+pub var night = Night {}
+
+// The round that's being played. No view can read this, and only `answer` lets it out.
+var secret: Round? = none
+
+fn enter(next: Phase) {
+  player.reset()
+  @secret = none
+  @phase = next
+}
+
+pub fn go_on() {
+  enter(if @night.level() is some(level) { :ready(level, was_stopped: false) } else { :welcome })
+}
+
+pub fn start_round() {
+  if @phase is not :ready(_, _) { return }
+  var rng = random.new(Random.below(1 << 48))
+  round = @night.deal(edit rng) else panic("every level can be dealt")
+  player.play(round.piece.whole(gap: round.gap))
+  @phase = :playing(Listening(round.piece, player.now_ms else return))
+  @secret = round
+}
+
+// The round is thrown away, since its gap may have been heard.
+pub fn stop_round() {
+  if @phase is :playing(_) and @night.level() is some(level) {
+    enter(:ready(level, was_stopped: true))
+  }
+}
+
+pub fn tap() {
+  catch_up()
+  if edit @phase is :playing(listening) { listening.tap() }
+}
+
+pub fn answer(named: Drum?) {
+  catch_up()
+  :playing(listening) = @phase else return
+  if not listening.can_answer() { return }
+  outcome = judge(@secret else return, listening, named)
+  @night.outcomes.push(outcome)
+  enter(:review(@night.outcomes.size, outcome))
+}
+
+// This asks the speaker, so that a tap's time doesn't depend on the frame rate.
+fn catch_up() {
+  if edit @phase is :playing(listening) { listening.advance(Speaker.position_ms()) }
+}
+
+task follow_music {
+  restart on player.now_ms
+
+  catch_up()
+}
+
+// Nobody can tap in a hidden tab, so it would be unfair to let the round run out.
+task stop_when_hidden {
+  loop {
+    await Window.wait_for(["visibilitychange"])
+    if not Window.is_visible() and @phase is :playing(listening) and not listening.can_answer() {
+      stop_round()
+    }
+  }
+}

@@ -1,0 +1,86 @@
+import test_tabs { css }
+import ./helpers { FakeSpeaker, charted, listen, listen_until, open_page, silenced, start_drums }
+import ./rules/night { levels }
+
+with test_tabs, Speaker = FakeSpeaker {}
+
+const duo = levels[0].piece
+
+test "a drummer can be named after a tap, and then the gap is told" {
+  tab = open_page()
+  tab.click("Play")
+  gap = start_drums(tab, duo)
+  listen_until(duo.time_of(gap.beat) + 400)
+  expect tab.is_disabled("Name Bass")
+  tab.click("I heard a hole")
+  expect tab.is_visible("Marked at beat {gap.beat + 1}")
+  tab.click("Name Bass")
+  expect tab.is_visible("The {gap.drum.name} skipped beat {gap.beat}")
+}
+
+test "a tap in the opening isn't taken, and nor is a click on a drummer" {
+  tab = open_page()
+  tab.click("Play")
+  _ = start_drums(tab, duo)
+  listen_until(duo.time_of(12))
+  tab.click("I heard a hole")
+  tab.click(css(".drummer.drum-bass"))
+  expect tab.is_visible("Wait for the dark") and tab.is_disabled("Name Bass")
+  expect charted(tab, :bass) == [2, 4, 6, 8, 10, 12] and charted(tab, :conga) == [3, 6, 9, 12]
+}
+
+test "with no tap, the round waits for a guess" {
+  tab = open_page()
+  tab.click("Play")
+  _ = start_drums(tab, duo)
+  listen(20s)
+  tab.click("I heard a hole")
+  expect tab.is_visible("You didn't tap") and tab.is_enabled("Name Conga")
+}
+
+test "trying a drum plays one stroke of it alone, even if it had been muted" {
+  tab = open_page()
+  tab.click("Mute Conga")
+  tab.click("Play")
+  tab.click("Hear Conga")
+  expect helpers.heard(:conga, 320) == [3] and helpers.heard(:bass, 320).is_empty()
+  expect silenced() == [:tick]
+}
+
+test "a round that's stopped or hidden falls silent, and doesn't count" {
+  tab = open_page()
+  tab.click("Play")
+  _ = start_drums(tab, duo)
+  listen(7s)
+  stops = Speaker.stop.calls.size
+  if each(true, false) {
+    tab.click("Stop this round")
+  } else {
+    tab.hide()
+    tab.show()
+  }
+
+  expect Speaker.stop.calls.size == stops + 1
+  expect tab.is_visible("Round 1 of 11 · Warm-up") and tab.has_text(css(".panel"), "doesn't count")
+}
+
+test "hiding the tab after a tap keeps the tap" {
+  tab = open_page()
+  tab.click("Play")
+  _ = start_drums(tab, duo)
+  listen_until(duo.time_of(20) + 10)
+  tab.click("I heard a hole")
+  tab.hide()
+  listen(1m)
+  tab.show()
+  listen(1s)
+  expect tab.is_visible("Marked at beat 20") and tab.has_text(css(".prompt"), "have stopped")
+}
+
+test "a browser with no sound is told so, and starts no round" {
+  tab = open_page()
+  tab.click("Play")
+  Speaker.play.answer_next(false)
+  tab.click("Start the drums")
+  expect tab.has_text(css(".alert"), "can't make sound") and tab.is_visible("Start the drums")
+}

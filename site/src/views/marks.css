@@ -1,0 +1,28 @@
+div { position: absolute; inset-block: var(--margin) }
+
+.darkness {
+  right: 0;
+  display: grid;
+  place-items: center;
+  padding: 0.5rem;
+  border-radius: 10px;
+  background: var(--night);
+  color: var(--soft-ink);
+  font: italic 1.1rem var(--font-heading);
+  text-align: center;
+}
+
+.tap { border-left: 2px solid var(--flame) }
+
+.tap span {
+  position: absolute;
+  top: 100%;
+  left: -1px;
+  padding-inline: 0.45rem;
+  border-radius: 4px;
+  background: var(--flame);
+  color: #2a1500;
+  font-size: 0.75rem;
+  font-weight: 700;
+  white-space: nowrap;
+}

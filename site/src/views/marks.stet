@@ -1,0 +1,16 @@
+// What's laid over the beat chart's lanes.
+import ../rules/weave { Piece }
+import ./chart { across }
+
+pub view Darkness(piece: Piece, from_ms: Int) {
+  <div class="darkness" style.left="{across(piece, from_ms)}%">"The hole is somewhere in here"</div>
+}
+
+pub view TapMark(piece: Piece, ms: Int) {
+  percent = across(piece, ms)
+
+  // The label slides along its pole, so that it stays inside the chart at either end.
+  <div class="tap" style.left="{percent}%">
+    <span style.translate="{-percent}%">"Your tap"</span>
+  </div>
+}

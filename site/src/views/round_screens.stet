@@ -1,0 +1,125 @@
+// The screens of a round before it's answered. Neither of them is given the gap.
+import icons { Icon }
+import ../game
+import ../player
+import ../rules/drums { Drum }
+import ../rules/listening { Listening, dusk_ms }
+import ../rules/night { Level, levels }
+import ../rules/round { opening }
+import ../rules/weave { Passage, Piece }
+import ./chart { Chart }
+import ./hearth { Hearth }
+import ./loom { Loom }
+import ./marks { Darkness, TapMark }
+
+pub view Ready(level: Level, was_stopped: Bool) {
+  <Hearth passage={level.piece.whole()} on.pick={player.audition(level.piece, value)}>
+    <p class="eyebrow">
+      "Round {game.night.outcomes.size + 1} of {levels.size} · "
+      if level.plan is :lesson(_) { "Warm-up" } else { "Exposed or buried?" }
+    </p>
+    <h2>{level.title}</h2>
+    if was_stopped {
+      <p>"That round was stopped, so it doesn't count. The hole will be drawn afresh."</p>
+    } else {
+      <p>{level.intro}</p>
+    }
+    <p class="hint">"Try each drum, so that you'll know its voice."</p>
+    <DrumButtons
+      circle={level.piece.circle}
+      verb="Hear"
+      on.pick={player.audition(level.piece, value)}
+    />
+    <button class="primary" autofocus on.click={game.start_round()}>
+      <Icon name={icons.play}/>"Start the drums"
+    </button>
+  </Hearth>
+  <OpeningChart piece={level.piece} now_ms={none} tap_ms={none}/>
+}
+
+pub view Playing(listening: Listening) {
+  <Hearth
+    passage={listening.piece.whole()}
+    is_dark={listening.is_dark()}
+    on.pick={game.answer(value)}
+  >
+    (heading, hint) = prompt(listening)
+    <div class="prompt" role="status"><h2>{heading}</h2><p class="hint">{hint}</p></div>
+    <TapPad listening={listening}/>
+    <DrumButtons
+      circle={listening.piece.circle}
+      verb="Name"
+      is_disabled={not listening.can_answer()}
+      on.pick={game.answer(value)}
+    />
+    if listening.can_answer() {
+      <button class="quiet" on.click={game.answer(none)}>"I can't tell who"</button>
+    } else {
+      <button class="quiet" on.click={game.stop_round()}>"Stop this round"</button>
+    }
+  </Hearth>
+  <OpeningChart piece={listening.piece} now_ms={listening.now_ms} tap_ms={listening.tap_ms}/>
+}
+
+fn prompt(listening: Listening) -> (Literal, Literal) {
+  if listening.is_over() {
+    ("Who skipped?", "The drums have stopped. Name one, even if it's a guess.")
+  } else if listening.tap_ms is not none {
+    ("Who skipped?", "Name the drum. False alarm? Just tap again.")
+  } else if listening.is_dark() {
+    ("Ears only now", "Somebody will leave out one stroke.")
+  } else {
+    ("Learn the weave", "Nobody skips while the fire is high.")
+  }
+}
+
+// A pointer taps as it comes down, as on a drum. A click that no pointer made is from a key or a
+// screen reader.
+view TapPad(listening: Listening) {
+  <button
+    class="pad"
+    class.armed={listening.is_dark() and not listening.is_over()}
+    aria-label="I heard a hole"
+    autofocus
+    on.pointerdown={game.tap()}
+    on.click={if event.click_count == 0 { game.tap() }}
+  >
+    <b>"I heard a hole"</b>
+    if listening.tap_ms is some(ms) {
+      <small class="marked" key={ms}>"Marked at beat {listening.piece.beat_at(ms)}"</small>
+    } else if listening.is_over() {
+      <small>"You didn't tap"</small>
+    } else if listening.is_dark() {
+      <small>"Tap here" <span class="wide-only">", or press Space"</span></small>
+    } else {
+      <small>"Wait for the dark"</small>
+    }
+  </button>
+}
+
+view DrumButtons(circle: [Drum], verb: Str, is_disabled: Bool = false, on.pick: Drum) {
+  <div class="drums">
+    for drum in circle {
+      <button
+        class="drum-{drum.name}"
+        aria-label="{verb} {drum.title}"
+        disabled={is_disabled}
+        on.click={on.pick(drum)}
+      >
+        <b>"{drum.count}"</b>
+        {drum.title}
+      </button>
+    }
+  </div>
+}
+
+view OpeningChart(piece: Piece, now_ms: Int?, tap_ms: Int?) {
+  live clean_opening = Passage { ..piece.whole(), last: opening(piece) }
+
+  <Loom title="A clean opening, and then the dark">
+    <Chart passage={@clean_opening} now_ms={now_ms} is_spread={false}>
+      <Darkness piece={piece} from_ms={dusk_ms(piece)}/>
+      if tap_ms is some(ms) { <TapMark piece={piece} ms={ms}/> }
+    </Chart>
+  </Loom>
+}

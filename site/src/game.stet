@@ -57,7 +57,13 @@ pub fn answer(named: Drum?) {
   if not listening.can_answer() { return }
   outcome = judge(@secret else return, listening, named)
   @night.outcomes.push(outcome)
-  enter(:review(@night.outcomes.size, outcome))
+  review(@night.outcomes.size)
+}
+
+pub fn review(number: Int) {
+  outcome = @night.outcomes.get(number - 1) else return
+  enter(:review(number, outcome))
+  player.play(outcome.round.close_up())
 }
 
 // This asks the speaker, so that a tap's time doesn't depend on the frame rate.

@@ -25,10 +25,7 @@ pub fn play(passage: Passage) {
   @now_ms = if @has_no_sound { none } else { Speaker.position_ms() }
 }
 
-// A drum's first stroke is always alone, since no other prime divides its count.
-pub fn audition(piece: Piece, drum: Drum) {
-  play(Passage { ..piece.whole(), first: drum.count, last: drum.count })
-}
+pub fn audition(piece: Piece, drum: Drum) { play(piece.first_stroke(drum)) }
 
 // Each screen starts in silence, and with no drum muted.
 pub fn reset() {

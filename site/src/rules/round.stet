@@ -1,6 +1,6 @@
 // A round is a piece with one stroke left out. These are the rules for which stroke that may be.
 import ./drums { Drum, Stroke }
-import ./weave { Piece }
+import ./weave { Passage, Piece }
 
 // How long after the gap a tap still catches it.
 pub const catch_ms = 2000
@@ -35,6 +35,16 @@ pub type Round { pub readonly piece: Piece, pub readonly gap: Stroke }
 pub fn Round.exposure(self) -> Exposure { exposure_of(@piece, @gap) }
 
 pub fn Round.gap_ms(self) -> Int { @piece.time_of(@gap.beat) }
+
+// The beats round the gap, with at least two of the skipper's strokes to lead up to it.
+pub fn Round.close_up(self) -> Passage {
+  Passage {
+    piece: @piece,
+    gap: @gap,
+    first: @gap.beat - max(2 * @gap.drum.count, 8),
+    last: min(@gap.beat + max(@gap.drum.count, 6), @piece.beats),
+  }
+}
 
 // Every round in which this drum skips a stroke of this kind.
 pub fn choices(piece: Piece, drum: Drum, exposure: Exposure) -> List<Round> {

@@ -38,6 +38,11 @@ pub fn Piece.whole(self, gap: Stroke? = none) -> Passage {
   Passage { piece: self, gap, first: 1, last: @beats }
 }
 
+// A drum's first stroke is always alone, since no other prime divides its count.
+pub fn Piece.first_stroke(self, drum: Drum) -> Passage {
+  Passage { piece: self, gap: none, first: drum.count, last: drum.count }
+}
+
 // The beats on which a drum is struck.
 pub fn Passage.part(self, drum: Drum) -> List<Int> {
   // Apart from the gap, a drummer in the circle strikes on exactly the multiples of their count.

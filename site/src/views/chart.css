@@ -44,7 +44,7 @@
   vector-effect: non-scaling-stroke;
 }
 
-.stroke {
+.stroke, .gap {
   --size: min(0.9rem, 140cqw / var(--beats));
   position: absolute;
   top: 62%;
@@ -64,5 +64,14 @@
 
 .spread .stroke { --size: 1.45rem; font-size: 0.68rem }
 .sounding { scale: 1.3; box-shadow: 0 0 1rem var(--drum); transition: none }
+
+.gap {
+  --size: 1.75rem;
+  outline: 2px dashed var(--drum);
+  background: var(--night);
+  box-shadow: 0 0 1.2rem 0.15rem var(--drum);
+  color: var(--ink);
+  font-size: 0.8rem;
+}
 
 .playhead { position: absolute; inset-block: var(--margin); width: 2px; translate: -50%; background: var(--ink) }

@@ -10,17 +10,23 @@ pub fn across(piece: Piece, ms: Int) -> F64 {
   (100.0 * F64(ms) / F64(piece.time_of(piece.beats + 1))).clamp(0.0, 100.0).round_to(3)
 }
 
-// A chart that's spread out scrolls, and its drums can be muted. Otherwise it fits its box. The
-// children are laid over the lanes.
-pub view Chart(passage: Passage, now_ms: Int?, is_spread: Bool, children: view() = view() {}) {
+// A chart that's spread out scrolls to the beat `center`, and its drums can be muted. Otherwise it
+// fits its box. The children are laid over the lanes.
+pub view Chart(
+  passage: Passage,
+  now_ms: Int?,
+  is_spread: Bool,
+  center: Int = 0,
+  children: view() = view() {},
+) {
   live sounding = now_ms.map(ms => passage.piece.beat_at(ms))
 
   task follow_playhead {
     run while is_spread
-    restart on now_ms, passage
+    restart on now_ms, center
 
     await next_draw()
-    scroll_lanes(passage, now_ms)
+    scroll_lanes(passage.piece, center, now_ms)
   }
 
   <div class="chart" class.spread={is_spread} style.--beats={passage.piece.beats + 1}>
@@ -46,12 +52,11 @@ pub view Chart(passage: Passage, now_ms: Int?, is_spread: Bool, children: view()
   </div>
 }
 
-// Keeps the gap in the middle of the window, unless that would lose the playhead.
-fn scroll_lanes(passage: Passage, now_ms: Int?) {
+// Keeps a beat in the middle of the window, unless that would lose the playhead.
+fn scroll_lanes(piece: Piece, center: Int, now_ms: Int?) {
   window = page.rect("#chart-window")?.width else return
   percent = (page.rect("#lanes")?.width else return) / 100.0
-  piece = passage.piece
-  var left = across(piece, piece.time_of(passage.gap?.beat else 0)) * percent - window / 2.0
+  var left = across(piece, piece.time_of(center)) * percent - window / 2.0
   if now_ms is some(ms) {
     playhead = across(piece, ms) * percent
     left = left.clamp(playhead - 0.8 * window, playhead - 0.1 * window)
@@ -102,6 +107,16 @@ view Lane(passage: Passage, drum: Drum, sounding: Int?) {
         style.left="{across(piece, piece.time_of(beat))}%"
       >
         "{beat}"
+      </span>
+    }
+    if passage.gap is some(gap) and gap.drum == drum {
+      <span
+        class="gap"
+        role="img"
+        aria-label="Beat {gap.beat} was skipped"
+        style.left="{across(piece, piece.time_of(gap.beat))}%"
+      >
+        "{gap.beat}"
       </span>
     }
   </div>

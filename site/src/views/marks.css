@@ -26,3 +26,13 @@ div { position: absolute; inset-block: var(--margin) }
   font-weight: 700;
   white-space: nowrap;
 }
+
+.window { border-left: 1px dashed var(--soft-ink); background: #ffffff14 }
+
+.window span {
+  position: absolute;
+  inset: auto 0 100%;
+  color: var(--soft-ink);
+  font-size: 0.75rem;
+  text-align: center;
+}

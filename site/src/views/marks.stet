@@ -1,4 +1,5 @@
 // What's laid over the beat chart's lanes.
+import ../rules/round { Round, catch_ms }
 import ../rules/weave { Piece }
 import ./chart { across }
 
@@ -12,5 +13,16 @@ pub view TapMark(piece: Piece, ms: Int) {
   // The label slides along its pole, so that it stays inside the chart at either end.
   <div class="tap" style.left="{percent}%">
     <span style.translate="{-percent}%">"Your tap"</span>
+  </div>
+}
+
+// The stretch in which a tap catches the gap.
+pub view CatchWindow(round: Round) {
+  <div
+    class="window"
+    style.left="{across(round.piece, round.gap_ms())}%"
+    style.width="{across(round.piece, catch_ms)}%"
+  >
+    <span>"Time to catch it"</span>
   </div>
 }

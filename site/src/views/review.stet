@@ -1,14 +1,68 @@
-// The answer to a round.
+// The answer to a round, and its replay on the beat chart.
+import icons { Icon }
 import ../game
+import ../player
 import ../rules/outcome { Outcome }
+import ../rules/verdict
+import ../rules/weave { Passage }
+import ./chart { Chart }
 import ./hearth { Hearth }
+import ./loom { Loom }
+import ./marks { CatchWindow, TapMark }
 
 pub view Review(number: Int, outcome: Outcome) {
+  // Whether the latest replay has the stroke put back.
+  var is_mended = false
+  live shown = outcome.round.piece.whole(
+    gap: if @is_mended and player.is_playing { none } else { outcome.round.gap }
+  )
+
+  fn replay(passage: Passage) {
+    @is_mended = passage.gap is none
+    player.play(passage)
+  }
+
   round = outcome.round
 
-  <Hearth passage={round.piece.whole(gap: round.gap)}>
+  <Hearth
+    passage={@shown}
+    on.pick={replay(Passage { ..round.piece.first_stroke(value), gap: round.gap })}
+  >
     <p class="eyebrow">"Round {number} · {round.exposure().title} stroke"</p>
-    <h2>"The {round.gap.drum.name} skipped beat {round.gap.beat}"</h2>
-    <button class="primary" on.click={game.go_on()}>"Next round"</button>
+    // The focus goes here, so that a late press of Space doesn't skip the answer.
+    <h2 tabindex="-1" autofocus>"The {round.gap.drum.name} skipped beat {round.gap.beat}"</h2>
+    <p>{verdict.about_cover(round)}</p>
+    <ul>
+      <Point is_won={outcome.is_caught()} text={verdict.about_tap(outcome)}/>
+      <Point is_won={outcome.is_named()} text={verdict.about_name(outcome)}/>
+    </ul>
+    // The second half of a double click on a drum's button may land here.
+    <button class="primary" on.click={if event.click_count < 2 { game.go_on() }}>
+      "Next round"
+    </button>
   </Hearth>
+  <Loom title="Replay">
+    view controls() {
+      <button on.click={replay(round.close_up())}><Icon name={icons.play}/>"The hole"</button>
+      <button on.click={replay(Passage { ..round.close_up(), gap: none })}>
+        <Icon name={icons.play}/>"Mended"
+      </button>
+      <button on.click={replay(round.piece.whole(gap: round.gap))}>
+        <Icon name={icons.play}/>"From the top"
+      </button>
+      <button disabled={not player.is_playing} on.click={player.stop()}>
+        <Icon name={icons.square}/>"Stop"
+      </button>
+    }
+    <Chart passage={@shown} now_ms={player.now_ms} is_spread center={round.gap.beat}>
+      <CatchWindow round={round}/>
+      if outcome.tap_ms is some(ms) { <TapMark piece={round.piece} ms={ms}/> }
+    </Chart>
+  </Loom>
+}
+
+view Point(is_won: Bool, text: Str) {
+  <li class.won={is_won}>
+    <Icon name={if is_won { icons.circle_check } else { icons.circle_x }}/><span>{text}</span>
+  </li>
 }

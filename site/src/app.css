@@ -8,4 +8,6 @@ main {
   outline: none;
 }
 
+header { display: flex; flex-wrap: wrap; align-items: center; justify-content: space-between; gap: 0.3rem 1rem }
 h1 { font-size: clamp(1.35rem, 3vw, 1.9rem) }
+.skipped { color: transparent; -webkit-text-stroke: 0.8px var(--flame) }

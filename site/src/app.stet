@@ -3,8 +3,10 @@ import ./game
 import ./player
 import ./sound/speaker { Speaker }
 import ./sound/web_audio { WebAudio }
+import ./views/findings { Findings }
 import ./views/review { Review }
 import ./views/round_screens { Playing, Ready }
+import ./views/scoreboard { Scoreboard }
 import ./views/welcome { Welcome }
 
 const config = site.Config { base: "./" }
@@ -13,7 +15,10 @@ with Speaker = WebAudio {}
 
 view Page() {
   <main class="dark">
-    <h1>"The Drummer Who Skipped"</h1>
+    <header>
+      <h1>"The Drummer Who Skip" <span class="skipped">"p"</span> "ed"</h1>
+      if game.phase is not :welcome { <Scoreboard night={game.night}/> }
+    </header>
     if player.has_no_sound {
       <p class="alert danger" role="alert">
         "This browser can't make sound, and the game is played by ear."
@@ -24,6 +29,7 @@ view Page() {
       :ready(level, was_stopped) => <Ready level={level} was_stopped={was_stopped}/>
       :playing(listening) => <Playing listening={listening}/>
       :review(number, outcome) => <Review number={number} outcome={outcome}/>
+      :findings => <Findings/>
     }
   </main>
 }

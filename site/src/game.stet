@@ -13,6 +13,7 @@ pub type Phase =
   | ready(level: Level, was_stopped: Bool)
   | playing(Listening)
   | review(number: Int, outcome: Outcome)
+  | findings
 
 pub var phase = Phase.welcome
 pub var night = Night {}
@@ -27,7 +28,12 @@ fn enter(next: Phase) {
 }
 
 pub fn go_on() {
-  enter(if @night.level() is some(level) { :ready(level, was_stopped: false) } else { :welcome })
+  enter(if @night.level() is some(level) { :ready(level, was_stopped: false) } else { :findings })
+}
+
+pub fn new_night() {
+  @night = Night {}
+  go_on()
 }
 
 pub fn start_round() {

@@ -38,7 +38,7 @@ pub view Review(number: Int, outcome: Outcome) {
     </ul>
     // The second half of a double click on a drum's button may land here.
     <button class="primary" on.click={if event.click_count < 2 { game.go_on() }}>
-      "Next round"
+      if game.night.level() is none { "See the findings" } else { "Next round" }
     </button>
   </Hearth>
   <Loom title="Replay">

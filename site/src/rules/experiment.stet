@@ -1,0 +1,65 @@
+// Whether exposed or buried strokes are easier to miss, by the evidence of the paired rounds.
+import ./night { Level, Night, levels }
+import ./outcome { Outcome }
+import ./round { Exposure }
+
+pub data Tally { caught: u32 = 0, missed: u32 = 0 }
+
+pub fn Tally.total(self) -> Int { Int(@caught) + @missed }
+
+pub data Evidence { exposed: Tally = Tally {}, buried: Tally = Tally {} }
+
+pub fn Evidence.tally(self, exposure: Exposure) -> Tally {
+  if exposure == :exposed { @exposed } else { @buried }
+}
+
+// Lessons don't count, and nor does a round that was answered before its gap could be heard.
+pub fn Evidence.add(edit self, level: Level, outcome: Outcome) {
+  if level.plan is :lesson(_) or not outcome.reached_gap() { return }
+  edit tally = if outcome.round.exposure() == :exposed { @exposed } else { @buried }
+  if outcome.is_caught() { tally.caught += 1 } else { tally.missed += 1 }
+}
+
+pub fn evidence_of(night: Night) -> Evidence {
+  var evidence = Evidence {}
+  for at, outcome in night.outcomes { evidence.add(levels[at], outcome) }
+  evidence
+}
+
+pub type Finding = too_few | tie | easier_to_miss(Exposure)
+
+pub fn Evidence.finding(self) -> Finding {
+  if @exposed.total() == 0 or @buried.total() == 0 { return :too_few }
+  lean = @lean(@buried.missed)
+  if lean == 0 {
+    :tie
+  } else {
+    :easier_to_miss(if lean > 0 { :buried } else { :exposed })
+  }
+}
+
+fn Evidence.misses(self) -> Int { Int(@exposed.missed) + @buried.missed }
+
+// How much higher the buried rounds' rate of misses would be if they had this many of the misses.
+// It's scaled up to a whole number.
+fn Evidence.lean(self, buried_misses: Int) -> Int {
+  buried_misses * @exposed.total() - (@misses() - buried_misses) * @buried.total()
+}
+
+// The chance of a difference at least this large, either way, if the misses fell on rounds at
+// random. This is a permutation test, counted exactly.
+pub fn Evidence.luck(self) -> F64 {
+  (exposed, buried, misses) = (@exposed.total(), @buried.total(), @misses())
+  var chance = 0.0
+  for on_buried in max(0, misses - exposed)..=min(misses, buried) {
+    if @lean(on_buried).abs() < @lean(@buried.missed).abs() { continue }
+    ways = ln_choose(buried, on_buried) + ln_choose(exposed, misses - on_buried)
+    chance += (ways - ln_choose(exposed + buried, misses)).exp()
+  }
+
+  chance
+}
+
+fn ln_choose(n: Int, k: Int) -> F64 {
+  F64(n + 1).ln_gamma() - F64(k + 1).ln_gamma() - F64(n - k + 1).ln_gamma()
+}

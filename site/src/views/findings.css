@@ -1,0 +1,15 @@
+h2 { outline: none }
+h3 { font-size: 1.1rem }
+h3, .hint { grid-column: 1 / -1 }
+
+.comparison {
+  display: grid;
+  grid-template-columns: auto 1fr auto;
+  align-items: center;
+  gap: 0.25rem 0.7rem;
+  font-size: 0.9rem;
+}
+
+.bar { overflow: hidden; border-radius: 1rem; background: var(--edge) }
+.bar div { height: 0.8rem; background: var(--bad) }
+.tally { font-variant-numeric: tabular-nums }

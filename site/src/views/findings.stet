@@ -1,0 +1,59 @@
+// The end of the night, with the score and what the paired rounds found.
+import ../game
+import ../player
+import ../rules/experiment { Evidence, Finding, evidence_of }
+import ../rules/night { levels }
+import ../rules/round { Exposure }
+import ./hearth { Hearth }
+import ./rounds_table { RoundsTable }
+
+const everyone = levels[levels.size - 1].piece
+
+pub view Findings() {
+  live tonight = evidence_of(game.night)
+
+  <Hearth passage={everyone.whole()} on.pick={player.audition(everyone, value)}>
+    <p class="eyebrow">
+      "In {levels.size} rounds, you caught {game.night.caught().with_noun("hole", "holes")} "
+      "and named {game.night.named().with_noun("drum", "drums")}"
+    </p>
+    <h2 tabindex="-1" autofocus>{headline(@tonight.finding())}</h2>
+    <Comparison title="Tonight's pairs" evidence={@tonight}/>
+    <button class="primary" on.click={if event.click_count < 2 { game.new_night() }}>
+      "Play another night"
+    </button>
+  </Hearth>
+  <RoundsTable night={game.night} on.replay={game.review(value)}/>
+}
+
+table headline(finding: Finding) -> Str {
+  :easier_to_miss(:buried)  => "Buried strokes were easier to miss"
+  :easier_to_miss(:exposed) => "Exposed strokes were easier to miss"
+  :tie                      => "Exposed or buried, it was all the same to you"
+  :too_few                  => "Too few holes were heard to compare"
+}
+
+view Comparison(title: Str, evidence: Evidence) {
+  <div class="comparison" role="group" aria-label={title}>
+    <h3>{title}</h3>
+    for exposure in Exposure.all {
+      tally = evidence.tally(exposure)
+      <span>{exposure.title}</span>
+      <div class="bar">
+        <div
+          class={exposure.name}
+          style.width="{100 * Int(tally.missed) / max(tally.total(), 1)}%"
+        ></div>
+      </div>
+      <span class="tally">"{tally.missed} of {tally.total()} missed"</span>
+    }
+    if evidence.finding() is :easier_to_miss(_) {
+      percent = evidence.luck() * 100.0
+      <p class="hint">
+        "Luck alone gives a split this wide "
+        if percent < 1.0 { "under 1%" } else { "{percent.to_fixed(0)}%" }
+        " of the time."
+      </p>
+    }
+  </div>
+}

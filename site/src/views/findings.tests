@@ -1,0 +1,56 @@
+import test_tabs { BrowserTab, css }
+import ../helpers { FakeSpeaker, listen_until, open_page, start_drums }
+import ../rules/drums { Stroke }
+import ../sound/speaker { Speaker }
+
+with test_tabs, Speaker = FakeSpeaker {}
+
+// Plays a night as someone who only notices silences, and only dares a name in the first round.
+fn play_night(tab: BrowserTab) -> List<Stroke> {
+  var gaps = List<Stroke>()
+  tab.set_frame_rate(1)
+  for at, level in levels {
+    piece = level.piece
+    gap = start_drums(tab, piece)
+    if piece.circle.count(drum => gap.beat % drum.count == 0) == 1 {
+      listen_until(piece.time_of(gap.beat) + 495)
+      tab.click("I heard a hole")
+    } else {
+      listen_until(piece.end_ms() + 500)
+      listen_until(piece.end_ms() + 2000)
+    }
+
+    tab.click(if at == 0 { "Name {gap.drum.title}" } else { "I can't tell who" })
+    tab.click(if at < 10 { "Next round" } else { "See the findings" })
+    gaps.push(gap)
+  }
+
+  gaps
+}
+
+test "a whole night ends with its score, its finding and a table of its rounds" {
+  set_time_limit(3m)
+  tab = open_page()
+  tab.click("Play")
+  gaps = play_night(tab)
+  expect tab.texts(css(".scoreboard p")) == ["6 caught · 1 named"]
+  expect [".played", ".caught", ".named"].map(it => tab.count(css(it))) == [11, 6, 1]
+  expect tab.is_visible("In 11 rounds, you caught 6 holes and named 1 drum")
+  expect tab.is_visible("Buried strokes were easier to miss")
+  expect tab.texts(css(".tally")) == ["0 of 4 missed", "4 of 4 missed"]
+  expect tab.attribute(css(".bar .buried"), "style") == "width: 100%;"
+  expect tab.is_visible("Luck alone gives a split this wide 3% of the time.")
+
+  rows = tab.texts(css("tbody tr"))
+  (first, third) = (gaps[0], gaps[2])
+  expect rows.size == 11
+  expect rows[0]
+    == "1 2 · 3 {first.drum.title}, beat {first.beat} Exposed Caught in 0.50 s {first.drum.title}"
+  expect rows[2] == "3 2 · 3 · 7 {third.drum.title}, beat {third.beat} Buried No tap Nobody"
+
+  tab.click("Replay round 3")
+  expect tab.is_visible("The {third.drum.name} skipped beat {third.beat}")
+  tab.click("See the findings")
+  tab.click("Play another night")
+  expect tab.is_visible("Round 1 of 11 · Warm-up") and tab.is_visible("0 caught · 0 named")
+}

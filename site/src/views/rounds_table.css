@@ -1,0 +1,4 @@
+button { min-width: 3.6rem; min-height: 2rem; padding-block: 0 }
+.skipper { color: var(--drum) }
+.marked { display: inline-flex; align-items: center; gap: 0.4rem; color: var(--soft-ink) }
+.won { color: var(--good) }

@@ -1,10 +1,10 @@
 main {
   display: grid;
   grid-template-columns: minmax(0, 1fr);
-  gap: 1rem;
+  gap: 0.75rem;
   max-width: 76rem;
   margin-inline: auto;
-  padding: 1rem clamp(0.6rem, 2.5vw, 1.5rem) 2rem;
+  padding: 0.75rem clamp(0.6rem, 2.5vw, 1.5rem);
   outline: none;
 }
 

@@ -12,7 +12,7 @@ pub data Level { title: Text, intro: Text, piece: Piece, plan: Plan }
 pub const levels: List<Level> = [
   Level {
     title: "Two against three",
-    intro: "The oldest cross-rhythm there is. Learn its shape, and wait for it to stumble.",
+    intro: "The simplest cross-rhythm there is. Learn its shape, and wait for it to stumble.",
     piece: Piece { circle: [:bass, :conga], beats: 42, beat_ms: 320 },
     plan: :lesson(:exposed),
   },
@@ -29,11 +29,12 @@ pub const levels: List<Level> = [
     plan: :lesson(:buried),
   },
 ]
-  + pair("The trio", "Three voices that you know, a little quicker.", Piece {
-    circle: [:bass, :conga, :block],
-    beats: 66,
-    beat_ms: 280,
-  })
+  + pair(
+    "The trio",
+    "Now for the experiment. Each circle plays twice, in either order: once with its hole exposed, "
+      + "and once with it buried under other drums. Which will you miss?",
+    Piece { circle: [:bass, :conga, :block], beats: 66, beat_ms: 280 },
+  )
   + pair("Odd company", "The bass has gone for firewood, and there's no floor to stand on.", Piece {
     circle: [:conga, :block, :bell],
     beats: 75,

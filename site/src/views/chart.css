@@ -1,4 +1,4 @@
-.chart { --lane: 2.3rem; --margin: 1.4rem; display: flex; gap: 0.5rem }
+.chart { --lane: 2.2rem; --margin: 1.4rem; display: flex; gap: 0.5rem }
 
 .labels { flex: none; padding-block: var(--margin) }
 
@@ -75,3 +75,8 @@
 }
 
 .playhead { position: absolute; inset-block: var(--margin); width: 2px; translate: -50%; background: var(--ink) }
+
+/* The fade shows that there's more to scroll to. */
+.spread #chart-window:not(:focus-visible) {
+  mask-image: linear-gradient(to right, transparent, #000 0.9rem calc(100% - 0.6rem), transparent);
+}

@@ -26,7 +26,10 @@ pub view Chart(
     restart on now_ms, center
 
     await next_draw()
-    scroll_lanes(passage.piece, center, now_ms)
+    loop {
+      scroll_lanes(passage.piece, center, now_ms)
+      await Window.wait_for(["resize"])
+    }
   }
 
   <div class="chart" class.spread={is_spread} style.--beats={passage.piece.beats + 1}>

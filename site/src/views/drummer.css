@@ -4,9 +4,9 @@
 .drum-bell { --skin: #c58a5a; --hair: #63342a; --blink: 7.1s }
 .drum-cymbal { --skin: #f1c6a4; --hair: #cf6134; --blink: 5.9s }
 
-/* WebKit applies no CSS filter to a part of an SVG, so each color is mixed with the dark. */
+/* As the fire dies, each color fades into a silhouette, and only the shirts' trim glows on. */
 .lit * {
-  --shaded: color-mix(in srgb, var(--paint) calc(6% + 94% * var(--firelight)), #060410);
+  --shaded: color-mix(in srgb, var(--paint) calc(100% * var(--firelight)), var(--unlit, #0b0820));
   fill: var(--shaded);
   transition: fill 0.6s, stroke 0.6s;
 }
@@ -29,13 +29,15 @@
 .wood { --paint: #753a20 }
 .pale-wood { --paint: #c98446 }
 .hide, .rope, .trim { --paint: #f6e3bd }
+.trim { --unlit: var(--drum) }
 .brass { --paint: #edbe52 }
 .groove { --paint: #b3832b; --line: 1.5 }
 .stand { --paint: #a79bb0; --line: 4 }
 
 .ripple { fill: none; stroke: var(--drum); stroke-width: 3 }
 
-.beads { fill: var(--drum); fill-opacity: 0.3; opacity: var(--firelight); transition: opacity 0.6s }
+.beads, .eyes { opacity: var(--firelight); transition: opacity 0.6s }
+.beads { fill: var(--drum); fill-opacity: 0.3 }
 .counted { fill-opacity: 1 }
 
 text { text-anchor: middle; font-family: var(--font-heading) }
@@ -51,4 +53,8 @@ text { text-anchor: middle; font-family: var(--font-heading) }
 @keyframes blink {
   0%, 96%, 100% { scale: 1 1 }
   98% { scale: 1 0.1 }
+}
+
+@media (max-width: 40rem) {
+  .name { font-size: 24px }
 }

@@ -11,5 +11,6 @@ h3, .hint { grid-column: 1 / -1 }
 }
 
 .bar { overflow: hidden; border-radius: 1rem; background: var(--edge) }
+.has-rounds { background: color-mix(in srgb, var(--good) 35%, transparent) }
 .bar div { height: 0.8rem; background: var(--bad) }
 .tally { font-variant-numeric: tabular-nums }

@@ -19,11 +19,19 @@ pub view Findings() {
     </p>
     <h2 tabindex="-1" autofocus>{headline(@tonight.finding())}</h2>
     <Comparison title="Tonight's pairs" evidence={@tonight}/>
+    if game.night.outcomes.any(outcome => not outcome.reached_gap()) {
+      <p class="hint">"A round that you answered before its hole isn't counted here."</p>
+    }
     <button class="primary" on.click={if event.click_count < 2 { game.new_night() }}>
       "Play another night"
     </button>
   </Hearth>
-  <RoundsTable night={game.night} on.replay={game.review(value)}/>
+  <RoundsTable night={game.night} on.replay={replay(value)}/>
+}
+
+fn replay(number: Int) {
+  game.review(number)
+  Window.scroll("html", 0, 0)
 }
 
 table headline(finding: Finding) -> Str {
@@ -39,7 +47,7 @@ view Comparison(title: Str, evidence: Evidence) {
     for exposure in Exposure.all {
       tally = evidence.tally(exposure)
       <span>{exposure.title}</span>
-      <div class="bar">
+      <div class="bar" class.has-rounds={tally.total() > 0}>
         <div
           class={exposure.name}
           style.width="{100 * Int(tally.missed) / max(tally.total(), 1)}%"

@@ -21,7 +21,7 @@
   line-height: 1.45;
 }
 
-.panel :global(h2) { font-size: clamp(1.5rem, 2.6vw, 2rem); line-height: 1.1 }
+.panel :global(h2) { font-size: clamp(1.45rem, 2.3vw, 1.8rem); line-height: 1.1 }
 .panel :global(.primary) { min-height: 3rem; font-size: 1.05rem }
 .panel :global(.hint) { color: var(--soft-ink); font-size: 0.9rem }
 .panel :global(.eyebrow) { color: var(--flame); font-size: 0.85rem; font-weight: 700 }

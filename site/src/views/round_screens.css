@@ -38,6 +38,7 @@
   flex-direction: column;
   gap: 0;
   min-height: 4rem;
+  font-size: 0.875rem;
   padding: 0;
   border: 1px solid color-mix(in srgb, var(--drum) 55%, transparent);
   background: color-mix(in srgb, var(--drum) 14%, transparent);

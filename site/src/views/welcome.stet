@@ -13,11 +13,12 @@ const jam = Piece { circle: Drum.all, beats: 210, beat_ms: 240 }.whole()
 
 pub view Welcome() {
   <Hearth passage={jam} on.pick={player.audition(jam.piece, value)}>
-    <h2>"Five drummers. Five primes. One missing stroke."</h2>
+    <h2>"Five drummers, five primes," <br/> "one missing stroke."</h2>
     <p>
       "Each keeps their own count: every second beat, every third, every fifth. When the fire burns low, one of them leaves a stroke out."
     </p>
     <p><strong>"Tap when you hear the hole, and say who left it."</strong></p>
+    <p class="hint">"Eleven short rounds. Turn your sound on."</p>
     <button class="primary" on.click={game.go_on()}>"Play"</button>
     <button on.click={if player.is_playing { player.stop() } else { player.play(jam) }}>
       <Icon name={if player.is_playing { icons.square } else { icons.play }}/>

@@ -1,5 +1,6 @@
 import site
 import ./game
+import ./keys
 import ./player
 import ./sound/speaker { Speaker }
 import ./sound/web_audio { WebAudio }
@@ -14,7 +15,7 @@ const config = site.Config { base: "./" }
 with Speaker = WebAudio {}
 
 view Page() {
-  <main class="dark">
+  <main class="dark" on.keydown={keys.press(event)}>
     <header>
       <h1>"The Drummer Who Skip" <span class="skipped">"p"</span> "ed"</h1>
       if game.phase is not :welcome { <Scoreboard night={game.night}/> }

@@ -1,0 +1,47 @@
+import test_tabs { css }
+import ./helpers { FakeSpeaker, heard, listen, listen_until, open_page, start_drums }
+import ./rules/night { levels }
+import ./sound/speaker { Speaker }
+
+with test_tabs, Speaker = FakeSpeaker {}
+
+const duo = levels[0].piece
+
+test "a round is won from the keyboard, though Space is held, and pressed again too late" {
+  tab = open_page()
+  tab.click("Play")
+  gap = start_drums(tab, duo)
+  listen_until(duo.time_of(gap.beat) + 295)
+  tab.key_down("space")
+  listen(2s)
+  tab.key_repeat("space")
+  tab.key_up("space")
+  tab.press("{gap.drum.count}")
+  tab.press("space")
+  expect tab.is_visible("You caught it, in 0.30 s.") and tab.is_visible("1 caught · 1 named")
+}
+
+test "a number names nobody before a tap, or from outside the circle, and never answers twice" {
+  tab = open_page()
+  tab.click("Play")
+  _ = start_drums(tab, duo)
+  listen(6s)
+  tab.press("2")
+  tab.press("space")
+  tab.press("7")
+  expect tab.is_visible("Who skipped?")
+  tab.press("2")
+  tab.press("3")
+  expect tab.count(css(".played")) == 1
+}
+
+test "a number tries a drum, Enter starts the round, and Escape stops it" {
+  tab = open_page()
+  tab.click("Play")
+  tab.press("3")
+  expect heard(:conga, duo.beat_ms) == [3]
+  tab.press("enter")
+  expect tab.is_visible("Learn the weave")
+  tab.press("escape")
+  expect tab.is_focused("Start the drums")
+}

@@ -45,3 +45,14 @@ test "a number tries a drum, Enter starts the round, and Escape stops it" {
   tab.press("escape")
   expect tab.is_focused("Start the drums")
 }
+
+test "Space on a drum's button names it, and leaves the tap where it was" {
+  tab = open_page()
+  tab.click("Play")
+  gap = start_drums(tab, duo)
+  listen_until(duo.time_of(gap.beat) + 295)
+  tab.press("enter")
+  listen(3s)
+  tab.press_in("Name Bass", "space")
+  expect tab.is_visible("You caught it, in 0.30 s.")
+}

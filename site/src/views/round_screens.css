@@ -32,6 +32,7 @@
   to { box-shadow: 0 0 0 1rem transparent }
 }
 
+.answers { display: grid; gap: 0.4rem }
 .drums { display: grid; grid-auto-columns: minmax(0, 1fr); grid-auto-flow: column; gap: 0.4rem }
 
 .drums button {

@@ -46,17 +46,7 @@ pub view Playing(listening: Listening) {
     (heading, hint) = prompt(listening)
     <div class="prompt" role="status"><h2>{heading}</h2><p class="hint">{hint}</p></div>
     <TapPad listening={listening}/>
-    <DrumButtons
-      circle={listening.piece.circle}
-      verb="Name"
-      is_disabled={not listening.can_answer()}
-      on.pick={game.answer(value)}
-    />
-    if listening.can_answer() {
-      <button class="quiet" on.click={game.answer(none)}>"I can't tell who"</button>
-    } else {
-      <button class="quiet" on.click={game.stop_round()}>"Stop this round"</button>
-    }
+    <Answers listening={listening}/>
   </Hearth>
   <OpeningChart piece={listening.piece} now_ms={listening.now_ms} tap_ms={listening.tap_ms}/>
 }
@@ -95,6 +85,23 @@ view TapPad(listening: Listening) {
       <small>"Wait for the dark"</small>
     }
   </button>
+}
+
+// Someone who has tabbed to one of these means Space to press it, and not to move their tap.
+view Answers(listening: Listening) {
+  <div class="answers" on.keydown={if event.key == " " { event.stop_propagation() }}>
+    <DrumButtons
+      circle={listening.piece.circle}
+      verb="Name"
+      is_disabled={not listening.can_answer()}
+      on.pick={game.answer(value)}
+    />
+    if listening.can_answer() {
+      <button class="quiet" on.click={game.answer(none)}>"I can't tell who"</button>
+    } else {
+      <button class="quiet" on.click={game.stop_round()}>"Stop this round"</button>
+    }
+  </div>
 }
 
 view DrumButtons(circle: [Drum], verb: Str, is_disabled: Bool = false, on.pick: Drum) {

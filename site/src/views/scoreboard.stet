@@ -1,5 +1,6 @@
 // The night's progress. Each round is a bead, with one half for the tap and one for the name.
 import ../rules/night { Night, levels }
+import ../rules/outcome { Outcome }
 
 pub view Scoreboard(night: Night) {
   <div class="scoreboard">
@@ -9,7 +10,7 @@ pub view Scoreboard(night: Night) {
       aria-label="{night.outcomes.size} of {levels.size} rounds played"
     >
       for at in 0..levels.size {
-        outcome = night.outcomes.get(at)
+        outcome: read Outcome? = night.outcomes.get(at)
         <span
           class.next={at == night.outcomes.size}
           class.played={outcome is not none}

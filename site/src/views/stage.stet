@@ -28,6 +28,7 @@ pub view Stage(passage: Passage, now_ms: Int?, is_dark: Bool, on.pick: Drum) {
       seat = passage.piece.seat(drum)
       <g
         transform="translate({seat * 385.0} {272.0 + 95.0 * seat * seat}) scale({1.02 + 0.2 * seat * seat})"
+        role="presentation"
         on.click={on.pick(drum)}
       >
         <Drummer

@@ -10,4 +10,5 @@ main {
 
 header { display: flex; flex-wrap: wrap; align-items: center; justify-content: space-between; gap: 0.3rem 1rem }
 h1 { font-size: clamp(1.35rem, 3vw, 1.9rem) }
+h1 button { display: inline; min-height: 0; padding: 0; background: none; font: inherit }
 .skipped { color: transparent; -webkit-text-stroke: 0.8px var(--flame) }

@@ -2,6 +2,7 @@ import site
 import ./game
 import ./keys
 import ./player
+import ./saved
 import ./sound/speaker { Speaker }
 import ./sound/web_audio { WebAudio }
 import ./views/findings { Findings }
@@ -17,8 +18,12 @@ with Speaker = WebAudio {}
 view Page() {
   <main class="dark" on.keydown={keys.press(event)}>
     <header>
-      <h1>"The Drummer Who Skip" <span class="skipped">"p"</span> "ed"</h1>
-      if game.phase is not :welcome { <Scoreboard night={game.night}/> }
+      <h1>
+        <button class="plain" on.click={game.go_home()}>
+          "The Drummer Who Skip" <span class="skipped">"p"</span> "ed"
+        </button>
+      </h1>
+      if game.phase is not :welcome { <Scoreboard night={saved.night}/> }
     </header>
     if player.has_no_sound {
       <p class="alert danger" role="alert">

@@ -3,9 +3,10 @@ import random
 import ./player
 import ./rules/drums { Drum }
 import ./rules/listening { Listening }
-import ./rules/night { Level, Night }
+import ./rules/night { Level }
 import ./rules/outcome { Outcome, judge }
 import ./rules/round { Round }
+import ./saved
 import ./sound/speaker { Speaker }
 
 pub type Phase =
@@ -16,7 +17,6 @@ pub type Phase =
   | findings
 
 pub var phase = Phase.welcome
-pub var night = Night {}
 
 // The round that's being played. No view can read this, and only `answer` lets it out.
 var secret: Round? = none
@@ -27,19 +27,23 @@ fn enter(next: Phase) {
   @phase = next
 }
 
+pub fn go_home() { enter(:welcome) }
+
 pub fn go_on() {
-  enter(if @night.level() is some(level) { :ready(level, was_stopped: false) } else { :findings })
+  enter(
+    if saved.night.level() is some(level) { :ready(level, was_stopped: false) } else { :findings }
+  )
 }
 
 pub fn new_night() {
-  @night = Night {}
+  saved.forget_night()
   go_on()
 }
 
 pub fn start_round() {
   if @phase is not :ready(_, _) { return }
   var rng = random.new(Random.below(1 << 48))
-  round = @night.deal(edit rng) else panic("every level can be dealt")
+  round = saved.night.deal(edit rng) else panic("every level can be dealt")
   player.play(round.piece.whole(gap: round.gap))
   @phase = :playing(Listening(round.piece, player.now_ms else return))
   @secret = round
@@ -47,7 +51,7 @@ pub fn start_round() {
 
 // The round is thrown away, since its gap may have been heard.
 pub fn stop_round() {
-  if @phase is :playing(_) and @night.level() is some(level) {
+  if @phase is :playing(_) and saved.night.level() is some(level) {
     enter(:ready(level, was_stopped: true))
   }
 }
@@ -62,12 +66,12 @@ pub fn answer(named: Drum?) {
   :playing(listening) = @phase else return
   if not listening.can_answer() { return }
   outcome = judge(@secret else return, listening, named)
-  @night.outcomes.push(outcome)
-  review(@night.outcomes.size)
+  saved.record(outcome)
+  review(saved.night.outcomes.size)
 }
 
 pub fn review(number: Int) {
-  outcome = @night.outcomes.get(number - 1) else return
+  outcome = saved.night.outcomes.get(number - 1) else return
   enter(:review(number, outcome))
   player.play(outcome.round.close_up())
 }

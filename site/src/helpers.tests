@@ -1,7 +1,11 @@
 // What the page tests share. They learn what happened as a listener does, from the speaker.
+import json
+import random
 import test_tabs { BrowserTab, css, open_tab, wait }
 import ./rules/cues { Cue, Sound }
 import ./rules/drums { Drum, Stroke }
+import ./rules/night { Night }
+import ./rules/outcome { Outcome }
 import ./rules/weave { Piece }
 import ./sound/speaker { Speaker }
 
@@ -28,6 +32,21 @@ pub fn heard(drum: Drum, beat_ms: Int) -> List<Int> {
 
 pub fn open_page() -> BrowserTab {
   tab = open_tab("/")
+  tab.set_frame_rate(10)
+  tab
+}
+
+// Opens a tab in which this many rounds have been played, and every hole missed.
+pub fn open_after(rounds: Int) -> BrowserTab {
+  var rng = random.new(1), played = Night {}
+  for _ in 0..rounds {
+    round = played.deal(edit rng) else panic("the night is over")
+    played.outcomes.push(Outcome { round, tap_ms: none, named: none, answered_ms: 60_000 })
+  }
+
+  tab = open_page()
+  tab.store(:session, "night", json.encode(played))
+  tab.reload()
   tab.set_frame_rate(10)
   tab
 }

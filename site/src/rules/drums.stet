@@ -1,4 +1,5 @@
 // The five drummers, and the count that each one keeps.
+import json { Json }
 
 pub table Drum | count: Int | title: Str {
   bass         | 2          | "Bass"
@@ -7,6 +8,8 @@ pub table Drum | count: Int | title: Str {
   bell         | 7          | "Bell"
   cymbal       | 11         | "Cymbal"
 }
+
+pub Drum is Json
 
 // Every count is a prime, and no two drummers share one.
 claim every drum: Drum {
@@ -18,3 +21,4 @@ claim every one: Drum {
 }
 
 pub data Stroke { drum: Drum, beat: Int }
+pub Stroke is Json

@@ -1,13 +1,16 @@
 // Whether exposed or buried strokes are easier to miss, by the evidence of the paired rounds.
+import json { Json }
 import ./night { Level, Night, levels }
 import ./outcome { Outcome }
 import ./round { Exposure }
 
 pub data Tally { caught: u32 = 0, missed: u32 = 0 }
+pub Tally is Json
 
 pub fn Tally.total(self) -> Int { Int(@caught) + @missed }
 
 pub data Evidence { exposed: Tally = Tally {}, buried: Tally = Tally {} }
+pub Evidence is Json
 
 pub fn Evidence.tally(self, exposure: Exposure) -> Tally {
   if exposure == :exposed { @exposed } else { @buried }

@@ -1,5 +1,6 @@
 // A night is eleven rounds. Three teach the game, and then come four pairs. The two rounds of a
 // pair play the same piece, with one exposed gap and one buried, in an order that a coin decides.
+import json { Json }
 import random { Rng }
 import ./outcome { Outcome }
 import ./round { Exposure, Round, choices }
@@ -63,7 +64,8 @@ fn pair(title: Str, intro: Str, piece: Piece) -> List<Level> {
   ]
 }
 
-pub data Night { outcomes: List<Outcome> = [] }
+pub data Night { outcomes: List<Outcome> = [] } where outcomes.size <= levels.size
+pub Night is Json
 
 // The level to play next, or none if the night is over.
 pub fn Night.level(self) -> Level? { levels.get(@outcomes.size) }

@@ -1,9 +1,11 @@
 // An answered round, and how it's judged.
+import json { Json }
 import ./drums { Drum }
 import ./listening { Listening }
 import ./round { Round, catch_ms }
 
 pub data Outcome { round: Round, tap_ms: Int?, named: Drum?, answered_ms: Int }
+pub Outcome is Json
 
 // Each time is the distance between the tap and the gap.
 pub type Timing = caught(ms: Int) | early(ms: Int) | late(ms: Int) | no_tap

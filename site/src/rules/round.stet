@@ -1,4 +1,5 @@
 // A round is a piece with one stroke left out. These are the rules for which stroke that may be.
+import json { Json }
 import ./drums { Drum, Stroke }
 import ./weave { Passage, Piece }
 
@@ -31,6 +32,8 @@ fn exposure_of(piece: Piece, stroke: Stroke) -> Exposure {
 
 pub type Round { pub readonly piece: Piece, pub readonly gap: Stroke }
   claim may_skip(@piece, @gap)
+
+pub Round is Json
 
 pub fn Round.exposure(self) -> Exposure { exposure_of(@piece, @gap) }
 

@@ -1,8 +1,10 @@
 // Who strikes on which beat. The sound and the beat chart both come from `Passage.part`.
+import json { Json }
 import ./drums { Drum, Stroke }
 
 // Beats are counted from 1, and beat n sounds at n * beat_ms on the piece's clock.
 pub data Piece { circle: List<Drum>, beats: Int, beat_ms: Int } where beats >= 1 and beat_ms >= 1
+pub Piece is Json
 
 pub fn Piece.time_of(self, beat: Int) -> Int { beat * @beat_ms }
 

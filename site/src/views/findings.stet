@@ -4,29 +4,33 @@ import ../player
 import ../rules/experiment { Evidence, Finding, evidence_of }
 import ../rules/night { levels }
 import ../rules/round { Exposure }
+import ../saved
 import ./hearth { Hearth }
 import ./rounds_table { RoundsTable }
 
 const everyone = levels[levels.size - 1].piece
 
 pub view Findings() {
-  live tonight = evidence_of(game.night)
+  live tonight = evidence_of(saved.night)
 
   <Hearth passage={everyone.whole()} on.pick={player.audition(everyone, value)}>
     <p class="eyebrow">
-      "In {levels.size} rounds, you caught {game.night.caught().with_noun("hole", "holes")} "
-      "and named {game.night.named().with_noun("drum", "drums")}"
+      "In {levels.size} rounds, you caught {saved.night.caught().with_noun("hole", "holes")} "
+      "and named {saved.night.named().with_noun("drum", "drums")}"
     </p>
     <h2 tabindex="-1" autofocus>{headline(@tonight.finding())}</h2>
     <Comparison title="Tonight's pairs" evidence={@tonight}/>
-    if game.night.outcomes.any(outcome => not outcome.reached_gap()) {
+    if saved.night.outcomes.any(outcome => not outcome.reached_gap()) {
       <p class="hint">"A round that you answered before its hole isn't counted here."</p>
+    }
+    if saved.evidence != @tonight {
+      <Comparison title="All your nights" evidence={saved.evidence}/>
     }
     <button class="primary" on.click={if event.click_count < 2 { game.new_night() }}>
       "Play another night"
     </button>
   </Hearth>
-  <RoundsTable night={game.night} on.replay={replay(value)}/>
+  <RoundsTable night={saved.night} on.replay={replay(value)}/>
 }
 
 fn replay(number: Int) {

@@ -5,6 +5,7 @@ import ../player
 import ../rules/outcome { Outcome }
 import ../rules/verdict
 import ../rules/weave { Passage }
+import ../saved
 import ./chart { Chart }
 import ./hearth { Hearth }
 import ./loom { Loom }
@@ -38,7 +39,7 @@ pub view Review(number: Int, outcome: Outcome) {
     </ul>
     // The second half of a double click on a drum's button may land here.
     <button class="primary" on.click={if event.click_count < 2 { game.go_on() }}>
-      if game.night.level() is none { "See the findings" } else { "Next round" }
+      if saved.night.level() is none { "See the findings" } else { "Next round" }
     </button>
   </Hearth>
   <Loom title="Replay">

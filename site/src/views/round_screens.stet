@@ -11,11 +11,12 @@ import ./chart { Chart }
 import ./hearth { Hearth }
 import ./loom { Loom }
 import ./marks { Darkness, TapMark }
+import ../saved
 
 pub view Ready(level: Level, was_stopped: Bool) {
   <Hearth passage={level.piece.whole()} on.pick={player.audition(level.piece, value)}>
     <p class="eyebrow">
-      "Round {game.night.outcomes.size + 1} of {levels.size} · "
+      "Round {saved.night.outcomes.size + 1} of {levels.size} · "
       if level.plan is :lesson(_) { "Warm-up" } else { "Exposed or buried?" }
     </p>
     <h2>{level.title}</h2>

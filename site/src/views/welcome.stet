@@ -4,6 +4,7 @@ import ../game
 import ../player
 import ../rules/drums { Drum }
 import ../rules/weave { Piece }
+import ../saved
 import ./chart { Chart }
 import ./hearth { Hearth }
 import ./loom { Loom }
@@ -19,7 +20,14 @@ pub view Welcome() {
     </p>
     <p><strong>"Tap when you hear the hole, and say who left it."</strong></p>
     <p class="hint">"Eleven short rounds. Turn your sound on."</p>
-    <button class="primary" on.click={game.go_on()}>"Play"</button>
+    if saved.night.outcomes.is_empty() {
+      <button class="primary" on.click={game.go_on()}>"Play"</button>
+    } else {
+      <div class="resume">
+        <button class="primary" on.click={game.go_on()}>"Carry on"</button>
+        <button on.click={game.new_night()}>"Start over"</button>
+      </div>
+    }
     <button on.click={if player.is_playing { player.stop() } else { player.play(jam) }}>
       <Icon name={if player.is_playing { icons.square } else { icons.play }}/>
       if player.is_playing { "Stop" } else { "Hear the circle" }

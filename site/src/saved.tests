@@ -1,0 +1,65 @@
+import test_tabs { BrowserTab, css }
+import ./helpers { FakeSpeaker, listen_until, open_after, open_page, start_drums }
+import ./rules/night { levels }
+import ./sound/speaker { Speaker }
+
+with test_tabs, Speaker = FakeSpeaker {}
+
+fn win_round(tab: BrowserTab, number: Int) {
+  piece = levels[number - 1].piece
+  gap = start_drums(tab, piece)
+  listen_until(piece.time_of(gap.beat) + 300)
+  tab.click("I heard a hole")
+  tab.click("Name {gap.drum.title}")
+}
+
+test "a reload keeps the rounds that were answered" {
+  tab = open_page()
+  tab.click("Play")
+  win_round(tab, 1)
+  tab.reload()
+  tab.click("Carry on")
+  expect tab.is_visible("Round 2 of 11 · Warm-up") and tab.is_visible("1 caught · 1 named")
+}
+
+test "the title leads back to the first screen, where a night can be started over" {
+  tab = open_after(5)
+  tab.click("Carry on")
+  tab.click(css("h1 button"))
+  tab.click("Start over")
+  expect tab.is_visible("Round 1 of 11 · Warm-up")
+}
+
+test "the evidence of earlier nights is added to, and shown beside tonight's" {
+  tab = open_after(10)
+  earlier = `{"exposed":{"caught":9,"missed":4},"buried":{"caught":2,"missed":10}}`
+  tab.store(:local, "evidence", earlier)
+  tab.click("Carry on")
+  win_round(tab, 11)
+  was_exposed = tab.is_visible("Round 11 · Exposed stroke")
+  tab.click("See the findings")
+  expected: List<Text> = if was_exposed {
+    ["3 of 4 missed", "4 of 4 missed", "4 of 14 missed", "10 of 12 missed"]
+  } else {
+    ["4 of 4 missed", "3 of 4 missed", "4 of 13 missed", "10 of 13 missed"]
+  }
+
+  expect tab.texts(css(".tally")) == expected
+}
+
+test "a saved night that breaks the rules is ignored" {
+  tab = open_after(1)
+  text = tab.stored(:session, "night") else panic("nothing was saved")
+  tab.store(:session, "night", text.replace(`"beat":`, `"beat":-`))
+  tab.reload()
+  expect tab.is_visible("Play")
+}
+
+test "the night goes on when nothing can be saved" {
+  tab = open_page()
+  tab.set_storage_full(true)
+  tab.click("Play")
+  win_round(tab, 1)
+  tab.click("Next round")
+  expect tab.is_visible("Round 2 of 11 · Warm-up")
+}

@@ -14,3 +14,8 @@ test "a reload in the middle of a round drops just that round" {
   tab.click("Carry on")
   expect tab.is_visible("Round 2 of 11 · Warm-up")
 }
+
+test "the page survives being pressed at random" {
+  set_time_limit(2m)
+  open_after(each(0, 11)).run_random_steps(40)
+}

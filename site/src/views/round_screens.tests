@@ -1,0 +1,86 @@
+import test_tabs { BrowserTab, css }
+import ../helpers { FakeSpeaker, listen, listen_until, open_after, start_drums }
+import ../rules/drums { Stroke }
+import ../sound/speaker { Speaker }
+
+with test_tabs, Speaker = FakeSpeaker {}
+
+// The page's words, and each part of the drawing that a gap changes once it has been told.
+fn picture(tab: BrowserTab, piece: Piece) -> List<Text> {
+  var seen: List<Text> = [tab.screen()]
+  for part in ["main *", ".counted", ".sounding"] { seen.push("{tab.count(css(part))}") }
+  for drum in piece.circle {
+    for (part, name) in [
+      (".ripple", "opacity"),
+      (".mouth", "d"),
+      (".lit > :last-child .sleeve", "d"),
+      (".lit > :nth-last-child(2) .sleeve", "d"),
+      (".eyes circle:last-child", "cx"),
+    ] {
+      seen.push(
+        tab.attribute(css(".drummer.drum-{drum.name} {part}"), name) else panic("no {name}")
+      )
+    }
+  }
+
+  seen
+}
+
+test "the picture stands still while the gap goes by, and changes with the answer" {
+  set_time_limit(2m)
+  played = each(0, 2, 10)
+  (tab, piece) = (open_after(played), levels[played].piece)
+  tab.click(if played == 0 { "Play" } else { "Carry on" })
+  gap = start_drums(tab, piece)
+  listen_until(dusk_ms(piece) + 150)
+  at_dusk = picture(tab, piece)
+  listen_until(piece.time_of(gap.beat) - 200)
+  for _ in 0..8 {
+    listen(100ms)
+    expect picture(tab, piece) == at_dusk
+  }
+
+  tab.click("I heard a hole")
+  expect tab.count(css(".gap, .bubble, .window")) == 0
+  tab.click("I can't tell who")
+  expect tab.count(css(".gap, .bubble, .window")) == 3
+  expect tab.count(css(".drum-{gap.drum.name} .bubble")) == 1
+}
+
+test "rounds with different gaps look the same, whether the tap was right or wrong" {
+  set_time_limit(3m)
+  (tab, piece) = (open_after(0), levels[0].piece)
+  tab.click("Play")
+  var gaps = List<Stroke>(), films = List<List<Text>>()
+  for _ in 0..5 {
+    gaps.push(start_drums(tab, piece))
+    var film = picture(tab, piece)
+    listen_until(piece.time_of(gaps[0].beat) + 160)
+    tab.click("I heard a hole")
+    film += picture(tab, piece)
+    listen_until(piece.end_ms() + 1000)
+    films.push(film + picture(tab, piece))
+    tab.press("escape")
+  }
+
+  expect gaps.any(gap => gap.drum != gaps[0].drum)
+  expect gaps.any(gap => gap.beat > gaps[0].beat or gap.beat < gaps[0].beat - 6)
+  for film in films { expect film == films[0] }
+}
+
+test "a round of five drums fits a phone, and the pad stays where it is" {
+  set_time_limit(2m)
+  (tab, piece) = (open_after(10), levels[10].piece)
+  tab.resize(340, 700)
+  expect not tab.overflows_horizontally(css("html"))
+  tab.click("Carry on")
+  _ = start_drums(tab, piece)
+  pad = tab.bounding_box(css(".pad"))
+  listen_until(dusk_ms(piece) + 200)
+  tab.tap("I heard a hole")
+  expect tab.bounding_box(css(".pad")) == pad
+  for button in ["Name Cymbal", "See the findings", "Play another night"] {
+    expect not tab.overflows_horizontally(css("html, .panel"))
+    tab.click(button)
+  }
+}

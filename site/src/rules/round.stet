@@ -23,7 +23,7 @@ fn may_skip(piece: Piece, stroke: Stroke) -> Bool {
   piece.circle.has(stroke.drum)
     and stroke.beat % stroke.drum.count == 0
     and stroke.beat > opening(piece) + 2  // The listener gets two beats to settle.
-    and piece.time_of(stroke.beat) + catch_ms <= piece.end_ms()
+    and stroke.beat <= piece.beats - catch_ms.ceil_div(piece.beat_ms)
 }
 
 fn exposure_of(piece: Piece, stroke: Stroke) -> Exposure {

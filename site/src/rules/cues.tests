@@ -1,4 +1,3 @@
-import ./drums { Stroke }
 import ./weave { Piece }
 
 const duo = Piece { circle: [:bass, :conga], beats: 6, beat_ms: 100 }

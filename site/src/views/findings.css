@@ -4,7 +4,7 @@ h3, .hint { grid-column: 1 / -1 }
 
 .comparison {
   display: grid;
-  grid-template-columns: auto 1fr auto;
+  grid-template-columns: auto 1fr minmax(6.5rem, auto);
   align-items: center;
   gap: 0.25rem 0.7rem;
   font-size: 0.9rem;

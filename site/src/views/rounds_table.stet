@@ -39,22 +39,26 @@ pub view RoundsTable(night: Night, on.replay: Int) {
   ]
   live table = data_table.table(@lines, line => "{line.number}", @columns, default_sort: "number")
 
-  <data_table.Table table={@table} label="Tonight's rounds" class="rounds">
-    view cell(line, field) {
-      outcome = night.outcomes.get(line.number - 1) else return
-      match field {
-        "number" => {
-          <button aria-label="Replay round {line.number}" on.click={on.replay(line.number)}>
-            <Icon name={icons.play}/>"{line.number}"
-          </button>
+  <section>
+    <data_table.Table table={@table} label="Tonight's rounds">
+      view cell(line, field) {
+        outcome = night.outcomes.get(line.number - 1) else return
+        match field {
+          "number" => {
+            <button aria-label="Replay round {line.number}" on.click={on.replay(line.number)}>
+              <Icon name={icons.play}/>"{line.number}"
+            </button>
+          }
+          "skipped" => <span class="skipper drum-{outcome.round.gap.drum.name}">
+            {line.skipped}
+          </span>
+          "tap" => <Marked is_won={outcome.is_caught()} text={line.tap}/>
+          "name" => <Marked is_won={outcome.is_named()} text={line.name}/>
+          else => "{@table.cell_text(line, field)}"
         }
-        "skipped" => <span class="skipper drum-{outcome.round.gap.drum.name}">{line.skipped}</span>
-        "tap" => <Marked is_won={outcome.is_caught()} text={line.tap}/>
-        "name" => <Marked is_won={outcome.is_named()} text={line.name}/>
-        else => "{@table.cell_text(line, field)}"
       }
-    }
-  </data_table.Table>
+    </data_table.Table>
+  </section>
 }
 
 view Marked(is_won: Bool, text: Str) {

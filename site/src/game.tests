@@ -84,3 +84,23 @@ test "a browser with no sound is told so, and starts no round" {
   tab.click("Start the drums")
   expect tab.has_text(css(".alert"), "can't make sound") and tab.is_visible("Start the drums")
 }
+
+test "a double click starts the drums, and doesn't stop them again" {
+  tab = open_page()
+  tab.click("Play")
+
+  // The bottom of this button is where "Stop this round" will appear.
+  box = tab.bounding_box("Start the drums")
+  tab.point_at("Start the drums", box.width / 2.0, box.height - 2.0)
+  tab.double_click("Start the drums")
+  expect tab.is_visible("Learn the weave")
+}
+
+test "every drum is heard in a round, whatever was muted before it" {
+  tab = open_page()
+  tab.click("Mute Bass")
+  tab.click("Play")
+  expect tab.is_disabled("Mute Bass")
+  _ = start_drums(tab, duo)
+  expect silenced() == [:tick] and tab.is_disabled("Mute Bass")
+}

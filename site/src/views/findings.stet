@@ -26,9 +26,7 @@ pub view Findings() {
     if saved.evidence != @tonight {
       <Comparison title="All your nights" evidence={saved.evidence}/>
     }
-    <button class="primary" on.click={if event.click_count < 2 { game.new_night() }}>
-      "Play another night"
-    </button>
+    <button class="primary" on.click={game.new_night()}>"Play another night"</button>
   </Hearth>
   <RoundsTable night={saved.night} on.replay={replay(value)}/>
 }

@@ -37,8 +37,7 @@ pub view Review(number: Int, outcome: Outcome) {
       <Point is_won={outcome.is_caught()} text={verdict.about_tap(outcome)}/>
       <Point is_won={outcome.is_named()} text={verdict.about_name(outcome)}/>
     </ul>
-    // The second half of a double click on a drum's button may land here.
-    <button class="primary" on.click={if event.click_count < 2 { game.go_on() }}>
+    <button class="primary" on.click={game.go_on()}>
       if saved.night.level() is none { "See the findings" } else { "Next round" }
     </button>
   </Hearth>

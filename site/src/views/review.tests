@@ -68,6 +68,7 @@ test "the chart has every stroke that was played, with the gap and the tap in th
   beat_width = (middle(tab, css(".stroke", text: "40")) - second) / 38.0
   expect middle(tab, css(".gap")).is_near(second + F64(gap.beat - 2) * beat_width, 1.0)
   expect middle(tab, css(".tap")).is_near(second + F64(gap.beat + 1) * beat_width, 2.0)
+  expect tab.bounding_box(css(".window")).x.is_near(middle(tab, css(".gap")), 1.0)
   expect tab.bounding_box(css(".window")).width.is_near(2000.0 / 320.0 * beat_width, 1.0)
 }
 
@@ -89,4 +90,12 @@ test "the hole replays by itself, and can be heard mended or from the top" {
   expect heard(gap.drum, duo.beat_ms) == whole
   tab.click("The hole")
   expect heard(gap.drum, duo.beat_ms) == hole
+}
+
+test "on a phone, the chart scrolls to put the gap in the middle" {
+  (tab, _) = tap_after(300)
+  tab.resize(390, 800)
+  tab.click("Name Bass")
+  tab.click("Stop")
+  expect middle(tab, css(".gap")).is_near(middle(tab, css("#chart-window")), 2.0)
 }

@@ -1,6 +1,6 @@
 // Turns a passage into the list of sounds that the speaker is handed.
 import ./drums { Drum, Stroke }
-import ./weave { Passage }
+import ./weave { Passage, Piece }
 
 pub type Sound = stroke(Drum) | count_in | tick
 
@@ -22,17 +22,60 @@ spec fn is_faithful(cue: Cue, passage: Passage) -> Bool {
     and passage.gap != some(Stroke { drum, beat })
 }
 
+// The times at which a list of cues strikes a drum.
+pub spec fn strikes(list: [Cue], drum: Drum) -> [Int] {
+  list.filter(cue => cue.sound == :stroke(drum)).map(cue => cue.ms)
+}
+
+spec fn times_of(beats: [Int], piece: Piece) -> [Int] { beats.map(beat => beat * piece.beat_ms) }
+
+// No two beats share a time.
+pub proof fn times_match_beats(beats: [Int], piece: Piece, beat: Int) {
+  claim times_of(beats, piece).has(beat * piece.beat_ms) == beats.has(beat)
+}
+
 pub fn cues(passage: Passage) -> List<Cue> {
   claim every cue in result { is_faithful(cue, passage) }
 
-  piece = passage.piece
-  var all = List<Cue>()
-  for drum in Drum.all {
-    for beat in passage.part(drum) {
-      all.push(Cue { sound: :stroke(drum), ms: piece.time_of(beat), seat: piece.seat(drum) })
-    }
+  // Each drum gets its whole part and nothing else, so no stroke is lost, added or doubled.
+  claim every drum: Drum {
+    strikes(result, drum) == times_of(passage.part(drum), passage.piece)
   }
 
+  // The speaker's clock starts early enough for every cue to sound.
+  claim every cue in result { cue.ms >= start_ms(passage) }
+
+  var all = List<Cue>()
+  for done, drum in Drum.all {
+    invariant every cue in all { is_faithful(cue, passage) and cue.ms >= start_ms(passage) }
+    invariant every other: Drum {
+      strikes(all, other)
+        == if Int(other) < done { times_of(passage.part(other), passage.piece) } else { [] }
+    }
+
+    all.append(strokes(passage, drum))
+  }
+
+  all + clicks(passage)
+}
+
+fn strokes(passage: Passage, drum: Drum) -> List<Cue> {
+  claim every cue in result {
+    cue.sound == :stroke(drum) and is_faithful(cue, passage) and cue.ms >= start_ms(passage)
+  }
+
+  claim strikes(result, drum) == times_of(passage.part(drum), passage.piece)
+
+  piece = passage.piece
+  passage.part(drum)
+    .map(beat => Cue { sound: :stroke(drum), ms: piece.time_of(beat), seat: piece.seat(drum) })
+}
+
+fn clicks(passage: Passage) -> List<Cue> {
+  claim every cue in result { cue.sound is not :stroke(_) and cue.ms >= start_ms(passage) }
+
+  piece = passage.piece
+  var all = List<Cue>()
   for beat in piece.beat_at(start_ms(passage))..=passage.last {
     all.push(Cue { sound: if beat < 1 { :count_in } else { :tick }, ms: piece.time_of(beat) })
   }

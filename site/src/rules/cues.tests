@@ -1,4 +1,5 @@
-import ./weave { Piece }
+import ./night { levels }
+import ./round { choices }
 
 const duo = Piece { circle: [:bass, :conga], beats: 6, beat_ms: 100 }
 
@@ -19,4 +20,18 @@ test "a passage from the middle starts at once" {
   passage = Passage { ..duo.whole(), first: 3 }
   expect start_ms(passage) == 300
   expect times(passage, :count_in).is_empty()
+}
+
+// The proofs say nothing of a call that panics, so this makes every call that a round can.
+test "every round that can be dealt has all of its strokes but one" {
+  set_time_limit(2m)
+  for level in levels {
+    piece = level.piece
+    for skipper in piece.circle {
+      for round in choices(piece, skipper, :exposed) + choices(piece, skipper, :buried) {
+        struck = cues(piece.whole(gap: round.gap)).count(cue => cue.sound is :stroke(_))
+        expect struck == piece.circle.sum(drum => piece.beats / drum.count) - 1
+      }
+    }
+  }
 }

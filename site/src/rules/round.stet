@@ -1,5 +1,6 @@
 // A round is a piece with one stroke left out. These are the rules for which stroke that may be.
 import json { Json }
+import ./cues { cues, strikes, times_match_beats }
 import ./drums { Drum, Stroke }
 import ./weave { Passage, Piece }
 
@@ -84,4 +85,18 @@ pub proof fn exposed_means_silent(round: Round) {
   claim if every drum: Drum { played.part(drum) returns _ } {
     (round.exposure() == :buried) == any drum: Drum { played.part(drum).has(round.gap.beat) }
   }
+}
+
+// A listener is never misled by a second hole, or by a first one that isn't there. From the first
+// beat to the last, the speaker's list has each stroke that's due, apart from the gap.
+pub proof fn the_gap_is_the_only_hole(round: Round, drum: Drum, beat: Int) {
+  spec is_due =
+    round.piece.circle.has(drum) and 1 <= beat <= round.piece.beats and beat % drum.count == 0
+  spec is_gap = drum == round.gap.drum and beat == round.gap.beat
+  spec played = round.piece.whole(gap: round.gap)
+  claim if played.part(drum) returns _ {
+    strikes(cues(played), drum).has(beat * round.piece.beat_ms) == (is_due and not is_gap)
+  }
+
+  times_match_beats(played.part(drum), round.piece, beat)
 }

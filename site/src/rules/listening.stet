@@ -15,6 +15,8 @@ pub type Listening {
 pub fn dusk_ms(piece: Piece) -> Int { piece.time_of(opening(piece) + 1) }
 
 pub fn Listening.new(piece: Piece, now_ms: Int) -> Listening {
+  claim result.piece == piece and result.now_ms == now_ms and result.tap_ms is none
+
   Listening { piece, now_ms, tap_ms: none }
 }
 
@@ -25,9 +27,21 @@ pub fn Listening.is_over(self) -> Bool { @now_ms > @piece.end_ms() }
 pub fn Listening.can_answer(self) -> Bool { @tap_ms is not none or @is_over() }
 
 // An audio clock can step back a little when the device's delay changes, but this one never does.
-pub fn Listening.advance(edit self, ms: Int) { @now_ms = max(@now_ms, ms) }
+pub fn Listening.advance(edit self, ms: Int) {
+  claim @now_ms == max(old @now_ms, ms) and @tap_ms == old @tap_ms and @piece == old @piece
+
+  @now_ms = max(@now_ms, ms)
+}
 
 // Only the latest tap is kept, so a false alarm can be mended, and drumming along gains nothing.
 pub fn Listening.tap(edit self) {
+  claim if (opening(@piece) + 1) * @piece.beat_ms <= @now_ms <= @piece.beats * @piece.beat_ms {
+    @tap_ms == some(@now_ms)
+  } else {
+    @tap_ms == old @tap_ms
+  }
+
+  claim @now_ms == old @now_ms and @piece == old @piece
+
   if @is_dark() and not @is_over() { @tap_ms = @now_ms }
 }

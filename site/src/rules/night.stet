@@ -76,6 +76,18 @@ pub fn Night.named(self) -> Int { @outcomes.count(outcome => outcome.is_named())
 
 // The drummer is drawn before the beat, or else the busy bass would skip far more than its share.
 pub fn Night.deal(self, edit rng: Rng) -> Round? {
+  // The piece is the level's whatever is drawn, so its length and its opening give nothing away.
+  claim if result is some(round) { round.piece == levels[@outcomes.size].piece }
+
+  // A lesson has the kind of gap that it teaches, and a pair has one of each.
+  claim if result is some(round) {
+    match levels[@outcomes.size].plan {
+      :lesson(taught) => round.exposure() == taught
+      :first_of_pair => true
+      :second_of_pair => round.exposure() != @outcomes[@outcomes.size - 1].round.exposure()
+    }
+  }
+
   level = try @level()
   exposure: Exposure = match level.plan {
     :lesson(taught) => taught

@@ -42,3 +42,15 @@ pub proof fn a_prompt_tap_is_always_taken(round: Round, listening: Listening) {
   require listening.piece == round.piece and 0 <= listening.now_ms - round.gap_ms() <= 2000
   claim listening.is_dark() and not listening.is_over()
 }
+
+// A round is judged by the tap that was kept, and by the time at which it was answered.
+pub proof fn the_verdict_is_the_listeners(round: Round, listening: Listening, named: Drum?) {
+  spec gap_ms = round.gap.beat * round.piece.beat_ms
+  spec judged = judge(round, listening, named)
+  claim judged.round == round
+  claim judged.is_caught() == (listening.tap_ms is some(tap) and gap_ms <= tap <= gap_ms + 2000)
+  claim judged.is_named() == (named == some(round.gap.drum) and listening.now_ms >= gap_ms)
+
+  // Nobody wins anything for a hole that they haven't reached.
+  claim if listening.now_ms < gap_ms { not judged.is_caught() and not judged.is_named() }
+}

@@ -2,6 +2,7 @@ import site
 import ./game
 import ./keys
 import ./player
+import ./rules/cues
 import ./saved
 import ./sound/speaker { Speaker }
 import ./sound/web_audio { WebAudio }
@@ -14,6 +15,13 @@ import ./views/welcome { Welcome }
 const config = site.Config { base: "./" }
 
 with Speaker = WebAudio {}
+
+// Whatever is pressed, the speaker gets a list that `cues` made, whole and from its start.
+claim before Speaker.play(list, from_ms) {
+  any cues.cues(passage) returned made {
+    identical(list, made) and from_ms == cues.start_ms(passage)
+  }
+}
 
 view Page() {
   <main class="dark" on.keydown={keys.press(event)}>

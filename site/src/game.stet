@@ -3,7 +3,7 @@ import random
 import ./player
 import ./rules/drums { Drum }
 import ./rules/listening { Listening }
-import ./rules/night { Level }
+import ./rules/night { Level, Night }
 import ./rules/outcome { Outcome, judge }
 import ./rules/round { Round }
 import ./saved
@@ -20,6 +20,9 @@ pub var phase = Phase.welcome
 
 // The round that's being played. No view can read this, and only `answer` lets it out.
 var secret: Round? = none
+
+// No drum is muted during a round, so each one is heard before any of them skips.
+tested claim if @phase is :playing(_) { player.muted.is_empty() }
 
 fn enter(next: Phase) {
   player.reset()
@@ -41,6 +44,16 @@ pub fn new_night() {
 }
 
 pub fn start_round() {
+  // What's played is the round that was dealt, from its first beat to its last.
+  claim before player.play(passage) {
+    any Night.deal(_, _) returned some(dealt) {
+      passage.piece == dealt.piece
+        and passage.gap == some(dealt.gap)
+        and passage.first == 1
+        and passage.last == dealt.piece.beats
+    }
+  }
+
   if @phase is not :ready(_, _) { return }
   var rng = random.new(Random.below(1 << 48))
   round = saved.night.deal(edit rng) else panic("every level can be dealt")

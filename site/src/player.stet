@@ -19,6 +19,9 @@ var end_ms = 0
 pub live is_playing = @now_ms is not none
 
 pub fn play(passage: Passage) {
+  claim before cues(asked) { asked == passage }
+  claim Speaker.play called
+
   mix()
   @end_ms = passage.piece.time_of(passage.last) + tail_ms
   @has_no_sound = not Speaker.play(cues(passage), start_ms(passage))

@@ -3,6 +3,8 @@ import ./game
 import ./keys
 import ./player
 import ./rules/cues
+import ./rules/night { Night }
+import ./rules/secret { Secret }
 import ./saved
 import ./sound/speaker { Speaker }
 import ./sound/web_audio { WebAudio }
@@ -22,6 +24,11 @@ claim before Speaker.play(list, from_ms) {
     identical(list, made) and from_ms == cues.start_ms(passage)
   }
 }
+
+// A round is dealt as it starts, and then stays shut until it's answered. No view, live value or
+// task can look inside it by any other route.
+claim never uses Night.deal except [game.start_round]
+claim never uses Secret.open except [game.answer]
 
 view Page() {
   <main class="dark" on.keydown={keys.press(event)}>

@@ -4,8 +4,8 @@ import ./player
 import ./rules/drums { Drum }
 import ./rules/listening { Listening }
 import ./rules/night { Level, Night }
-import ./rules/outcome { Outcome, judge }
-import ./rules/round { Round }
+import ./rules/outcome { Outcome }
+import ./rules/secret { Secret }
 import ./saved
 import ./sound/speaker { Speaker }
 
@@ -19,7 +19,7 @@ pub type Phase =
 pub var phase = Phase.welcome
 
 // The round that's being played. No view can read this, and only `answer` lets it out.
-var secret: Round? = none
+var secret: Secret? = none
 
 // No drum is muted during a round, so each one is heard before any of them skips.
 tested claim if @phase is :playing(_) { player.muted.is_empty() }
@@ -59,7 +59,7 @@ pub fn start_round() {
   round = saved.night.deal(edit rng) else panic("every level can be dealt")
   player.play(round.piece.whole(gap: round.gap))
   @phase = :playing(Listening(round.piece, player.now_ms else return))
-  @secret = round
+  @secret = Secret(round)
 }
 
 // The round is thrown away, since its gap may have been heard.
@@ -78,7 +78,7 @@ pub fn answer(named: Drum?) {
   catch_up()
   :playing(listening) = @phase else return
   if not listening.can_answer() { return }
-  outcome = judge(@secret else return, listening, named)
+  outcome = @secret?.open(listening, named) else return
   saved.record(outcome)
   review(saved.night.outcomes.size)
 }

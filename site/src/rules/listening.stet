@@ -24,7 +24,11 @@ pub fn Listening.is_dark(self) -> Bool { @now_ms >= dusk_ms(@piece) }
 
 pub fn Listening.is_over(self) -> Bool { @now_ms > @piece.end_ms() }
 
-pub fn Listening.can_answer(self) -> Bool { @tap_ms is not none or @is_over() }
+pub fn Listening.can_answer(self) -> Bool {
+  claim result == (@tap_ms is not none or @now_ms > @piece.beats * @piece.beat_ms)
+
+  @tap_ms is not none or @is_over()
+}
 
 // An audio clock can step back a little when the device's delay changes, but this one never does.
 pub fn Listening.advance(edit self, ms: Int) {

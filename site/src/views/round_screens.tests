@@ -68,6 +68,19 @@ test "rounds with different gaps look the same, whether the tap was right or wro
   for film in films { expect film == films[0] }
 }
 
+test "the chart's dark band starts a beat after the opening, wherever the gap is" {
+  set_time_limit(2m)
+  (tab, piece) = (open_after(0), levels[0].piece)
+  tab.click("Play")
+  gap = start_drums(tab, piece)
+  for ms in [0, piece.time_of(gap.beat) + 150, piece.end_ms() + 1000] {
+    listen_until(ms)
+
+    // The opening is 12 beats, and the chart is 43 wide.
+    expect tab.attribute(css(".darkness"), "style") == "left: 30.233%;"
+  }
+}
+
 test "a round of five drums fits a phone, and the pad stays where it is" {
   set_time_limit(2m)
   (tab, piece) = (open_after(10), levels[10].piece)

@@ -2,15 +2,7 @@
 // Plays a round of the built site in Chromium, in real time. It finds the gap from what Web Audio
 // is told to play, and taps by the audio clock, so it covers what the page tests' fake leaves out.
 import assert from "node:assert/strict"
-import { spawn, spawnSync } from "node:child_process"
-import { once } from "node:events"
-import { mkdtempSync, readFile, writeFileSync } from "node:fs"
-import { rm } from "node:fs/promises"
-import { createServer } from "node:http"
-import { tmpdir } from "node:os"
-import { extname, join } from "node:path"
-
-const { SITE, SKIP_FILE, CHROME_PATH = "chromium" } = process.env
+import { withChromium } from "./support/chromium.mjs"
 
 // This runs in the page.
 async function playFirstRound() {
@@ -70,63 +62,7 @@ function check({ bass, conga, name, gap, verdict, peak }) {
   console.log(verdict)
 }
 
-function serveSite(request, response) {
-  const types = { ".html": "text/html", ".js": "text/javascript" }
-  const path = join(SITE, request.url === "/" ? "index.html" : request.url)
-  readFile(path, (error, body) => {
-    response.writeHead(error ? 404 : 200, { "content-type": types[extname(path)] ?? "text/plain" })
-    response.end(body)
-  })
-}
-
-// Returns a function that sends a command of the DevTools protocol, and waits for its result.
-function devTools(browser) {
-  const waiting = []
-  let unread = ""
-  browser.stdio[4].setEncoding("utf8").on("data", text => {
-    const messages = (unread + text).split("\0")
-    unread = messages.pop()
-    for (const message of messages.map(it => JSON.parse(it))) waiting[message.id]?.(message)
-  })
-  return async (method, params, sessionId) => {
-    browser.stdio[3].write(JSON.stringify({ id: waiting.length, method, params, sessionId }) + "\0")
-    const { result, error } = await new Promise(done => waiting.push(done))
-    assert.equal(error ?? result.exceptionDetails, undefined)
-    return result
-  }
-}
-
-if (spawnSync(CHROME_PATH, ["--version"]).error) {
-  writeFileSync(SKIP_FILE, "Chromium wasn't found")
-  process.exit(0)
-}
-
-const server = createServer(serveSite).listen(0, "127.0.0.1")
-await once(server, "listening")
-const profile = mkdtempSync(join(tmpdir(), "drums-"))
-const flags = [
-  "--headless",
-  "--no-sandbox",
-  "--mute-audio",
-  "--autoplay-policy=no-user-gesture-required",
-  "--disable-background-networking",
-  "--remote-debugging-pipe",
-  `--user-data-dir=${profile}`,
-]
-const stdio = ["ignore", "ignore", "ignore", "pipe", "pipe"]
-const browser = spawn(CHROME_PATH, flags, { stdio, timeout: 90_000 })
-const closed = once(browser, "exit").then(() => server.close())
-try {
-  const send = devTools(browser)
-  const { targetId } = await send("Target.createTarget", { url: "about:blank" })
-  const { sessionId } = await send("Target.attachToTarget", { targetId, flatten: true })
-  await send("Page.navigate", { url: `http://127.0.0.1:${server.address().port}/` }, sessionId)
-  const call = { expression: `(${playFirstRound})()`, awaitPromise: true, returnByValue: true }
-  check((await send("Runtime.evaluate", call, sessionId)).result.value)
-} finally {
-  browser.kill()
-  await closed
-
-  // Chromium's helpers go on writing for a moment after it exits.
-  await rm(profile, { recursive: true, force: true, maxRetries: 10 })
-}
+await withChromium(async openTab => {
+  const tab = await openTab()
+  check(await tab.run(playFirstRound))
+})

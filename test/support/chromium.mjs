@@ -73,7 +73,8 @@ function devTools(browser) {
   const waiting = []
   let unread = ""
   browser.stdio[4].setEncoding("utf8").on("data", text => {
-    const messages = (unread + text).split("\0")
+    const messages = text.split("\0")
+    messages[0] = unread + messages[0]
     unread = messages.pop()
     for (const message of messages.map(it => JSON.parse(it))) waiting[message.id]?.(message)
   })

@@ -41,23 +41,34 @@ async function playFirstRound() {
   const [name, count, part] = bass.length < 21 ? ["Bass", 2, bass] : ["Conga", 3, conga]
   const gap = part.find((beat, at) => beat !== (at + 1) * count) - count
 
+  // A film's tape outruns the page's timers, so this watches for a change that a timer makes.
+  await until(() => document.querySelector(".dusk"))
+  const changed = new Set()
+  const watcher = new MutationObserver(changes => {
+    for (const { target } of changes) changed.add(target.classList?.[0] ?? target.nodeName)
+  })
+  const everything = { subtree: true, childList: true, attributes: true, characterData: true }
+  watcher.observe(document, everything)
+
   await until(() => meter.context.currentTime > beatZero + gap * beatSeconds + 0.8)
+  watcher.disconnect()
   const wave = new Float32Array(meter.fftSize)
   meter.getFloatTimeDomainData(wave)
   await press("I heard a hole")
   await press(`Name ${name}`)
   await until(() => document.querySelector(".gap"))
   const verdict = document.querySelector(".panel").textContent
-  return { bass, conga, name, gap, verdict, peak: Math.max(...wave) }
+  return { bass, conga, name, gap, verdict, peak: Math.max(...wave), changed: [...changed] }
 }
 
-function check({ bass, conga, name, gap, verdict, peak }) {
+function check({ bass, conga, name, gap, verdict, peak, changed }) {
   const due = (drum, count) =>
     Array.from({ length: 42 / count }, (_, at) => (at + 1) * count)
       .filter(beat => drum !== name || beat !== gap)
   assert.deepEqual(bass, due("Bass", 2))
   assert.deepEqual(conga, due("Conga", 3))
   assert.ok(peak > 0.05 && peak < 1, `the sound peaked at ${peak}`)
+  assert.deepEqual(changed, ["playhead"])
   assert.match(verdict, new RegExp(`skipped beat ${gap}\\D.*You caught it.*That's the one`))
   console.log(verdict)
 }

@@ -1,3 +1,4 @@
+import json
 import test_tabs { BrowserTab, css }
 import ./helpers { FakeSpeaker, listen_until, open_after, open_page, start_drums }
 import ./rules/night { levels }
@@ -45,6 +46,22 @@ test "the evidence of earlier nights is added to, and shown beside tonight's" {
   }
 
   expect tab.texts(css(".tally")) == expected
+}
+
+test "two tabs that play at once keep their own nights, and both add to the evidence" {
+  set_time_limit(2m)
+  (one, other) = (open_after(3), open_after(4))
+  trio = levels[3].piece
+  for tab in [one, other] {
+    tab.click("Carry on")
+    _ = start_drums(tab, trio)
+  }
+
+  listen_until(trio.end_ms() + 1000)
+  for tab in [one, other] { tab.click("I can't tell who") }
+  expect one.count(css(".played")) == 4 and other.count(css(".played")) == 5
+  totals = json.decode<Evidence>(one.stored(:local, "evidence") else panic("nothing was saved"))
+  expect totals.exposed.missed + totals.buried.missed == 2
 }
 
 test "a saved night that breaks the rules is ignored" {

@@ -37,22 +37,44 @@ The brief left these open:
 
 ## What's proved
 
-These hold for every piece, wherever the code returns.
+These hold for every piece, wherever the code returns. Those about what the page may call rest on Stet's experimental model of a page.
+
+**Rule 1, the strokes.** The proof stops where the list is handed to the speaker.
 
 - The counts are different primes.
 - A drummer's part has exactly the multiples of their count, once each, apart from the gap.
-- No stroke in the list for the speaker is off its drummer's count, or is the skipped one. That the list loses no other stroke is only tested.
+- The list for the speaker has each drummer's whole part, on time, and no other stroke. So in a round, the gap is the only hole.
+- Whatever is pressed, the speaker only gets such a list, whole and from its start. Starting a round plays nothing but the round that was dealt, from its first beat to its last.
+
+**Rule 2, four strokes first.** The proof is about the strokes in that list, and not about how loud they are.
+
 - Every round's gap is a stroke that was due, and that drummer's part has four strokes before it.
+
+**Rule 3, the secret.** No proof says what a view draws, or that the code which starts a round and plays it keeps no copy of the gap.
+
+- A round's piece is its level's, whichever gap is dealt, so its length and its opening give nothing away.
+- Only starting a round deals one. Only answering opens the `Secret` that it's kept in, and only after a tap or once the last beat has passed.
+
+**The judging and the pairs.** The proofs take the speaker's clock on trust.
+
+- A tap is kept exactly when it's between dusk and the last beat, and it replaces the one before.
+- That tap is judged a catch exactly when it's in the two seconds from the gap, and all of that time is after the opening and before the end.
+- A name is judged right exactly when it's the skipper's, and wasn't given before the gap. An answer before the gap wins nothing.
 - A gap is called buried exactly when another drum's part has that beat.
-- A tap is judged a catch exactly when it's in the two seconds from the gap, and all of that time is after the opening and before the end. No tap is kept from the opening. Taking the tap and timing it are only tested.
-- A name is judged right exactly when it's the skipper's, and wasn't given before the gap.
+- A warm-up that's dealt has the kind of gap that it teaches, and the second round of a pair has the other kind from the first.
 
 ## What's only tested
 
-- **The picture's secrecy.** The gap is in a private var of game.stet, and a round is drawn from a `Listening`, which doesn't hold it. Page tests compare the words and the drummers' poses across a gap, and between rounds with different gaps.
-- **The page.** Tests play a whole night against a fake speaker, find each gap from what it's handed, check rules 1 and 2 on that, and read back the chart, the verdicts and the totals.
-- **The dealing, the pairs and the figure for luck.**
-- **The sound.** test/real_sound.mjs plays a round in real time through Web Audio. The voices are tested for pitch order, clicks and clipping, but no person has listened to them yet.
+The scripts in test/ run the built page in Chromium. All but real_sound.mjs send its Web Audio to a tape, which is an offline context whose clock they move.
+
+- **That the list is what's heard.** taped_night.mjs records all eleven rounds of one night. Each drum has to be plain in both ears, and every sample has to match those voices on their multiples, apart from the gap that the answer names. real_sound.mjs plays one round in real time. The voices are tested for pitch order, clicks and clipping, but no person has listened to them yet.
+- **Stopping and muting.** taped_controls.mjs records that a stopped or answered round plays no further, and that muted drums are back for the next round. Page tests check after each event that no drum is muted in a round.
+- **When a tap happened.** taped_taps.mjs taps on each side of both ends of the two seconds, with up to a quarter of a second of latency. It makes that latency up, and no real headphones have been tried.
+- **The picture's secrecy.** filmed_rounds.mjs films rounds 1 and 10 with each drummer as the skipper, with and without taps. The whole document, its scrolling and its focus have to match, in every beat of a film without taps and after each tap in the others. It doesn't compare pixels. real_sound.mjs sees that only the playhead changes from dusk until the gap has gone by.
+- **The page.** Tests play a whole night against a fake speaker, find each gap from what it's handed, check rules 1 and 2 on that, and read back the chart, the verdicts and the totals. They also reload it, hide it, and play in two tabs at once.
+- **That every level can be dealt, that the deal is even, the totals and the figure for luck.**
+
+At run time, a saved night is checked as it's read, and is ignored if one of its gaps breaks the rules.
 
 ## The code
 

@@ -25,6 +25,8 @@ claim before Speaker.play(list, from_ms) {
   }
 }
 
+claim never uses Speaker.play except [player.play]
+
 // A round is dealt as it starts, and then stays shut until it's answered. No view, live value or
 // task can look inside it by any other route.
 claim never uses Night.deal except [game.start_round]

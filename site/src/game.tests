@@ -85,7 +85,7 @@ test "a browser with no sound is told so, and starts no round" {
   expect tab.has_text(css(".alert"), "can't make sound") and tab.is_visible("Start the drums")
 }
 
-test "a double click starts the drums, and doesn't stop them again" {
+test "a double click starts the drums, and neither it nor the Space that follows stops them" {
   tab = open_page()
   tab.click("Play")
 
@@ -94,6 +94,9 @@ test "a double click starts the drums, and doesn't stop them again" {
   tab.point_at("Start the drums", box.width / 2.0, box.height - 2.0)
   tab.double_click("Start the drums")
   expect tab.is_visible("Learn the weave")
+  listen_until(duo.time_of(20) + 10)
+  tab.press("space")
+  expect tab.is_visible("Marked at beat 20")
 }
 
 test "every drum is heard in a round, whatever was muted before it" {

@@ -56,3 +56,25 @@ test "Space on a drum's button names it, and leaves the tap where it was" {
   tab.press_in("Name Bass", "space")
   expect tab.is_visible("You caught it, in 0.30 s.")
 }
+
+test "Space taps, whichever control a pointer has come down on and slid off" {
+  set_time_limit(2m)
+  tab = open_page()
+  tab.click("Play")
+  _ = start_drums(tab, duo)
+
+  // The first control is only there until the first tap, and the answers only work after it.
+  controls: List<Text> = [
+    "Stop this round", "Name Bass", "Name Conga", "I can't tell who", "I heard a hole",
+    "Tick every beat", css("h1 button"), css(".drummer.drum-bass"), css("#chart-window"),
+  ]
+  for at, control in controls {
+    tab.hover(control)
+    tab.pointer_down()
+    tab.hover(css(".prompt"))
+    tab.pointer_up()
+    listen_until(duo.time_of(15 + 2 * at) + 10)
+    tab.press("space")
+    expect tab.is_visible("Marked at beat {15 + 2 * at}")
+  }
+}

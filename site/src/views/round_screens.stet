@@ -88,9 +88,14 @@ view TapPad(listening: Listening) {
   </button>
 }
 
-// Someone who has tabbed to one of these means Space to press it, and not to move their tap.
+// Someone who has tabbed to one of these means Space to press it, and not to move their tap. So
+// a pointer mustn't give them the focus.
 view Answers(listening: Listening) {
-  <div class="answers" on.keydown={if event.key == " " { event.stop_propagation() }}>
+  <div
+    class="answers"
+    on.keydown={if event.key == " " { event.stop_propagation() }}
+    on.mousedown={event.prevent_default()}
+  >
     <DrumButtons
       circle={listening.piece.circle}
       verb="Name"

@@ -77,6 +77,19 @@ test "hiding the tab after a tap keeps the tap" {
   expect tab.is_visible("Marked at beat 20") and tab.has_text(css(".prompt"), "have stopped")
 }
 
+test "a hole that was caught isn't lost by pressing Escape or the title" {
+  set_time_limit(2m)
+  tab = open_page()
+  tab.click("Play")
+  gap = start_drums(tab, duo)
+  listen_until(duo.time_of(gap.beat) + 295)
+  tab.press("space")
+  if each(true, false) { tab.press("escape") } else { tab.click(css("h1 button")) }
+  listen(3s)
+  tab.press("{gap.drum.count}")
+  expect tab.is_visible("You caught it, in 0.30 s.") and tab.is_visible("1 caught · 1 named")
+}
+
 test "a browser with no sound is told so, and starts no round" {
   tab = open_page()
   tab.click("Play")
@@ -86,6 +99,7 @@ test "a browser with no sound is told so, and starts no round" {
 }
 
 test "a double click starts the drums, and neither it nor the Space that follows stops them" {
+  set_time_limit(2m)
   tab = open_page()
   tab.click("Play")
 

@@ -25,6 +25,14 @@ var secret: Secret? = none
 tested claim if @phase is :playing(_) { player.muted.is_empty() }
 
 fn enter(next: Phase) {
+  // Once a round has been tapped or heard to its end, the only way out is to its answer.
+  claim if old @phase is :playing(heard) and heard.can_answer() and next is not :review(_, _) {
+    @phase is :playing(kept)
+      and kept.tap_ms == heard.tap_ms
+      and kept.can_answer()
+      and (@secret is none) == (old @secret is none)
+  }
+
   player.reset()
   @secret = none
   @phase = next

@@ -1,10 +1,25 @@
-import test_tabs { css }
-import ./helpers { FakeSpeaker, charted, listen, listen_until, open_page, silenced, start_drums }
+import test_tabs { BrowserTab, css }
+import ./helpers {
+  FakeSpeaker, charted, listen, listen_until, open_page, silenced, start_drums, start_first_round,
+}
 import ./rules/night { levels }
 
 with test_tabs, Speaker = FakeSpeaker {}
 
 const duo = levels[0].piece
+
+type Interruption = escape | title | hiding
+
+fn interrupt(tab: BrowserTab, interruption: Interruption) {
+  match interruption {
+    :escape => tab.press("escape")
+    :title => tab.click(css("h1 button"))
+    :hiding => {
+      tab.hide()
+      tab.show()
+    }
+  }
+}
 
 test "a drummer can be named after a tap, and then the gap is told" {
   tab = open_page()
@@ -88,6 +103,24 @@ test "a hole that was caught isn't lost by pressing Escape or the title" {
   listen(3s)
   tab.press("{gap.drum.count}")
   expect tab.is_visible("You caught it, in 0.30 s.") and tab.is_visible("1 caught · 1 named")
+}
+
+test "an interruption drops a round exactly when it's still playing and hasn't been tapped" {
+  set_time_limit(3m)
+  tab = open_page()
+  tab.set_frame_rate(1)
+  for interruption in Interruption.all {
+    for (is_tapped, is_over) in [(false, false), (false, true), (true, false), (true, true)] {
+      _ = start_first_round(tab)
+      listen_until(duo.time_of(20) + 10)
+      if is_tapped { tab.press("space") }
+      listen_until(duo.end_ms() + if is_over { 10 } else { -10 })
+      interrupt(tab, interruption)
+      expect tab.is_visible("Marked at beat 20") == is_tapped
+      tab.press("2")
+      expect tab.is_visible("Next round") == (is_tapped or is_over)
+    }
+  }
 }
 
 test "a browser with no sound is told so, and starts no round" {

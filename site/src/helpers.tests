@@ -4,7 +4,7 @@ import random
 import test_tabs { BrowserTab, css, open_tab, wait }
 import ./rules/cues { Cue, Sound }
 import ./rules/drums { Drum, Stroke }
-import ./rules/night { Night }
+import ./rules/night { Night, levels }
 import ./rules/outcome { Outcome }
 import ./rules/weave { Piece }
 import ./sound/speaker { Speaker }
@@ -84,4 +84,11 @@ pub fn start_drums(tab: BrowserTab, piece: Piece) -> Stroke {
 
   expect missing.size == 1
   missing[0]
+}
+
+// Starts a night afresh, from any screen that isn't waiting for an answer.
+pub fn start_first_round(tab: BrowserTab) -> Stroke {
+  tab.click(css("h1 button"))
+  tab.click(if tab.is_visible("Play") { "Play" } else { "Start over" })
+  start_drums(tab, levels[0].piece)
 }

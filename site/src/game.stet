@@ -24,7 +24,14 @@ var secret: Secret? = none
 // No drum is muted during a round, so each one is heard before any of them skips.
 tested claim if @phase is :playing(_) { player.muted.is_empty() }
 
+// Stops the drums, and goes to the next screen unless a round is waiting for its answer.
 fn enter(next: Phase) {
+  catch_up()
+  player.reset()
+  change_phase(next)
+}
+
+fn change_phase(next: Phase) {
   // Once a round has been tapped or heard to its end, the only way out is to its answer.
   claim if old @phase is :playing(heard) and heard.can_answer() and next is not :review(_, _) {
     @phase is :playing(kept)
@@ -33,9 +40,12 @@ fn enter(next: Phase) {
       and (@secret is none) == (old @secret is none)
   }
 
-  player.reset()
-  @secret = none
-  @phase = next
+  if edit @phase is :playing(listening) and listening.can_answer() and next is not :review(_, _) {
+    listening.stop()
+  } else {
+    @secret = none
+    @phase = next
+  }
 }
 
 pub fn go_home() { enter(:welcome) }
@@ -70,7 +80,7 @@ pub fn start_round() {
   @secret = Secret(round)
 }
 
-// The round is thrown away, since its gap may have been heard.
+// A round that can't be answered yet is thrown away, since its gap may have been heard.
 pub fn stop_round() {
   if @phase is :playing(_) and saved.night.level() is some(level) {
     enter(:ready(level, was_stopped: true))

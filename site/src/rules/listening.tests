@@ -29,3 +29,13 @@ test "a drummer can be named after a tap, or at the end" {
 }
 
 test "the clock doesn't run backward" { expect tapped_at([3000, 2900]).tap_ms == 3000 }
+
+test "once the drums are stopped, the tap and the clock stay where they are" {
+  var listening = tapped_at([2000])
+  listening.advance(2500)
+  listening.stop()
+  listening.advance(3000)
+  listening.tap()
+  expect listening.tap_ms == 2000 and listening.now_ms == 2500
+  expect listening.is_over() and listening.can_answer()
+}

@@ -1,5 +1,5 @@
 import test_tabs { BrowserTab, css }
-import ../helpers { FakeSpeaker, listen, listen_until, open_after, start_drums }
+import ../helpers { FakeSpeaker, listen, listen_until, open_after, start_drums, start_first_round }
 import ../rules/drums { Stroke }
 import ../sound/speaker { Speaker }
 
@@ -50,17 +50,16 @@ test "the picture stands still while the gap goes by, and changes with the answe
 test "rounds with different gaps look the same, whether the tap was right or wrong" {
   set_time_limit(3m)
   (tab, piece) = (open_after(0), levels[0].piece)
-  tab.click("Play")
   var gaps = List<Stroke>(), films = List<List<Text>>()
   for _ in 0..5 {
-    gaps.push(start_drums(tab, piece))
+    gaps.push(start_first_round(tab))
     var film = picture(tab, piece)
     listen_until(piece.time_of(gaps[0].beat) + 160)
     tab.click("I heard a hole")
     film += picture(tab, piece)
     listen_until(piece.end_ms() + 1000)
     films.push(film + picture(tab, piece))
-    tab.press("escape")
+    tab.click("I can't tell who")
   }
 
   expect gaps.any(gap => gap.drum != gaps[0].drum)

@@ -1,7 +1,10 @@
+import json
 import test_tabs { BrowserTab, css }
 import ./helpers {
-  FakeSpeaker, charted, listen, listen_until, open_page, silenced, start_drums, start_first_round,
+  FakeSpeaker, charted, listen, listen_until, open_after, open_page, silenced, start_drums,
+  start_first_round,
 }
+import ./rules/experiment { Evidence }
 import ./rules/night { levels }
 
 with test_tabs, Speaker = FakeSpeaker {}
@@ -90,6 +93,22 @@ test "hiding the tab after a tap keeps the tap" {
   tab.show()
   listen(1s)
   expect tab.is_visible("Marked at beat 20") and tab.has_text(css(".prompt"), "have stopped")
+}
+
+test "a hole that would have come while the tab was hidden isn't counted as missed" {
+  set_time_limit(2m)
+  (tab, trio) = (open_after(3), levels[3].piece)
+  tab.click("Carry on")
+  gap = start_drums(tab, trio)
+  listen_until(trio.time_of(gap.beat) - 300)
+  tab.press("space")
+  tab.hide()
+  listen(1m)
+  tab.show()
+  tab.press("{gap.drum.count}")
+  totals = json.decode<Evidence>(tab.stored(:local, "evidence") else panic("nothing was saved"))
+  expect totals == Evidence {}
+  expect tab.is_visible("You blamed the {gap.drum.name} before anyone had skipped.")
 }
 
 test "a hole that was caught isn't lost by pressing Escape or the title" {

@@ -5,7 +5,7 @@ import ./helpers {
   start_first_round,
 }
 import ./rules/experiment { Evidence }
-import ./rules/night { levels }
+import ./rules/night { Night, levels }
 
 with test_tabs, Speaker = FakeSpeaker {}
 
@@ -139,6 +139,28 @@ test "an interruption drops a round exactly when it's still playing and hasn't b
       tab.press("2")
       expect tab.is_visible("Next round") == (is_tapped or is_over)
     }
+  }
+}
+
+test "an interruption stops the drums, and the round is judged as it stood then" {
+  set_time_limit(3m)
+  tab = open_page()
+  tab.set_frame_rate(1)
+  (tap_ms, stop_ms) = (duo.time_of(14), duo.time_of(20))
+  for interruption in Interruption.all {
+    _ = start_first_round(tab)
+    listen_until(tap_ms)
+    tab.press("space")
+    listen_until(stop_ms)
+    stops = Speaker.stop.calls.size
+    interrupt(tab, interruption)
+    expect Speaker.stop.calls.size == stops + 1
+
+    listen(2s)
+    tab.press("space")
+    tab.press("2")
+    night = json.decode<Night>(tab.stored(:session, "night") else panic("nothing was saved"))
+    expect night.outcomes[0].tap_ms == tap_ms and night.outcomes[0].answered_ms == stop_ms
   }
 }
 

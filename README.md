@@ -32,7 +32,7 @@ The brief left these open:
 - A tap catches the hole if it comes in the two seconds after it. Only your latest tap counts, and one in the opening is ignored.
 - The tap and the name score separately, so you can guess a name without tapping once the drums stop.
 - An answer stops the drums. If it comes before the hole it wins nothing, and that round is left out of the comparison.
-- A round is dealt afresh if you stop it, press the title or hide the tab while it's playing and you haven't tapped. After a tap or the last beat, Escape and the title only stop the drums, and the round waits for your answer.
+- A round is dealt afresh if you stop it, press the title or hide the tab while it's playing and you haven't tapped. After a tap or the last beat, those only stop the drums. The round waits for your answer, and is judged as it stood.
 - A reload deals any unanswered round afresh.
 - Each tab keeps its own night through a reload. The browser keeps the totals of exposed and buried holes from night to night.
 

@@ -122,8 +122,6 @@ task follow_music {
 task stop_when_hidden {
   loop {
     await Window.wait_for(["visibilitychange"])
-    if not Window.is_visible() and @phase is :playing(listening) and not listening.can_answer() {
-      stop_round()
-    }
+    if not Window.is_visible() { stop_round() }
   }
 }

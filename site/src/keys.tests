@@ -1,5 +1,5 @@
 import test_tabs { css }
-import ./helpers { FakeSpeaker, heard, listen, listen_until, open_page, start_drums }
+import ./helpers { FakeSpeaker, heard, listen, listen_until, open_page, silenced, start_drums }
 import ./rules/night { levels }
 import ./sound/speaker { Speaker }
 
@@ -77,4 +77,15 @@ test "Space taps, whichever control a pointer has come down on and slid off" {
     tab.press("space")
     expect tab.is_visible("Marked at beat {15 + 2 * at}")
   }
+}
+
+test "the tick can be turned on from the keyboard in a round, and then Space still taps" {
+  tab = open_page()
+  tab.click("Play")
+  _ = start_drums(tab, duo)
+  tab.press_in("Tick every beat", "enter")
+  expect tab.is_checked("Tick every beat") and silenced().is_empty()
+  listen_until(duo.time_of(20) + 10)
+  tab.press("space")
+  expect tab.is_checked("Tick every beat") and tab.is_visible("Marked at beat 20")
 }

@@ -1,5 +1,7 @@
-import test_tabs { css }
-import ./helpers { FakeSpeaker, heard, listen, listen_until, open_page, silenced, start_drums }
+import test_tabs { BrowserTab, css }
+import ./helpers {
+  FakeSpeaker, heard, listen, listen_until, open_page, silenced, start_drums, start_first_round,
+}
 import ./rules/night { levels }
 import ./sound/speaker { Speaker }
 
@@ -88,4 +90,30 @@ test "the tick can be turned on from the keyboard in a round, and then Space sti
   listen_until(duo.time_of(20) + 10)
   tab.press("space")
   expect tab.is_checked("Tick every beat") and tab.is_visible("Marked at beat 20")
+}
+
+// Presses a control in the dark of a new round, and says what came of that.
+fn effect_of(tab: BrowserTab, control: Str, by_key: Bool) -> (List<Text>, Bool) {
+  _ = start_first_round(tab)
+  listen_until(duo.time_of(14) + 10)
+  if control != "Stop this round" { tab.press("space") }
+  listen_until(duo.time_of(15) + 10)
+  was_silenced = silenced()
+  if by_key { tab.press_in(control, "enter") } else { tab.click(control) }
+  effect = (tab.texts(css(".prompt, .panel button")), silenced() != was_silenced)
+  tab.press("2")
+  effect
+}
+
+test "Enter does what a click does, on each control of a round" {
+  set_time_limit(3m)
+  tab = open_page()
+  tab.set_frame_rate(1)
+  controls: List<Text> = [
+    "Stop this round", "Name Bass", "I can't tell who", "I heard a hole", "Tick every beat",
+    css("h1 button"),
+  ]
+  for control in controls {
+    expect effect_of(tab, control, by_key: true) == effect_of(tab, control, by_key: false)
+  }
 }

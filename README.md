@@ -11,6 +11,7 @@ A night is eleven rounds. Three are a warm-up. The other eight are pairs that pl
 | Space | Taps |
 | 2, 3, 5, 7, and 1 for 11 | Names that drum, or tries it before a round |
 | Escape | Stops the drums |
+| Enter | Presses the button or the switch that has the focus |
 
 ## Running it
 

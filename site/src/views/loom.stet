@@ -6,12 +6,14 @@ pub view Loom(title: Str, controls: view() = view() {}, children: view()) {
     <header>
       <h2>{title}</h2>
       controls()
+      // In a round Space taps, so Enter has to work the switch.
       <label>
         <input
           type="checkbox"
           role="switch"
           checked={player.is_ticking}
           on.change={player.set_ticking(checked)}
+          on.keydown.enter={if not event.repeat { player.set_ticking(not player.is_ticking) }}
         />
         "Tick every beat"
       </label>

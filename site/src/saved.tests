@@ -72,6 +72,20 @@ test "a saved night that breaks the rules is ignored" {
   expect tab.is_visible("Play")
 }
 
+test "a saved night with an impossible tap or pace is ignored" {
+  tab = open_after(11)
+  var edited = json.decode<Night>(tab.stored(:session, "night") else panic("nothing was saved"))
+  edited.outcomes[0].tap_ms = 5000
+  (right, wrong) = each(
+    (`"tap_ms":5000`, `"tap_ms":-9223372036854775808`),
+    (`"beat_ms":320`, `"beat_ms":9223372036854775807`),
+  )
+  tab.store(:session, "night", json.encode(edited).replace(right, wrong))
+  tab.reload()
+  tab.click(css("button.primary"))
+  expect tab.is_visible("Round 1 of 11 · Warm-up")
+}
+
 test "the night goes on when nothing can be saved" {
   tab = open_page()
   tab.set_storage_full(true)

@@ -1,4 +1,5 @@
 import ./drums { Drum }
+import ./listening { dusk_ms }
 
 fn whole_night(seed: Int) -> Night {
   var rng = random.new(seed), night = Night {}
@@ -35,4 +36,34 @@ test "each drummer skips about as often, and either kind of gap may open a pair"
   }
 
   expect 80 <= rounds.count(round => round.exposure() == :exposed) <= 120
+}
+
+// Whether a night is read back once some text in one of its rounds has been replaced.
+fn is_read(night: Night, at: Int, right: Str, wrong: Str) -> Bool {
+  var rounds = night.outcomes.map(outcome => json.encode(outcome))
+  expect rounds[at].contains(right)
+  rounds[at] = rounds[at].replace(right, wrong)
+  json.try_decode<Night>(`{"outcomes":[` + rounds.join(",") + "]}") is not none
+}
+
+test "a saved round is only read with its level's piece, and a tap in its dark" (
+  other: Piece,
+  any_ms: Int,
+) {
+  var night = whole_night(1)
+  at = each(0, 10)
+  piece = levels[at].piece
+  (dusk, end) = (dusk_ms(piece), piece.end_ms())
+  night.outcomes[at].tap_ms = dusk
+  for ms in [any_ms, dusk - 1, dusk, end, end + 1] {
+    expect is_read(night, at, "\"tap_ms\":{dusk}", "\"tap_ms\":{ms}") == (dusk <= ms <= end)
+  }
+
+  for saved in [
+    Piece { ..piece, circle: other.circle },
+    Piece { ..piece, beats: other.beats },
+    Piece { ..piece, beat_ms: other.beat_ms },
+  ] {
+    expect is_read(night, at, json.encode(piece), json.encode(saved)) == (saved == piece)
+  }
 }

@@ -76,7 +76,7 @@ The scripts in test/ run the built page in Chromium. All but real_sound.mjs send
 - **The page.** Tests play a whole night against a fake speaker, find each gap from what it's handed, check rules 1 and 2 on that, and read back the chart, the verdicts and the totals. They also reload it, hide it, and play in two tabs at once.
 - **That every level can be dealt, that the deal is even, the totals and the figure for luck.**
 
-At run time, a saved night is checked as it's read, and is ignored if one of its gaps breaks the rules.
+At run time, a saved night is checked as it's read, and is ignored if a round hasn't its level's piece, or its gap or its tap breaks the rules.
 
 ## The code
 

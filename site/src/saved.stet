@@ -4,7 +4,7 @@ import ./rules/experiment { Evidence }
 import ./rules/night { Night }
 import ./rules/outcome { Outcome }
 
-live night_slot = storage.slot("night", Night {}, area: :session)
+live night_slot = storage.slot("night", Night {}, from_text: Night.from_saved, area: :session)
 live evidence_slot = storage.slot("evidence", Evidence {})
 
 pub live night = @night_slot.value

@@ -2,6 +2,7 @@
 // pair play the same piece, with one exposed gap and one buried, in an order that a coin decides.
 import json { Json }
 import random { Rng }
+import ./listening { dusk_ms }
 import ./outcome { Outcome }
 import ./round { Exposure, Round, choices }
 import ./weave { Piece }
@@ -66,6 +67,18 @@ fn pair(title: Str, intro: Str, piece: Piece) -> List<Level> {
 
 pub data Night { outcomes: List<Outcome> = [] } where outcomes.size <= levels.size
 pub Night is Json
+
+// Reads a saved night, unless it has a round that couldn't have been played.
+pub fn Night.from_saved(text: Str) -> Night? {
+  night = try json.try_decode<Night>(text)
+  for at, outcome in night.outcomes {
+    piece = levels[at].piece
+    if outcome.round.piece != piece { return none }
+    if outcome.tap_ms is some(tap) and not (dusk_ms(piece) <= tap <= piece.end_ms()) { return none }
+  }
+
+  night
+}
 
 // The level to play next, or none if the night is over.
 pub fn Night.level(self) -> Level? { levels.get(@outcomes.size) }

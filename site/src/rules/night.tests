@@ -1,5 +1,4 @@
 import ./drums { Drum }
-import ./listening { dusk_ms }
 
 fn whole_night(seed: Int) -> Night {
   var rng = random.new(seed), night = Night {}
@@ -43,7 +42,7 @@ fn is_read(night: Night, at: Int, right: Str, wrong: Str) -> Bool {
   var rounds = night.outcomes.map(outcome => json.encode(outcome))
   expect rounds[at].contains(right)
   rounds[at] = rounds[at].replace(right, wrong)
-  json.try_decode<Night>(`{"outcomes":[` + rounds.join(",") + "]}") is not none
+  Night.from_saved(`{"outcomes":[` + rounds.join(",") + "]}") is not none
 }
 
 test "a saved round is only read with its level's piece, and a tap in its dark" (

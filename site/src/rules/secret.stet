@@ -5,12 +5,16 @@ import ./listening { Listening }
 import ./outcome { Outcome, judge }
 import ./round { Round }
 
-pub type Secret { round: Round }
+// The seal takes away `==`, which would find the gap by trying each round in turn. The round is
+// beside it and not in it, since a claim can't look into a seal.
+sealed Seal
+
+pub type Secret { round: Round, seal: Seal<()> }
 
 pub fn Secret.new(round: Round) -> Secret {
   claim result.round == round
 
-  Secret { round }
+  Secret { round, seal: Seal(()) }
 }
 
 // The gap comes out with the verdict, and only after a tap or once the drums have stopped.

@@ -47,6 +47,24 @@ test "a tap in the opening isn't taken, and nor is a click on a drummer" {
   expect charted(tab, :bass) == [2, 4, 6, 8, 10, 12] and charted(tab, :conga) == [3, 6, 9, 12]
 }
 
+test "nothing that's pressed short of an answer or an interruption replaces a round's music" {
+  set_time_limit(2m)
+  tab = open_page()
+  _ = start_first_round(tab)
+  calls = (Speaker.play.calls.size, Speaker.stop.calls.size)
+  for beat in [1, 14] {
+    listen_until(duo.time_of(beat))
+    tab.click(css(".drummer.drum-bass"))
+    tab.click(css("#chart-window"))
+    tab.click("Tick every beat")
+    for key in ["2", "3", "5", "7", "1", "enter", "space"] { tab.press(key) }
+    tab.click("I heard a hole")
+  }
+
+  expect tab.is_visible("Marked at beat 14")
+  expect (Speaker.play.calls.size, Speaker.stop.calls.size) == calls
+}
+
 test "with no tap, the round waits for a guess" {
   tab = open_page()
   tab.click("Play")

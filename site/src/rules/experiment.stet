@@ -18,6 +18,19 @@ pub fn Evidence.tally(self, exposure: Exposure) -> Tally {
 
 // Lessons don't count, and nor does a round that was answered before its gap could be heard.
 pub fn Evidence.add(edit self, level: Level, outcome: Outcome) {
+  // A round adds one catch or one miss to its own kind, and nothing to the other.
+  spec counts = level.plan is not :lesson(_)
+    and outcome.answered_ms >= outcome.round.gap.beat * outcome.round.piece.beat_ms
+  claim every kind: Exposure {
+    earlier = (old self).tally(kind)
+    if counts and kind == outcome.round.exposure() {
+      @tally(kind).total() == earlier.total() + 1
+        and @tally(kind).caught == earlier.caught + (if outcome.is_caught() { 1 } else { 0 })
+    } else {
+      @tally(kind) == earlier
+    }
+  }
+
   if level.plan is :lesson(_) or not outcome.reached_gap() { return }
   edit tally = if outcome.round.exposure() == :exposed { @exposed } else { @buried }
   if outcome.is_caught() { tally.caught += 1 } else { tally.missed += 1 }

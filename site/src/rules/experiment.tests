@@ -22,6 +22,27 @@ test "luck matches counting by hand" {
   expect evidence((900, 900), (900, 900)).luck().is_near(1.0, 1e-6)
 }
 
+test "luck matches listing every way that a night's misses could fall" {
+  (exposed, buried) = (each(1..=4), each(1..=4))
+
+  // Each bit is a round that was missed. This gives the misses of each kind.
+  splits = List.filled_by(1 << (exposed + buried), bits => {
+    missed = List.filled_by(exposed + buried, at => (bits >> at) & 1)
+    (missed[..exposed].sum(), missed[exposed..].sum())
+  })
+
+  for (on_exposed, on_buried) in Set.of(splits) {
+    alike = splits.filter(it => it.0 + it.1 == on_exposed + on_buried)
+    width = (on_exposed * buried - on_buried * exposed).abs()
+    as_wide = alike.count(it => (it.0 * buried - it.1 * exposed).abs() >= width)
+    found = evidence(
+      (u32(exposed - on_exposed), u32(on_exposed)),
+      (u32(buried - on_buried), u32(on_buried)),
+    )
+    expect found.luck().is_near(F64(as_wide) / F64(alike.size), 1e-9)
+  }
+}
+
 test "lessons, and gaps that were never reached, aren't evidence" {
   round = choices(levels[3].piece, :bass, :buried)[0]
   missed = Outcome { round, tap_ms: none, named: :bass, answered_ms: round.gap_ms() }

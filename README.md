@@ -13,6 +13,15 @@ A night is eleven rounds. Three are a warm-up. The other eight are pairs that pl
 | Escape | Stops the drums |
 | Enter | Presses the button or the switch that has the focus |
 
+## Open questions
+
+The brief doesn't settle these, and each can skew the comparison of exposed and buried holes.
+
+1. **Should the figure for luck allow for the pairs?** It supposes that misses fall on rounds at random. Someone who only catches a hole on a piece's second hearing gets a split of 4 to 0 on one night in eight, and is told that luck gives it 3% of the time. A test by pairs would say 12.5%, but the saved totals don't have the pairs.
+2. **Should both kinds of hole fall at the same times?** In the last pair the cymbal's only exposed hole is beat 121, and a blind tap at beat 122 catches 38% of the exposed holes and 6% of the buried ones. A longer piece would spread them out.
+3. **Should a hole count the instant that it's due?** If you answer a false alarm a millisecond after the hole, it counts as missed, and a lucky name wins. Such a round could be left out until its two seconds are up.
+4. **Should a reload keep a round that's waiting for its answer?** It's dealt afresh, which loses a catch, or wipes out a miss. Keeping it means saving the gap before it has been told.
+
 ## Running it
 
 It's written in Stet, whose pages are experimental. It has only been tried in Chromium. You need Node 22.15 or later, and the tests need Chromium.
@@ -46,7 +55,7 @@ These hold for every piece, wherever the code returns. Those about what the page
 - The counts are different primes.
 - A drummer's part has exactly the multiples of their count, once each, apart from the gap.
 - The list for the speaker has each drummer's whole part, on time, and no other stroke. So in a round, the gap is the only hole.
-- Whatever is pressed, the speaker only gets such a list, whole and from its start. Starting a round plays nothing but the round that was dealt, from its first beat to its last.
+- Whatever is pressed, the speaker only gets such a list, whole and from its start. Starting a round plays nothing but the round that was dealt, from its first beat to its last. That no later press replaces it, and that it's the round that is judged, are only tested.
 
 **Rule 2, four strokes first.** The proof is about the strokes in that list, and not about how loud they are.
 
@@ -59,11 +68,14 @@ These hold for every piece, wherever the code returns. Those about what the page
 
 **The judging and the pairs.** The proofs take the speaker's clock on trust.
 
-- A tap is kept exactly when it's between dusk and the last beat, and it replaces the one before.
+- A tap is kept exactly when it's between dusk and the last beat and you haven't stopped the drums, and it replaces the one before.
 - That tap is judged a catch exactly when it's in the two seconds from the gap, and all of that time is after the opening and before the end.
 - A name is judged right exactly when it's the skipper's, and wasn't given before the gap. An answer before the gap wins nothing.
+- Asking for any screen but an answer keeps a round that has been tapped or has ended, and its tap. That each control asks in this way is only tested.
+- A stopped round's clock stands still.
 - A gap is called buried exactly when another drum's part has that beat.
 - A warm-up that's dealt has the kind of gap that it teaches, and the second round of a pair has the other kind from the first.
+- Counting a round adds one catch or one miss to its own kind, unless it's a warm-up or its hole wasn't reached. That each round is counted once is only tested.
 
 ## What's only tested
 
@@ -71,10 +83,10 @@ The scripts in test/ run the built page in Chromium. All but real_sound.mjs send
 
 - **That the list is what's heard.** taped_night.mjs records all eleven rounds of one night. Each drum has to be plain in both ears, and every sample has to match those voices on their multiples, apart from the gap that the answer names. real_sound.mjs plays one round in real time. The voices are tested for pitch order, clicks and clipping, but no person has listened to them yet.
 - **Stopping and muting.** taped_controls.mjs records that a stopped or answered round plays no further, and that muted drums are back for the next round. Page tests check after each event that no drum is muted in a round.
-- **When a tap happened.** taped_taps.mjs taps on each side of both ends of the two seconds, with up to a quarter of a second of latency. It makes that latency up, and no real headphones have been tried.
+- **When a tap happened.** taped_taps.mjs taps on each side of both ends of the two seconds, with up to a quarter of a second of latency. It makes that latency up, and no real headphones have been tried. A tap is timed when the page handles it, so on a slow device it can be a frame late.
 - **The picture's secrecy.** filmed_rounds.mjs films rounds 1 and 10 with each drummer as the skipper, with and without taps. The whole document, its scrolling and its focus have to match, in every beat of a film without taps and after each tap in the others. It doesn't compare pixels. real_sound.mjs sees that only the playhead changes from dusk until the gap has gone by.
-- **The page.** Tests play a whole night against a fake speaker, find each gap from what it's handed, check rules 1 and 2 on that, and read back the chart, the verdicts and the totals. They also reload it, hide it, and play in two tabs at once.
-- **That every level can be dealt, that the deal is even, the totals and the figure for luck.**
+- **The page.** Tests play a whole night against a fake speaker, find each gap from what it's handed, check rules 1 and 2 on that, and read back the chart, the verdicts and the totals. They also reload it, interrupt a round in each way, work a round's controls by pointer and by key, and play in two tabs at once.
+- **That every level can be dealt, that the deal is even, and the figure for luck.**
 
 At run time, a saved night is checked as it's read, and is ignored if a round hasn't its level's piece, or its gap or its tap breaks the rules.
 

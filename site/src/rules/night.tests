@@ -37,6 +37,15 @@ test "each drummer skips about as often, and either kind of gap may open a pair"
   expect 80 <= rounds.count(round => round.exposure() == :exposed) <= 120
 }
 
+fn exposed_beats(piece: Piece, drum: Drum) -> List<Int> {
+  choices(piece, drum, :exposed).map(round => round.gap.beat)
+}
+
+test "the slowest drum's exposed hole can't be learned by heart" {
+  expect exposed_beats(levels[5].piece, :bell) == [49, 56, 77, 91, 98, 112]
+  expect exposed_beats(levels[9].piece, :cymbal) == [121, 143, 187]
+}
+
 // Whether a night is read back once some text in one of its rounds has been replaced.
 fn is_read(night: Night, at: Int, right: Str, wrong: Str) -> Bool {
   var rounds = night.outcomes.map(outcome => json.encode(outcome))

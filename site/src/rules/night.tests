@@ -46,6 +46,57 @@ test "the slowest drum's exposed hole can't be learned by heart" {
   expect exposed_beats(levels[9].piece, :cymbal) == [121, 143, 187]
 }
 
+// Each round that can be dealt with this kind of gap, and its chance. A drummer is drawn, and then
+// one of their beats.
+fn chances(piece: Piece, exposure: Exposure) -> List<(Round, F64)> {
+  piece.circle.flat_map(drum => {
+    rounds = choices(piece, drum, exposure)
+    rounds.map(round => (round, 1.0 / F64(piece.circle.size * rounds.size)))
+  })
+}
+
+// The largest share of these gaps that a tap at one fixed moment catches. A tap loses none by
+// moving back to the latest gap that it caught, so only those moments need trying.
+fn best_blind_tap(dealt: [(Round, F64)]) -> F64 {
+  shares = dealt.map(((aim, _)) => {
+    (tap_ms, answered_ms) = (aim.gap_ms(), aim.piece.end_ms())
+    dealt
+      .filter(((round, _)) => Outcome { round, tap_ms, named: none, answered_ms }.is_caught())
+      .sum(it => it.1)
+  })
+
+  shares.max() else panic("nothing was dealt")
+}
+
+test "in a paired piece, no blind tap catches more than a quarter of either kind of hole" {
+  for level in levels.filter(level => level.plan is not :lesson(_)) {
+    for exposure in Exposure.all {
+      expect best_blind_tap(chances(level.piece, exposure)) <= 0.25
+    }
+  }
+
+  best = Exposure.all.map(exposure => best_blind_tap(chances(levels[9].piece, exposure)))
+  expect best.map(share => share.to_fixed(2)) == ["0.18", "0.11"]
+}
+
+test "the deal gives each hole the chance that the test of blind taps supposes" {
+  set_time_limit(2m)
+  at = each(3, 5, 7, 9)
+  night = Night { outcomes: whole_night(1).outcomes[..at] }
+  var rng = random.new(2), counts = Map<Round, Int>()
+  for _ in 0..4000 {
+    counts.get_or_insert(night.deal(edit rng) else panic("the night is over"), 0) += 1
+  }
+
+  // Half of the deals are of each kind, and a count may stray by four standard deviations.
+  for exposure in Exposure.all {
+    for (round, chance) in chances(levels[at].piece, exposure) {
+      expected = 2000.0 * chance
+      expect F64(counts.get(round) else 0).is_near(expected, 4.0 * expected.sqrt())
+    }
+  }
+}
+
 // Whether a night is read back once some text in one of its rounds has been replaced.
 fn is_read(night: Night, at: Int, right: Str, wrong: Str) -> Bool {
   var rounds = night.outcomes.map(outcome => json.encode(outcome))

@@ -18,9 +18,8 @@ A night is eleven rounds. Three are a warm-up. The other eight are pairs that pl
 The brief doesn't settle these, and each can skew the comparison of exposed and buried holes.
 
 1. **Should the figure for luck allow for the pairs?** It supposes that misses fall on rounds at random. Someone who only catches a hole on a piece's second hearing gets a split of 4 to 0 on one night in eight, and is told that luck gives it 3% of the time. A test by pairs would say 12.5%, but the saved totals don't have the pairs.
-2. **Should both kinds of hole fall at the same times?** In the last pair the cymbal's only exposed hole is beat 121, and a blind tap at beat 122 catches 38% of the exposed holes and 6% of the buried ones. A longer piece would spread them out.
-3. **Should a hole count the instant that it's due?** If you answer a false alarm a millisecond after the hole, it counts as missed, and a lucky name wins. Such a round could be left out until its two seconds are up.
-4. **Should a reload keep a round that's waiting for its answer?** It's dealt afresh, which loses a catch, or wipes out a miss. Keeping it means saving the gap before it has been told.
+2. **Should a hole count the instant that it's due?** If you answer a false alarm a millisecond after the hole, it counts as missed, and a lucky name wins. Such a round could be left out until its two seconds are up.
+3. **Should a reload keep a round that's waiting for its answer?** It's dealt afresh, which loses a catch, or wipes out a miss. Keeping it means saving the gap before it has been told.
 
 ## Running it
 
@@ -42,6 +41,7 @@ The brief left these open:
 - A tap catches the hole if it comes in the two seconds after it. Only your latest tap counts, and one in the opening is ignored.
 - The tap and the name score separately, so you can guess a name without tapping once the drums stop.
 - An answer stops the drums. If it comes before the hole it wins nothing, and that round is left out of the comparison.
+- The paired pieces are long enough that no tap at a fixed moment catches more than a quarter of either kind of hole.
 - A round is dealt afresh if you stop it, press the title or hide the tab while it's playing and you haven't tapped. After a tap or the last beat, those only stop the drums. The round waits for your answer, and is judged as it stood.
 - A reload deals any unanswered round afresh.
 - Each tab keeps its own night through a reload. The browser keeps the totals of exposed and buried holes from night to night.
@@ -86,6 +86,7 @@ The scripts in test/ run the built page in Chromium. All but real_sound.mjs send
 - **When a tap happened.** taped_taps.mjs taps on each side of both ends of the two seconds, with up to a quarter of a second of latency. It makes that latency up, and no real headphones have been tried. A tap is timed when the page handles it, so on a slow device it can be a frame late.
 - **The picture's secrecy.** filmed_rounds.mjs films rounds 1 and 10 with each drummer as the skipper, with and without taps. The whole document, its scrolling and its focus have to match, in every beat of a film without taps and after each tap in the others. It doesn't compare pixels. real_sound.mjs sees that only the playhead changes from dusk until the gap has gone by.
 - **The page.** Tests play a whole night against a fake speaker, find each gap from what it's handed, check rules 1 and 2 on that, and read back the chart, the verdicts and the totals. They also reload it, interrupt a round in each way, work a round's controls by pointer and by key, and play in two tabs at once.
+- **Blind taps.** A test tries the best moments in each paired piece against every hole that can be dealt, and a sample of real deals has to match the chances that it supposes.
 - **That every level can be dealt, that the deal is even, and the figure for luck.**
 
 At run time, a saved night is checked as it's read, and is ignored if a round hasn't its level's piece, or its gap or its tap breaks the rules.

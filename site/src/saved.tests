@@ -86,6 +86,16 @@ test "a saved night with an impossible tap or pace is ignored" {
   expect tab.is_visible("Round 1 of 11 · Warm-up")
 }
 
+test "a night is dropped if it has played a piece at another length" {
+  played = each(3, 4)
+  tab = open_after(played)
+  text = tab.stored(:session, "night") else panic("nothing was saved")
+  tab.store(:session, "night", text.replace(`"beats":90`, `"beats":89`))
+  tab.reload()
+  tab.click(css("button.primary"))
+  expect tab.has_text(css(".eyebrow"), if played == 3 { "Round 4 of" } else { "Round 1 of" })
+}
+
 test "the night goes on when nothing can be saved" {
   tab = open_page()
   tab.set_storage_full(true)

@@ -10,10 +10,10 @@ export const pieces = [
   { circle: ["Bass", "Conga", "Block"], beats: 60, beatSeconds: 0.32 },
   { circle: ["Bass", "Conga", "Bell"], beats: 63, beatSeconds: 0.29 },
   ...[
-    { circle: ["Bass", "Conga", "Block"], beats: 66, beatSeconds: 0.28 },
-    { circle: ["Conga", "Block", "Bell"], beats: 75, beatSeconds: 0.23 },
-    { circle: ["Bass", "Conga", "Block", "Bell"], beats: 90, beatSeconds: 0.25 },
-    { circle: ["Bass", "Conga", "Block", "Bell", "Cymbal"], beats: 132, beatSeconds: 0.21 },
+    { circle: ["Bass", "Conga", "Block"], beats: 90, beatSeconds: 0.28 },
+    { circle: ["Conga", "Block", "Bell"], beats: 126, beatSeconds: 0.23 },
+    { circle: ["Bass", "Conga", "Block", "Bell"], beats: 126, beatSeconds: 0.25 },
+    { circle: ["Bass", "Conga", "Block", "Bell", "Cymbal"], beats: 198, beatSeconds: 0.21 },
   ].flatMap(piece => [piece, piece]),
 ]
 

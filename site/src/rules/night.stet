@@ -35,24 +35,25 @@ pub const levels: List<Level> = [
     "The trio",
     "Now for the experiment. Each circle plays twice, in either order: once with its hole exposed, "
       + "and once with it buried under other drums. Which will you miss?",
-    Piece { circle: [:bass, :conga, :block], beats: 66, beat_ms: 280 },
+    Piece { circle: [:bass, :conga, :block], beats: 90, beat_ms: 280 },
   )
   + pair("Odd company", "The bass has gone for firewood, and there's no floor to stand on.", Piece {
     circle: [:conga, :block, :bell],
-    beats: 75,
+    beats: 126,
     beat_ms: 230,
   })
   + pair(
     "Four by the fire",
     "This weave takes 210 beats to repeat, so you can't learn it by heart.",
-    Piece { circle: [:bass, :conga, :block, :bell], beats: 90, beat_ms: 250 },
+    Piece { circle: [:bass, :conga, :block, :bell], beats: 126, beat_ms: 250 },
   )
   + pair(
     "The whole circle",
     "Everybody plays, and the cymbal counts all the way to eleven.",
-    Piece { circle: [:bass, :conga, :block, :bell, :cymbal], beats: 132, beat_ms: 210 },
+    Piece { circle: [:bass, :conga, :block, :bell, :cymbal], beats: 198, beat_ms: 210 },
   )
 
+// A paired piece has to be long enough to spread its holes out, or a guess would favour one kind.
 fn pair(title: Str, intro: Str, piece: Piece) -> List<Level> {
   [
     Level { title, intro, piece, plan: :first_of_pair },

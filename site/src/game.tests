@@ -129,6 +129,21 @@ test "a hole that would have come while the tab was hidden isn't counted as miss
   expect tab.is_visible("You blamed the {gap.drum.name} before anyone had skipped.")
 }
 
+test "a hole isn't counted as missed when a false alarm is answered just after it" {
+  set_time_limit(2m)
+  (tab, trio) = (open_after(3), levels[3].piece)
+  tab.set_frame_rate(1)
+  tab.click("Carry on")
+  gap = start_drums(tab, trio)
+  listen_until(trio.time_of(gap.beat) - 320)
+  tab.press("space")
+  listen_until(trio.time_of(gap.beat) + 1)
+  tab.press("{gap.drum.count}")
+  totals = json.decode<Evidence>(tab.stored(:local, "evidence") else panic("nothing was saved"))
+  expect totals == Evidence {}
+  expect tab.is_visible("0 caught · 1 named")
+}
+
 test "a hole that was caught isn't lost by pressing Escape or the title" {
   set_time_limit(2m)
   tab = open_page()

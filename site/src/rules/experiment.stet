@@ -18,6 +18,11 @@ pub fn Evidence.tally(self, exposure: Exposure) -> Tally {
 
 // Lessons don't count, and nor does a round that was answered before its gap could be heard.
 pub fn Evidence.add(edit self, level: Level, outcome: Outcome) {
+  // Nobody is charged with a miss unless they had the whole two seconds.
+  claim if outcome.answered_ms < outcome.round.gap.beat * outcome.round.piece.beat_ms + 2000 {
+    @exposed.missed == old @exposed.missed and @buried.missed == old @buried.missed
+  }
+
   // A round adds one catch or one miss to its own kind, and nothing to the other.
   spec counts = level.plan is not :lesson(_)
     and outcome.answered_ms >= outcome.round.gap.beat * outcome.round.piece.beat_ms

@@ -47,7 +47,7 @@ pub proof fn a_prompt_tap_is_always_taken(round: Round, listening: Listening) {
 pub proof fn the_verdict_is_the_listeners(round: Round, listening: Listening, named: Drum?) {
   spec gap_ms = round.gap.beat * round.piece.beat_ms
   spec judged = judge(round, listening, named)
-  claim judged.round == round
+  claim judged.round == round and judged.answered_ms == listening.now_ms
   claim judged.is_caught() == (listening.tap_ms is some(tap) and gap_ms <= tap <= gap_ms + 2000)
   claim judged.is_named() == (named == some(round.gap.drum) and listening.now_ms >= gap_ms)
 

@@ -18,8 +18,7 @@ A night is eleven rounds. Three are a warm-up. The other eight are pairs that pl
 The brief doesn't settle these, and each can skew the comparison of exposed and buried holes.
 
 1. **Should the figure for luck allow for the pairs?** It supposes that misses fall on rounds at random. Someone who only catches a hole on a piece's second hearing gets a split of 4 to 0 on one night in eight, and is told that luck gives it 3% of the time. A test by pairs would say 12.5%, but the saved totals don't have the pairs.
-2. **Should a hole count the instant that it's due?** If you answer a false alarm a millisecond after the hole, it counts as missed, and a lucky name wins. Such a round could be left out until its two seconds are up.
-3. **Should a reload keep a round that's waiting for its answer?** It's dealt afresh, which loses a catch, or wipes out a miss. Keeping it means saving the gap before it has been told.
+2. **Should a reload keep a round that's waiting for its answer?** It's dealt afresh, which loses a catch, or wipes out a miss. Keeping it means saving the gap before it has been told.
 
 ## Running it
 
@@ -40,7 +39,8 @@ The brief left these open:
 
 - A tap catches the hole if it comes in the two seconds after it. Only your latest tap counts, and one in the opening is ignored.
 - The tap and the name score separately, so you can guess a name without tapping once the drums stop.
-- An answer stops the drums. If it comes before the hole it wins nothing, and that round is left out of the comparison.
+- An answer stops the drums. If it comes before the hole it wins nothing.
+- A paired round that isn't caught is a miss only if the drums played on for the full two seconds after its hole. Otherwise it's left out of the comparison, and the findings and the table of rounds say so.
 - The paired pieces are long enough that no tap at a fixed moment catches more than a quarter of either kind of hole.
 - A round is dealt afresh if you stop it, press the title or hide the tab while it's playing and you haven't tapped. After a tap or the last beat, those only stop the drums. The round waits for your answer, and is judged as it stood.
 - A reload deals any unanswered round afresh.
@@ -75,7 +75,7 @@ These hold for every piece, wherever the code returns. Those about what the page
 - A stopped round's clock stands still.
 - A gap is called buried exactly when another drum's part has that beat.
 - A warm-up that's dealt has the kind of gap that it teaches, and the second round of a pair has the other kind from the first.
-- Counting a round adds one catch or one miss to its own kind, unless it's a warm-up or its hole wasn't reached. That each round is counted once is only tested.
+- Counting a round adds one catch or one miss to its own kind, unless it's a warm-up, or wasn't caught and stopped short of the two seconds after its hole. So nobody is charged with a miss before that time is up. That each round is counted once is only tested.
 
 ## What's only tested
 

@@ -36,14 +36,20 @@ pub fn open_page() -> BrowserTab {
   tab
 }
 
-// Opens a tab in which this many rounds have been played, and every hole missed.
-pub fn open_after(rounds: Int) -> BrowserTab {
+// A night of this many rounds, in which every hole was missed.
+pub fn night_of(rounds: Int) -> Night {
   var rng = random.new(1), played = Night {}
   for _ in 0..rounds {
     round = played.deal(edit rng) else panic("the night is over")
     played.outcomes.push(Outcome { round, tap_ms: none, named: none, answered_ms: 60_000 })
   }
 
+  played
+}
+
+pub fn open_after(rounds: Int) -> BrowserTab { open_with(night_of(rounds)) }
+
+pub fn open_with(played: Night) -> BrowserTab {
   tab = open_page()
   tab.store(:session, "night", json.encode(played))
   tab.reload()

@@ -16,7 +16,7 @@ pub fn Evidence.tally(self, exposure: Exposure) -> Tally {
   if exposure == :exposed { @exposed } else { @buried }
 }
 
-// Lessons don't count, and nor does a round that was answered before its gap could be heard.
+// Lessons don't count, and nor does a round that was cut short without a catch.
 pub fn Evidence.add(edit self, level: Level, outcome: Outcome) {
   // Nobody is charged with a miss unless they had the whole two seconds.
   claim if outcome.answered_ms < outcome.round.gap.beat * outcome.round.piece.beat_ms + 2000 {
@@ -24,8 +24,7 @@ pub fn Evidence.add(edit self, level: Level, outcome: Outcome) {
   }
 
   // A round adds one catch or one miss to its own kind, and nothing to the other.
-  spec counts = level.plan is not :lesson(_)
-    and outcome.answered_ms >= outcome.round.gap.beat * outcome.round.piece.beat_ms
+  spec counts = level.plan is not :lesson(_) and outcome.is_conclusive()
   claim every kind: Exposure {
     earlier = (old self).tally(kind)
     if counts and kind == outcome.round.exposure() {
@@ -36,7 +35,7 @@ pub fn Evidence.add(edit self, level: Level, outcome: Outcome) {
     }
   }
 
-  if level.plan is :lesson(_) or not outcome.reached_gap() { return }
+  if level.plan is :lesson(_) or not outcome.is_conclusive() { return }
   edit tally = if outcome.round.exposure() == :exposed { @exposed } else { @buried }
   if outcome.is_caught() { tally.caught += 1 } else { tally.missed += 1 }
 }
@@ -45,6 +44,16 @@ pub fn evidence_of(night: Night) -> Evidence {
   var evidence = Evidence {}
   for at, outcome in night.outcomes { evidence.add(levels[at], outcome) }
   evidence
+}
+
+// The numbers of the paired rounds that don't count.
+pub fn left_out(night: Night) -> List<Int> {
+  var numbers = List<Int>()
+  for at, outcome in night.outcomes {
+    if levels[at].plan is not :lesson(_) and not outcome.is_conclusive() { numbers.push(at + 1) }
+  }
+
+  numbers
 }
 
 pub type Finding = too_few | tie | easier_to_miss(Exposure)

@@ -43,13 +43,30 @@ test "luck matches listing every way that a night's misses could fall" {
   }
 }
 
-test "lessons, and gaps that were never reached, aren't evidence" {
-  round = choices(levels[3].piece, :bass, :buried)[0]
-  missed = Outcome { round, tap_ms: none, named: :bass, answered_ms: round.gap_ms() }
+// In "The trio" the bass skips beat 44, at 12,320 ms.
+fn bass_skips_44(tap_ms: Int, answered_ms: Int) -> Outcome {
+  round = choices(levels[3].piece, :bass, :exposed).first_where(round => round.gap.beat == 44)
+  Outcome { round: round else panic("beat 44 is exposed"), tap_ms, named: :bass, answered_ms }
+}
+
+test "a round is a miss only after its whole two seconds, but a catch counts at once" {
+  for (tap_ms, answered_ms, exposed) in [
+    (12_000, 12_319, Tally {}),
+    (12_000, 12_321, Tally {}),
+    (12_000, 14_319, Tally {}),
+    (12_000, 14_320, Tally { missed: 1 }),
+    (12_400, 12_400, Tally { caught: 1 }),
+  ] {
+    outcome = bass_skips_44(tap_ms, answered_ms)
+    var found = Evidence {}
+    found.add(levels[3], outcome)
+    expect found.exposed == exposed and found.buried == Tally {}
+    expect outcome.is_named() == (answered_ms != 12_319)
+  }
+}
+
+test "lessons aren't evidence" {
   var found = Evidence {}
-  found.add(levels[2], missed)
-  found.add(levels[3], Outcome { ..missed, answered_ms: round.gap_ms() - 1 })
+  found.add(levels[2], bass_skips_44(12_000, 14_320))
   expect found == Evidence {}
-  found.add(levels[3], missed)
-  expect found == evidence((0, 0), (0, 1))
 }

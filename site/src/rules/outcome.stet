@@ -30,6 +30,13 @@ pub fn Outcome.is_caught(self) -> Bool {
 // An answer stops the music, so a hasty one can come before anybody has skipped.
 pub fn Outcome.reached_gap(self) -> Bool { @answered_ms >= @round.gap_ms() }
 
+// Whether the round shows if its hole was heard. One that's cut short without a catch doesn't.
+pub fn Outcome.is_conclusive(self) -> Bool {
+  claim result == (@is_caught() or @answered_ms >= @round.gap.beat * @round.piece.beat_ms + 2000)
+
+  @is_caught() or @answered_ms >= @round.gap_ms() + catch_ms
+}
+
 pub fn Outcome.is_named(self) -> Bool {
   claim result
     == (@named == some(@round.gap.drum) and @answered_ms >= @round.gap.beat * @round.piece.beat_ms)

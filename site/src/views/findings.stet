@@ -1,7 +1,7 @@
 // The end of the night, with the score and what the paired rounds found.
 import ../game
 import ../player
-import ../rules/experiment { Evidence, Finding, evidence_of }
+import ../rules/experiment { Evidence, Finding, evidence_of, left_out }
 import ../rules/night { levels }
 import ../rules/round { Exposure }
 import ../saved
@@ -20,9 +20,7 @@ pub view Findings() {
     </p>
     <h2 tabindex="-1" autofocus>{headline(@tonight.finding())}</h2>
     <Comparison title="Tonight's pairs" evidence={@tonight}/>
-    if saved.night.outcomes.any(outcome => not outcome.reached_gap()) {
-      <p class="hint">"A round that you answered before its hole isn't counted here."</p>
-    }
+    <LeftOut numbers={left_out(saved.night)}/>
     if saved.evidence != @tonight {
       <Comparison title="All your nights" evidence={saved.evidence}/>
     }
@@ -41,6 +39,15 @@ table headline(finding: Finding) -> Str {
   :easier_to_miss(:exposed) => "Exposed strokes were easier to miss"
   :tie                      => "Exposed or buried, it was all the same to you"
   :too_few                  => "Too few holes were heard to compare"
+}
+
+view LeftOut(numbers: [Int]) {
+  if numbers.is_empty() { return }
+  <p class="hint left-out">
+    "Left out: {if numbers.size == 1 { "round" } else { "rounds" }} "
+    "{numbers.map(number => "{number}").join(", ")}. "
+    "The drums stopped before you'd had two seconds to catch the hole."
+  </p>
 }
 
 view Comparison(title: Str, evidence: Evidence) {

@@ -1,5 +1,5 @@
 import test_tabs { BrowserTab, css }
-import ../helpers { FakeSpeaker, listen_until, open_page, start_drums }
+import ../helpers { FakeSpeaker, listen_until, night_of, open_page, open_with, start_drums }
 import ../rules/drums { Stroke }
 import ../sound/speaker { Speaker }
 
@@ -40,6 +40,7 @@ test "a whole night ends with its score, its finding and a table of its rounds" 
   expect tab.texts(css(".tally")) == ["0 of 4 missed", "4 of 4 missed"]
   expect tab.attribute(css(".bar .buried"), "style") == "width: 100%;"
   expect tab.is_visible("Luck alone gives a split this wide 3% of the time.")
+  expect tab.count(css(".left-out")) == 0
 
   rows = tab.texts(css("tbody tr"))
   (first, third) = (gaps[0], gaps[2])
@@ -53,4 +54,20 @@ test "a whole night ends with its score, its finding and a table of its rounds" 
   tab.click("See the findings")
   tab.click("Play another night")
   expect tab.is_visible("Round 1 of 11 · Warm-up") and tab.is_visible("0 caught · 0 named")
+}
+
+test "the findings and the table say which paired rounds were left out" {
+  var night = night_of(11)
+  for (number, after_ms) in [(1, 1), (4, 1999), (7, -1), (10, 2000)] {
+    edit outcome = night.outcomes[number - 1]
+    outcome.answered_ms = outcome.round.gap_ms() + after_ms
+  }
+
+  tab = open_with(night)
+  tab.click("Carry on")
+  expect tab.texts(css(".left-out"))
+    == ["Left out: rounds 4, 7. The drums stopped before you'd had two seconds to catch the hole."]
+  rows = tab.texts(css("tbody tr"))
+  expect rows.map(row => row.contains(", left out")) == List.filled_by(11, at => at is 3 | 6)
+  expect rows[6].contains(", not reached, left out") and not rows[3].contains("not reached")
 }

@@ -2,6 +2,7 @@
 import fields
 import icons { Icon }
 import extra/data_table { column }
+import ../rules/experiment { left_out }
 import ../rules/night { Night }
 import ../rules/outcome { Outcome }
 import ../rules/verdict { seconds }
@@ -10,13 +11,16 @@ data Line { number: Int, counts: Text, skipped: Text, stroke: Text, tap: Text, n
 
 Line is fields.Fields
 
-fn line_for(number: Int, outcome: Outcome) -> Line {
+fn line_for(night: Night, number: Int) -> Line {
+  outcome = night.outcomes[number - 1]
   round = outcome.round
   Line {
     number,
     counts: round.piece.circle.map(drum => "{drum.count}").join(" · "),
     skipped: "{round.gap.drum.title}, beat {round.gap.beat}",
-    stroke: round.exposure().title + if outcome.reached_gap() { "" } else { ", not reached" },
+    stroke: round.exposure().title
+      + (if outcome.reached_gap() { "" } else { ", not reached" })
+      + (if left_out(night).has(number) { ", left out" } else { "" }),
     tap: match outcome.timing() {
       :caught(ms) => "Caught in {seconds(ms)}"
       :early(ms) => "Early by {seconds(ms)}"
@@ -28,7 +32,7 @@ fn line_for(number: Int, outcome: Outcome) -> Line {
 }
 
 pub view RoundsTable(night: Night, on.replay: Int) {
-  live lines = List.filled_by(night.outcomes.size, at => line_for(at + 1, night.outcomes[at]))
+  live lines = List.filled_by(night.outcomes.size, at => line_for(night, at + 1))
   live columns = [
     column("number", "Round"),
     column("counts", "Counts", sortable: false),

@@ -1,3 +1,4 @@
+import json
 import test_tabs { BrowserTab, css }
 import ../helpers { FakeSpeaker, listen_until, night_of, open_page, open_with, start_drums }
 import ../rules/drums { Stroke }
@@ -36,10 +37,10 @@ test "a whole night ends with its score, its finding and a table of its rounds" 
   expect tab.texts(css(".scoreboard p")) == ["6 caught · 1 named"]
   expect [".played", ".caught", ".named"].map(it => tab.count(css(it))) == [11, 6, 1]
   expect tab.is_visible("In 11 rounds, you caught 6 holes and named 1 drum")
-  expect tab.is_visible("Buried strokes were easier to miss")
+  expect tab.is_visible("No clear difference yet")
   expect tab.texts(css(".tally")) == ["0 of 4 missed", "4 of 4 missed"]
   expect tab.attribute(css(".bar .buried"), "style") == "width: 100%;"
-  expect tab.is_visible("Luck alone gives a split this wide 3% of the time.")
+  expect tab.is_visible("Luck alone gives a split this wide 13% of the time.")
   expect tab.count(css(".left-out")) == 0
 
   rows = tab.texts(css("tbody tr"))
@@ -70,4 +71,18 @@ test "the findings and the table say which paired rounds were left out" {
   rows = tab.texts(css("tbody tr"))
   expect rows.map(row => row.contains(", left out")) == List.filled_by(11, at => at is 3 | 6)
   expect rows[6].contains(", not reached, left out") and not rows[3].contains("not reached")
+}
+
+test "one missed hole is no finding" {
+  set_time_limit(2m)
+  var night = night_of(11)
+  for at, edit outcome in night.outcomes {
+    if at != 3 { outcome.tap_ms = outcome.round.gap_ms() }
+  }
+
+  tab = open_with(night)
+  tab.store(:local, "evidence", json.encode(evidence_of(night)))
+  tab.click("Carry on")
+  expect tab.texts(css(".panel h2")) == ["No clear difference yet"]
+  expect tab.is_visible("Luck alone gives a split this wide 100% of the time.")
 }

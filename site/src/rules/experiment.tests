@@ -43,6 +43,55 @@ test "luck matches listing every way that a night's misses could fall" {
   }
 }
 
+type Hearing = caught | missed | cut_short
+
+data Pair { opens_with: Exposure, first: Hearing, second: Hearing }
+
+fn played(level: Level, exposure: Exposure, hearing: Hearing) -> Outcome {
+  round = choices(level.piece, level.piece.circle[0], exposure)[0]
+  (tap_ms, answered_ms) = match hearing {
+    :caught => (0, 0)
+    :missed => (-1, 2000)
+    :cut_short => (-1, 1999)
+  }
+
+  hole = round.gap_ms()
+  Outcome { round, tap_ms: hole + tap_ms, named: none, answered_ms: hole + answered_ms }
+}
+
+// The totals after these pairs have been played, night after night.
+fn after_pairs(pairs: [Pair]) -> Evidence {
+  var found = Evidence {}
+  for number, pair in pairs {
+    at = 3 + 2 * (number % 4)
+    other: Exposure = if pair.opens_with == :exposed { :buried } else { :exposed }
+    found.add(levels[at], played(levels[at], pair.opens_with, pair.first))
+    found.add(levels[at + 1], played(levels[at + 1], other, pair.second))
+  }
+
+  found
+}
+
+// Each pair is heard as it's drawn here, whichever kind of hole the coin puts first.
+test "ears that can't tell the kinds apart are told that they can on at most 5% of the deals" (
+  drawn: [(Hearing, Hearing); 8],
+) {
+  set_time_limit(2m)
+  second_hearing_only = [(Hearing.missed, Hearing.caught); 8]
+  for hearings in [drawn[..4], drawn[..], second_hearing_only[..4], second_hearing_only[..]] {
+    deals = 1 << hearings.size
+    findings = List.filled_by(deals, coins => {
+      after_pairs(List.filled_by(hearings.size, at => Pair {
+        opens_with: Exposure.all[(coins >> at) & 1],
+        first: hearings[at].0,
+        second: hearings[at].1,
+      })).finding()
+    })
+
+    expect 20 * findings.count(finding => finding is :easier_to_miss(_)) <= deals
+  }
+}
+
 // In "The trio" the bass skips beat 44, at 12,320 ms.
 fn bass_skips_44(tap_ms: Int, answered_ms: Int) -> Outcome {
   round = choices(levels[3].piece, :bass, :exposed).first_where(round => round.gap.beat == 44)

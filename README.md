@@ -44,7 +44,8 @@ The brief left these open:
 - The paired pieces are long enough that no tap at a fixed moment catches more than a quarter of either kind of hole.
 - A round is dealt afresh if you stop it, press the title or hide the tab while it's playing and you haven't tapped. After a tap or the last beat, those only stop the drums. The round waits for your answer, and is judged as it stood.
 - A reload deals any unanswered round afresh.
-- Each tab keeps its own night through a reload. The browser keeps the totals of exposed and buried holes from night to night.
+- Each tab keeps its own night through a reload. The browser keeps the totals of rounds and pairs from night to night. Totals that were saved without pairs stay in the bars.
+- A pair counts once, when both its rounds count. If a tab is duplicated between the two, the totals take the pair from whichever copy answers first.
 
 ## What's proved
 

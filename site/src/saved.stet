@@ -12,8 +12,9 @@ pub live evidence = @evidence_slot.value
 
 pub fn record(outcome: Outcome) {
   level = @night.level() else return
+  previous: Outcome? = copy @night.outcomes.last()
   @night_slot.set(Night { outcomes: @night.outcomes + [outcome] })
-  @evidence_slot.change(it => it.add(level, outcome))
+  @evidence_slot.change(it => it.add(level, outcome, previous))
 }
 
 pub fn forget_night() { @night_slot.set(Night {}) }

@@ -1,6 +1,6 @@
 import json
 import test_tabs { BrowserTab, css }
-import ./helpers { FakeSpeaker, listen_until, open_after, open_page, start_drums }
+import ./helpers { FakeSpeaker, listen_until, open_after, open_page, open_with, start_drums }
 import ./rules/night { levels }
 import ./sound/speaker { Speaker }
 
@@ -62,6 +62,29 @@ test "two tabs that play at once keep their own nights, and both add to the evid
   expect one.count(css(".played")) == 4 and other.count(css(".played")) == 5
   totals = json.decode<Evidence>(one.stored(:local, "evidence") else panic("nothing was saved"))
   expect totals.exposed.missed + totals.buried.missed == 2
+}
+
+test "a pair counts once, though its tab is reloaded or duplicated between its rounds" {
+  set_time_limit(2m)
+  one = open_after(3)
+  one.click("Carry on")
+  win_round(one, 4)
+  other =
+    open_with(json.decode<Night>(one.stored(:session, "night") else panic("nothing was saved")))
+  one.reload()
+  trio = levels[4].piece
+  for tab in [one, other] {
+    tab.set_frame_rate(1)
+    tab.click("Carry on")
+    _ = start_drums(tab, trio)
+  }
+
+  listen_until(trio.end_ms() + 1000)
+  for tab in [one, other] {
+    tab.click("I can't tell who")
+    totals = json.decode<Evidence>(tab.stored(:local, "evidence") else panic("nothing was saved"))
+    expect totals.pairs.total() == 1 and totals.pairs.alike == 0
+  }
 }
 
 test "a saved night that breaks the rules is ignored" {

@@ -65,11 +65,31 @@ fn after_pairs(pairs: [Pair]) -> Evidence {
   for number, pair in pairs {
     at = 3 + 2 * (number % 4)
     other: Exposure = if pair.opens_with == :exposed { :buried } else { :exposed }
-    found.add(levels[at], played(levels[at], pair.opens_with, pair.first))
-    found.add(levels[at + 1], played(levels[at + 1], other, pair.second))
+    first = played(levels[at], pair.opens_with, pair.first)
+    found.add(levels[at], first, none)
+    found.add(levels[at + 1], played(levels[at + 1], other, pair.second), first)
   }
 
   found
+}
+
+test "the totals match a plain count of the rounds and the pairs" (pairs: List<Pair>) {
+  // The hearings of each pair's exposed hole, and of its buried one.
+  by_kind = pairs.map(pair => if pair.opens_with == :exposed {
+    (pair.first, pair.second)
+  } else {
+    (pair.second, pair.first)
+  })
+
+  found = after_pairs(pairs)
+  expect found.exposed.caught == by_kind.count(it => it.0 == :caught)
+  expect found.exposed.missed == by_kind.count(it => it.0 == :missed)
+  expect found.buried.caught == by_kind.count(it => it.1 == :caught)
+  expect found.buried.missed == by_kind.count(it => it.1 == :missed)
+  expect found.pairs.total() == by_kind.count(it => it.0 != :cut_short and it.1 != :cut_short)
+  expect found.pairs.only_exposed == by_kind.count(it => it is (:missed, :caught))
+  expect found.pairs.only_buried == by_kind.count(it => it is (:caught, :missed))
+  expect found.unpaired.is_empty()
 }
 
 // Each pair is heard as it's drawn here, whichever kind of hole the coin puts first.
@@ -108,14 +128,19 @@ test "a round is a miss only after its whole two seconds, but a catch counts at 
   ] {
     outcome = bass_skips_44(tap_ms, answered_ms)
     var found = Evidence {}
-    found.add(levels[3], outcome)
+    found.add(levels[3], outcome, none)
     expect found.exposed == exposed and found.buried == Tally {}
     expect outcome.is_named() == (answered_ms != 12_319)
+
+    // The pair's other round is in its own bar either way.
+    found.add(levels[4], played(levels[4], :buried, :caught), outcome)
+    expect found.buried == Tally { caught: 1 }
+    expect found.pairs == Pairs { alike: exposed.caught, only_exposed: exposed.missed }
   }
 }
 
 test "lessons aren't evidence" {
   var found = Evidence {}
-  found.add(levels[2], bass_skips_44(12_000, 14_320))
+  found.add(levels[2], bass_skips_44(12_000, 14_320), none)
   expect found == Evidence {}
 }

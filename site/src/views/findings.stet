@@ -44,7 +44,7 @@ table headline(finding: Finding) -> Str {
 view LeftOut(numbers: [Int]) {
   if numbers.is_empty() { return }
   <p class="hint left-out">
-    "Left out: {if numbers.size == 1 { "round" } else { "rounds" }} "
+    "Left out of the bars and the pairs: {if numbers.size == 1 { "round" } else { "rounds" }} "
     "{numbers.map(number => "{number}").join(", ")}. "
     "The drums stopped before you'd had two seconds to catch the hole."
   </p>
@@ -64,6 +64,11 @@ view Comparison(title: Str, evidence: Evidence) {
       </div>
       <span class="tally">"{tally.missed} of {tally.total()} missed"</span>
     }
+    <p class="hint pairs">
+      "{evidence.pairs.total().with_noun("pair", "pairs")} counted. "
+      "Only the exposed hole was missed in {evidence.pairs.only_exposed}, "
+      "and only the buried one in {evidence.pairs.only_buried}."
+    </p>
     if evidence.finding() is :easier_to_miss(_) {
       percent = evidence.luck() * 100.0
       <p class="hint">

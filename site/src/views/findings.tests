@@ -66,8 +66,11 @@ test "the findings and the table say which paired rounds were left out" {
 
   tab = open_with(night)
   tab.click("Carry on")
-  expect tab.texts(css(".left-out"))
-    == ["Left out: rounds 4, 7. The drums stopped before you'd had two seconds to catch the hole."]
+  expect tab.texts(css(".left-out")) == [
+    "Left out of the bars and the pairs: rounds 4, 7. "
+      + "The drums stopped before you'd had two seconds to catch the hole.",
+  ]
+  expect tab.texts(css(".pairs"))[0].starts_with("2 pairs counted.")
   rows = tab.texts(css("tbody tr"))
   expect rows.map(row => row.contains(", left out")) == List.filled_by(11, at => at is 3 | 6)
   expect rows[6].contains(", not reached, left out") and not rows[3].contains("not reached")

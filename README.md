@@ -4,7 +4,7 @@ A listening game. Drummers sit round a fire, and each keeps a prime count: the b
 
 Tap when you hear the hole, and name the drum. The replay spreads the parts across a beat chart, where you can mute drums, and hear the hole as it was played or with the stroke put back.
 
-A night is eleven rounds. Three are a warm-up. The other eight are pairs that play the same piece, once with the hole *exposed*, on a beat that no other drum shares, and once with it *buried* under other drums. At the end you see which kind you missed more, and how often luck alone would give such a split.
+A night is eleven rounds. Three are a warm-up. The other eight are pairs that play the same piece, once with the hole *exposed*, on a beat that no other drum shares, and once with it *buried* under other drums. At the end you see how many of each kind you missed, in how many pairs you missed only one, and how often luck alone would give such a split.
 
 | Key | Does |
 |-|-|
@@ -12,13 +12,6 @@ A night is eleven rounds. Three are a warm-up. The other eight are pairs that pl
 | 2, 3, 5, 7, and 1 for 11 | Names that drum, or tries it before a round |
 | Escape | Stops the drums |
 | Enter | Presses the button or the switch that has the focus |
-
-## Open questions
-
-The brief doesn't settle these, and each can skew the comparison of exposed and buried holes.
-
-1. **Should the figure for luck allow for the pairs?** It supposes that misses fall on rounds at random. Someone who only catches a hole on a piece's second hearing gets a split of 4 to 0 on one night in eight, and is told that luck gives it 3% of the time. A test by pairs would say 12.5%, but the saved totals don't have the pairs.
-2. **Should a reload keep a round that's waiting for its answer?** It's dealt afresh, which loses a catch, or wipes out a miss. Keeping it means saving the gap before it has been told.
 
 ## Running it
 
@@ -43,9 +36,11 @@ The brief left these open:
 - A paired round that isn't caught is a miss only if the drums played on for the full two seconds after its hole. Otherwise it's left out of the comparison, and the findings and the table of rounds say so.
 - The paired pieces are long enough that no tap at a fixed moment catches more than a quarter of either kind of hole.
 - A round is dealt afresh if you stop it, press the title or hide the tab while it's playing and you haven't tapped. After a tap or the last beat, those only stop the drums. The round waits for your answer, and is judged as it stood.
-- A reload deals any unanswered round afresh.
+- A reload deals any unanswered round afresh, since keeping it would mean saving its gap before it's told.
 - Each tab keeps its own night through a reload. The browser keeps the totals of rounds and pairs from night to night. Totals that were saved without pairs stay in the bars.
 - A pair counts once, when both its rounds count. If a tab is duplicated between the two, the totals take the pair from whichever copy answers first.
+- The bars count rounds, and luck goes by pairs. It's the chance that a fair coin, tossed once for each pair in which only one hole was missed, falls at least as unevenly, either way. Halves round up, less than 1% is "under 1%", and an even split gets no figure.
+- The headline goes by all of your nights. It names a kind only when luck, unrounded, is 5% or less. Otherwise it's "No clear difference yet", or "Too few holes were heard to compare" if no pair has ever counted.
 
 ## What's proved
 

@@ -1,5 +1,6 @@
 // Whether exposed or buried strokes are easier to miss, by the evidence of the paired rounds.
 import json { Json }
+import ./luck { Luck }
 import ./night { Level, Night, levels }
 import ./outcome { Outcome }
 import ./round { Exposure }
@@ -96,40 +97,13 @@ pub fn left_out(night: Night) -> List<Int> {
   numbers
 }
 
-pub type Finding = too_few | tie | easier_to_miss(Exposure)
+// The coin is tossed once for each pair in which only one hole was missed.
+pub fn Pairs.luck(self) -> Luck { Luck(@only_exposed, @only_buried) }
 
-pub fn Evidence.finding(self) -> Finding {
-  if @exposed.total() == 0 or @buried.total() == 0 { return :too_few }
-  lean = @lean(@buried.missed)
-  if lean == 0 {
-    :tie
-  } else {
-    :easier_to_miss(if lean > 0 { :buried } else { :exposed })
-  }
-}
+pub type Finding = too_few | unclear | easier_to_miss(Exposure)
 
-fn Evidence.misses(self) -> Int { Int(@exposed.missed) + @buried.missed }
-
-// How much higher the buried rounds' rate of misses would be if they had this many of the misses.
-// It's scaled up to a whole number.
-fn Evidence.lean(self, buried_misses: Int) -> Int {
-  buried_misses * @exposed.total() - (@misses() - buried_misses) * @buried.total()
-}
-
-// The chance of a difference at least this large, either way, if the misses fell on rounds at
-// random. This is a permutation test, counted exactly.
-pub fn Evidence.luck(self) -> F64 {
-  (exposed, buried, misses) = (@exposed.total(), @buried.total(), @misses())
-  var chance = 0.0
-  for on_buried in max(0, misses - exposed)..=min(misses, buried) {
-    if @lean(on_buried).abs() < @lean(@buried.missed).abs() { continue }
-    ways = ln_choose(buried, on_buried) + ln_choose(exposed, misses - on_buried)
-    chance += (ways - ln_choose(exposed + buried, misses)).exp()
-  }
-
-  chance
-}
-
-fn ln_choose(n: Int, k: Int) -> F64 {
-  F64(n + 1).ln_gamma() - F64(k + 1).ln_gamma() - F64(n - k + 1).ln_gamma()
+pub fn Pairs.finding(self) -> Finding {
+  if @total() == 0 { return :too_few }
+  if @luck().compare(5) > 0 { return :unclear }
+  :easier_to_miss(if @only_buried > @only_exposed { :buried } else { :exposed })
 }

@@ -1,54 +1,29 @@
 import ./round { choices }
 
-// Each pair is the holes that were caught, and those that were missed.
-fn evidence(exposed: (u32, u32), buried: (u32, u32)) -> Evidence {
-  Evidence {
-    exposed: Tally { caught: exposed.0, missed: exposed.1 },
-    buried: Tally { caught: buried.0, missed: buried.1 },
-  }
-}
+test "a kind is named only when luck, unrounded, is 5% or less" {
+  expect Pairs {}.finding() == :too_few
+  expect Pairs { alike: 1 }.finding() == :unclear
+  expect Pairs { only_exposed: 9, only_buried: 9 }.finding() == :unclear
+  expect Pairs { only_buried: 5 }.finding() == :unclear
+  expect Pairs { only_buried: 6, alike: 90 }.finding() == :easier_to_miss(:buried)
+  expect Pairs { only_exposed: 6 }.finding() == :easier_to_miss(:exposed)
 
-test "the finding compares rates, and not counts" {
-  expect evidence((6, 2), (1, 1)).finding() == :easier_to_miss(:buried)
-  expect evidence((1, 1), (6, 2)).finding() == :easier_to_miss(:exposed)
-  expect evidence((2, 2), (1, 1)).finding() == :tie
-  expect evidence((0, 0), (1, 3)).finding() == :too_few
-}
-
-test "luck matches counting by hand" {
-  expect evidence((4, 0), (0, 4)).luck().is_near(2.0 / 70.0, 1e-9)
-  expect evidence((3, 1), (1, 3)).luck().is_near(34.0 / 70.0, 1e-9)
-  expect evidence((3, 0), (0, 1)).luck().is_near(0.25, 1e-9)
-  expect evidence((900, 900), (900, 900)).luck().is_near(1.0, 1e-6)
-}
-
-test "luck matches listing every way that a night's misses could fall" {
-  (exposed, buried) = (each(1..=4), each(1..=4))
-
-  // Each bit is a round that was missed. This gives the misses of each kind.
-  splits = List.filled_by(1 << (exposed + buried), bits => {
-    missed = List.filled_by(exposed + buried, at => (bits >> at) & 1)
-    (missed[..exposed].sum(), missed[exposed..].sum())
-  })
-
-  for (on_exposed, on_buried) in Set.of(splits) {
-    alike = splits.filter(it => it.0 + it.1 == on_exposed + on_buried)
-    width = (on_exposed * buried - on_buried * exposed).abs()
-    as_wide = alike.count(it => (it.0 * buried - it.1 * exposed).abs() >= width)
-    found = evidence(
-      (u32(exposed - on_exposed), u32(on_exposed)),
-      (u32(buried - on_buried), u32(on_buried)),
-    )
-    expect found.luck().is_near(F64(as_wide) / F64(alike.size), 1e-9)
-  }
+  // These are 4.90% and 5.01%, and both show as 5%.
+  expect Pairs { only_exposed: 13, only_buried: 4 }.finding() == :easier_to_miss(:exposed)
+  expect Pairs { only_exposed: 22, only_buried: 10 }.finding() == :unclear
 }
 
 type Hearing = caught | missed | cut_short
 
 data Pair { opens_with: Exposure, first: Hearing, second: Hearing }
 
-fn played(level: Level, exposure: Exposure, hearing: Hearing) -> Outcome {
-  round = choices(level.piece, level.piece.circle[0], exposure)[0]
+// A round of each kind, for each level.
+const rounds = levels.map(level => {
+  Exposure.all.map(exposure => choices(level.piece, level.piece.circle[0], exposure)[0])
+})
+
+fn played(at: Int, exposure: Exposure, hearing: Hearing) -> Outcome {
+  round = rounds[at][Int(exposure)]
   (tap_ms, answered_ms) = match hearing {
     :caught => (0, 0)
     :missed => (-1, 2000)
@@ -65,9 +40,9 @@ fn after_pairs(pairs: [Pair]) -> Evidence {
   for number, pair in pairs {
     at = 3 + 2 * (number % 4)
     other: Exposure = if pair.opens_with == :exposed { :buried } else { :exposed }
-    first = played(levels[at], pair.opens_with, pair.first)
+    first = played(at, pair.opens_with, pair.first)
     found.add(levels[at], first, none)
-    found.add(levels[at + 1], played(levels[at + 1], other, pair.second), first)
+    found.add(levels[at + 1], played(at + 1, other, pair.second), first)
   }
 
   found
@@ -105,7 +80,7 @@ test "ears that can't tell the kinds apart are told that they can on at most 5% 
         opens_with: Exposure.all[(coins >> at) & 1],
         first: hearings[at].0,
         second: hearings[at].1,
-      })).finding()
+      })).pairs.finding()
     })
 
     expect 20 * findings.count(finding => finding is :easier_to_miss(_)) <= deals
@@ -133,7 +108,7 @@ test "a round is a miss only after its whole two seconds, but a catch counts at 
     expect outcome.is_named() == (answered_ms != 12_319)
 
     // The pair's other round is in its own bar either way.
-    found.add(levels[4], played(levels[4], :buried, :caught), outcome)
+    found.add(levels[4], played(4, :buried, :caught), outcome)
     expect found.buried == Tally { caught: 1 }
     expect found.pairs == Pairs { alike: exposed.caught, only_exposed: exposed.missed }
   }

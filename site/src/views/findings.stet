@@ -18,7 +18,8 @@ pub view Findings() {
       "In {levels.size} rounds, you caught {saved.night.caught().with_noun("hole", "holes")} "
       "and named {saved.night.named().with_noun("drum", "drums")}"
     </p>
-    <h2 tabindex="-1" autofocus>{headline(@tonight.finding())}</h2>
+    <h2 tabindex="-1" autofocus>{headline(saved.evidence.pairs.finding())}</h2>
+    <p class="hint">"That goes by all your nights. A kind is only named if luck is 5% or less."</p>
     <Comparison title="Tonight's pairs" evidence={@tonight}/>
     <LeftOut numbers={left_out(saved.night)}/>
     if saved.evidence != @tonight {
@@ -37,7 +38,7 @@ fn replay(number: Int) {
 table headline(finding: Finding) -> Str {
   :easier_to_miss(:buried)  => "Buried strokes were easier to miss"
   :easier_to_miss(:exposed) => "Exposed strokes were easier to miss"
-  :tie                      => "Exposed or buried, it was all the same to you"
+  :unclear                  => "No clear difference yet"
   :too_few                  => "Too few holes were heard to compare"
 }
 
@@ -64,17 +65,14 @@ view Comparison(title: Str, evidence: Evidence) {
       </div>
       <span class="tally">"{tally.missed} of {tally.total()} missed"</span>
     }
-    <p class="hint pairs">
+    <p class="hint">
       "{evidence.pairs.total().with_noun("pair", "pairs")} counted. "
       "Only the exposed hole was missed in {evidence.pairs.only_exposed}, "
       "and only the buried one in {evidence.pairs.only_buried}."
     </p>
-    if evidence.finding() is :easier_to_miss(_) {
-      percent = evidence.luck() * 100.0
+    if evidence.pairs.only_exposed != evidence.pairs.only_buried {
       <p class="hint">
-        "Luck alone gives a split this wide "
-        if percent < 1.0 { "under 1%" } else { "{percent.to_fixed(0)}%" }
-        " of the time."
+        "Luck alone gives a split this wide {evidence.pairs.luck().figure()} of the time."
       </p>
     }
   </div>

@@ -71,7 +71,14 @@ These hold for every piece, wherever the code returns. Those about what the page
 - A stopped round's clock stands still.
 - A gap is called buried exactly when another drum's part has that beat.
 - A warm-up that's dealt has the kind of gap that it teaches, and the second round of a pair has the other kind from the first.
-- Counting a round adds one catch or one miss to its own kind, unless it's a warm-up, or wasn't caught and stopped short of the two seconds after its hole. So nobody is charged with a miss before that time is up. That each round is counted once is only tested.
+- Counting a round adds one catch or one miss to its own kind, unless it's a warm-up, or wasn't caught and stopped short of the two seconds after its hole. So nobody is charged with a miss before that time is up.
+- It adds a pair exactly when it's a second round that counts, and the round before it counted and is still waiting in the totals. That uses the first round up, so no round is in two pairs. The pair is one-sided exactly when just one hole was missed, and goes to that hole's kind.
+- Only an answer records a round. That it does so once, with the right level and the right round before it, is only tested.
+
+**The findings.** Which totals the page hands to these rules, and how it words and rounds their answers, are only tested.
+
+- Luck is exactly the share of all the ways that a coin can fall that are at least as uneven as the split.
+- A kind is named exactly when that share is 5% or less, and it's the kind that was missed alone in more pairs. There are "too few" exactly when no pair has counted.
 
 ## What's only tested
 
@@ -81,9 +88,9 @@ The scripts in test/ run the built page in Chromium. All but real_sound.mjs send
 - **Stopping and muting.** taped_controls.mjs records that a stopped or answered round plays no further, and that muted drums are back for the next round. Page tests check after each event that no drum is muted in a round.
 - **When a tap happened.** taped_taps.mjs taps on each side of both ends of the two seconds, with up to a quarter of a second of latency. It makes that latency up, and no real headphones have been tried. A tap is timed when the page handles it, so on a slow device it can be a frame late.
 - **The picture's secrecy.** filmed_rounds.mjs films rounds 1 and 10 with each drummer as the skipper, with and without taps. The whole document, its scrolling and its focus have to match, in every beat of a film without taps and after each tap in the others. It doesn't compare pixels. real_sound.mjs sees that only the playhead changes from dusk until the gap has gone by.
-- **The page.** Tests play a whole night against a fake speaker, find each gap from what it's handed, check rules 1 and 2 on that, and read back the chart, the verdicts and the totals. They also reload it, interrupt a round in each way, work a round's controls by pointer and by key, and play in two tabs at once.
+- **The page.** Tests play whole nights against a fake speaker, find each gap from what it's handed, check rules 1 and 2 on that, and read back the chart, the verdicts and the totals. They also reload it, interrupt a round in each way, work a round's controls by pointer and by key, and play in two tabs at once, and in a duplicated one.
 - **Blind taps.** A test tries the best moments in each paired piece against every hole that can be dealt, and a sample of real deals has to match the chances that it supposes.
-- **That every level can be dealt, that the deal is even, and the figure for luck.**
+- **That every level can be dealt, and that the deal is even.**
 
 At run time, a saved night is checked as it's read, and is ignored if a round hasn't its level's piece, or its gap or its tap breaks the rules.
 

@@ -1,6 +1,7 @@
 // Whether exposed or buried strokes are easier to miss, by the evidence of the paired rounds.
+import big { power }
 import json { Json }
-import ./luck { Luck }
+import ./luck { Luck, falls }
 import ./night { Level, Night, levels }
 import ./outcome { Outcome }
 import ./round { Exposure }
@@ -43,6 +44,21 @@ pub fn Evidence.tally(self, exposure: Exposure) -> Tally {
   if exposure == :exposed { @exposed } else { @buried }
 }
 
+// This is 1 if the only hole of the two that was missed is of this kind, and otherwise 0.
+spec fn only_missed(kind: Exposure, one: Outcome, other: Outcome) -> Int {
+  is_one = not one.is_caught() and other.is_caught() and one.round.exposure() == kind
+  is_other = one.is_caught() and not other.is_caught() and other.round.exposure() == kind
+  if is_one or is_other { 1 } else { 0 }
+}
+
+// The rounds in the bars that are neither in a pair nor waiting for one.
+spec fn rounds_to_spare(evidence: Evidence) -> Int {
+  evidence.exposed.total()
+    + evidence.buried.total()
+    - 2 * evidence.pairs.total()
+    - evidence.unpaired.size
+}
+
 // Lessons don't count, and nor does a round that was cut short without a catch.
 // `previous` is the round before this one in its night.
 pub fn Evidence.add(edit self, level: Level, outcome: Outcome, previous: read Outcome?) {
@@ -62,6 +78,29 @@ pub fn Evidence.add(edit self, level: Level, outcome: Outcome, previous: read Ou
       @tally(kind) == earlier
     }
   }
+
+  // A pair is added exactly when a second round counts, and its first counted and is still waiting.
+  spec first = previous else outcome
+  spec was = old @pairs
+  spec completes_pair =
+    counts and level.plan is :second_of_pair and previous is not none and (old @unpaired).has(first)
+  claim if completes_pair {
+    @pairs.total() == was.total() + 1
+      and @pairs.only_exposed == was.only_exposed + only_missed(:exposed, first, outcome)
+      and @pairs.only_buried == was.only_buried + only_missed(:buried, first, outcome)
+      and is_permutation(@unpaired + [first], old @unpaired)
+  } else {
+    @pairs == was
+  }
+
+  claim if counts and level.plan is :first_of_pair {
+    @unpaired == old @unpaired + [outcome]
+  } else {
+    every waiting in @unpaired { (old @unpaired).has(waiting) }
+  }
+
+  // No round is in two pairs, since each pair uses up two rounds of the bars.
+  claim rounds_to_spare(self) >= rounds_to_spare(old self)
 
   if level.plan is :lesson(_) { return }
   if outcome.is_conclusive() {
@@ -103,6 +142,16 @@ pub fn Pairs.luck(self) -> Luck { Luck(@only_exposed, @only_buried) }
 pub type Finding = too_few | unclear | easier_to_miss(Exposure)
 
 pub fn Pairs.finding(self) -> Finding {
+  // A kind is named exactly when a fair coin falls this unevenly one time in twenty, or less.
+  spec tosses = @only_exposed + @only_buried
+  spec width = max(@only_exposed, @only_buried) - min(@only_exposed, @only_buried)
+  claim (result is :easier_to_miss(_)) == (20 * falls(tosses, 0, width) <= power(2, tosses))
+  claim (result == :too_few) == (@alike + tosses == 0)
+
+  // Nobody is told that they miss a kind unless they've missed it more.
+  claim if result == :easier_to_miss(:exposed) { @only_exposed > @only_buried }
+  claim if result == :easier_to_miss(:buried) { @only_buried > @only_exposed }
+
   if @total() == 0 { return :too_few }
   if @luck().compare(5) > 0 { return :unclear }
   :easier_to_miss(if @only_buried > @only_exposed { :buried } else { :exposed })

@@ -18,20 +18,37 @@ export const pieces = [
 ]
 
 // This runs in the page.
-function install({ seed, latency }) {
+function install({ seed, latency, isSlowToWake }) {
   let context
-  let isAwake = false
+  let state = "suspended"
   window.AudioContext = class extends OfflineAudioContext {
     constructor() {
       super(2, 60 * 44_100, 44_100)
       if (latency !== undefined) this.outputLatency = latency
       context = this
+
+      // The tape pauses between rolls, which the page mustn't take for a suspension.
+      this.addEventListener("statechange", event => {
+        if (event.isTrusted) event.stopImmediatePropagation()
+      })
     }
 
-    // As on a phone, the clock stands still until the page wakes it.
-    async resume() {
-      isAwake = true
+    get state() {
+      return state
     }
+
+    // As on a phone, the clock stands still until the page wakes it, and that takes a moment.
+    async resume() {
+      if (isSlowToWake) return
+      await nextTurn()
+      setState("running")
+    }
+  }
+
+  function setState(next) {
+    if (state === next) return
+    state = next
+    context.dispatchEvent(new Event("statechange"))
   }
 
   crypto.getRandomValues = array => {
@@ -75,7 +92,7 @@ function install({ seed, latency }) {
   }
 
   async function rollTo(seconds) {
-    if (!isAwake) throw new Error("the page never woke its audio clock")
+    if (state !== "running") throw new Error("the page never woke its audio clock")
     const paused = context.suspend(seconds)
     startTape()
     await paused
@@ -89,14 +106,15 @@ function install({ seed, latency }) {
       .map(bytes => bytes.toBase64())
   }
 
-  window.studio = { draw, press, rollTo, finish, now: () => context?.currentTime ?? 0 }
+  window.studio = { draw, press, rollTo, finish, setState, now: () => context?.currentTime ?? 0 }
 }
 
 // Reloads the tab with a fresh tape. The seed decides the gaps. The latency is in seconds, and
-// without one this is a browser that doesn't report it.
-export async function openStudio(tab, { seed = 1, latency } = {}) {
+// without one this is a browser that doesn't report it. Sound that's slow to wake waits for
+// `setSound`.
+export async function openStudio(tab, { seed = 1, latency, isSlowToWake } = {}) {
   await tab.load()
-  await tab.run(install, { seed, latency })
+  await tab.run(install, { seed, latency, isSlowToWake })
   const call = (name, ...args) => tab.run((name, args) => window.studio[name](...args), name, args)
   return {
     now: () => call("now"),
@@ -107,6 +125,12 @@ export async function openStudio(tab, { seed = 1, latency } = {}) {
 
     async press(...labels) {
       for (const label of labels) await call("press", label)
+    },
+
+    // Puts the audio context in this state, as the browser does for a phone call and after it.
+    async setSound(state) {
+      await call("setState", state)
+      await this.draw()
     },
 
     // Lets time pass, and returns the stretch of tape that it took.

@@ -36,6 +36,7 @@ The brief left these open:
 - A paired round that isn't caught is a miss only if the drums played on for the full two seconds after its hole. Otherwise it's left out of the comparison, and the findings and the table of rounds say so.
 - The paired pieces are long enough that no tap at a fixed moment catches more than a quarter of either kind of hole.
 - A round is dealt afresh if you stop it, press the title or hide the tab while it's playing and you haven't tapped. After a tap or the last beat, those only stop the drums. The round waits for your answer, and is judged as it stood.
+- Sound that the browser suspends in a round, as for a phone call, is treated just as hiding the tab is. No more of that round plays when it comes back. Sound that's still waking as a round starts doesn't stop it.
 - A reload deals any unanswered round afresh, since keeping it would mean saving its gap before it's told.
 - Each tab keeps its own night through a reload. The browser keeps the totals of rounds and pairs from night to night. Totals that were saved without pairs stay in the bars.
 - A pair counts once, when both its rounds count. If a tab is duplicated between the two, the totals take the pair from whichever copy answers first.
@@ -82,13 +83,14 @@ These hold for every piece, wherever the code returns. Those about what the page
 
 ## What's only tested
 
-The scripts in test/ run the built page in Chromium. All but real_sound.mjs send its Web Audio to a tape, which is an offline context whose clock they move.
+The scripts in test/ run the built page in Chromium. All but real_sound.mjs and real_suspension.mjs send its Web Audio to a tape, which is an offline context whose clock they move.
 
 - **That the list is what's heard.** taped_night.mjs records all eleven rounds of one night. Each drum has to be plain in both ears, and every sample has to match those voices on their multiples, apart from the gap that the answer names. real_sound.mjs plays one round in real time. The voices are tested for pitch order, clicks and clipping, but no person has listened to them yet.
 - **Stopping and muting.** taped_controls.mjs records that a stopped or answered round plays no further, and that muted drums are back for the next round. Page tests check after each event that no drum is muted in a round.
+- **Suspended sound.** taped_suspensions.mjs takes the sound away at each stage of a round, records that nothing plays when it comes back, and wakes it slowly. real_suspension.mjs suspends Chromium's own clock. No real phone call has been tried.
 - **When a tap happened.** taped_taps.mjs taps on each side of both ends of the two seconds, with up to a quarter of a second of latency. It makes that latency up, and no real headphones have been tried. A tap is timed when the page handles it, so on a slow device it can be a frame late.
 - **The picture's secrecy.** filmed_rounds.mjs films rounds 1 and 10 with each drummer as the skipper, with and without taps. The whole document, its scrolling and its focus have to match, in every beat of a film without taps and after each tap in the others. It doesn't compare pixels. real_sound.mjs sees that only the playhead changes from dusk until the gap has gone by.
-- **The page.** Tests play whole nights against a fake speaker, find each gap from what it's handed, check rules 1 and 2 on that, and read back the chart, the verdicts and the totals. They also reload it, interrupt a round in each way, work a round's controls by pointer and by key, and play in two tabs at once, and in a duplicated one.
+- **The page.** Tests play whole nights against a fake speaker, find each gap from what it's handed, check rules 1 and 2 on that, and read back the chart, the verdicts and the totals. They also reload it, interrupt a round by Escape, the title and hiding the tab, work a round's controls by pointer and by key, and play in two tabs at once, and in a duplicated one.
 - **Blind taps.** A test tries the best moments in each paired piece against every hole that can be dealt, and a sample of real deals has to match the chances that it supposes.
 - **That every level can be dealt, and that the deal is even.**
 

@@ -80,9 +80,10 @@ await withChromium(async openTab => {
     await tab.close()
   }
 
-  // Safari calls it "interrupted". Each moment but the first is while a drum is ringing.
+  // Safari calls it "interrupted". The first moment is before any sound, and at the others a drum
+  // is ringing.
   for (const state of ["suspended", "interrupted"]) {
-    for (const seconds of [0, ...[6.2, 14.2, 41.2].map(untilBeat)]) {
+    for (const seconds of [0, ...[6.2, 14.2, 40.2].map(untilBeat)]) {
       await play(anUntappedRoundIsDealtAfresh, state, seconds)
     }
     for (const isTapped of [true, false]) await play(aRoundThatCanBeAnsweredWaits, state, isTapped)

@@ -8,6 +8,7 @@ import ./rules/outcome { Outcome }
 import ./rules/secret { Secret }
 import ./saved
 import ./sound/speaker { Speaker }
+import ./sound/web_audio
 
 pub type Phase =
   | welcome
@@ -124,4 +125,12 @@ task stop_when_hidden {
     await Window.wait_for(["visibilitychange"])
     if not Window.is_visible() { stop_round() }
   }
+}
+
+// Nor is it fair to pick a round up again after a silence, such as a phone call's.
+task stop_when_suspended {
+  run while @phase is :playing(_)
+
+  await web_audio.until_suspended()
+  stop_round()
 }

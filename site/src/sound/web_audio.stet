@@ -61,11 +61,21 @@ action wake(context: AudioContext) {
   await context.resume()
 }
 
-// Drums that have already been struck are left to ring.
+// Waits for the browser to take the sound away. Sound that's still waking hasn't been taken.
+// This isn't part of Speaker, since a port that waits makes each call to its fake take time.
+pub fn until_suspended() {
+  await until @desk is not none
+  context = @desk?.context else panic("the desk has been built")
+  while context.state != :running { _ = await context.next_statechange() }
+  while context.state == :running { _ = await context.next_statechange() }
+}
+
+// Drums that have already been struck are left to ring, unless that would be after a suspension.
 fn cancel() {
-  now = @desk?.context.current_time else return
+  context = @desk?.context else return
+  now = context.current_time
   for (source, time) in @scheduled {
-    if time > now { source.stop() }
+    if time > now or context.state != :running { source.stop() }
   }
 
   @scheduled = []

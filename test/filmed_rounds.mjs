@@ -1,13 +1,13 @@
 #!/usr/bin/env node
 // Rule 3: films a round once for each drummer who could skip, and expects the same film each time.
 // A frame is the whole document, so this needn't guess where a gap might show.
+// The whole circle is long, so it gets one gap of each kind, unless this is given --every-drummer.
 import assert from "node:assert/strict"
 import { withChromium } from "./support/chromium.mjs"
 import { counts, openStudio, pieces, secondsFor } from "./support/studio.mjs"
 
-// The first warm-up, and the whole circle in a round that has either kind of gap.
+// The whole circle, in a round that has either kind of gap.
 const wholeCircle = 10
-const filmedRounds = [1, wholeCircle]
 
 // This runs in the page. Each frame of the film lists what has changed since the one before.
 async function shoot(seconds, step, isTapping) {
@@ -64,8 +64,8 @@ async function playUnfilmed(studio, piece) {
 }
 
 // `deal` goes back to just before the round, with a seed that decides its gap.
-async function compareGaps(tab, deal, piece, kinds) {
-  const unseen = new Set([...piece.circle, ...kinds])
+async function compareGaps(tab, deal, piece, drums, kinds) {
+  const unseen = new Set([...drums, ...kinds])
   const firstFilms = new Map()
   for (let seed = 1; unseen.size > 0; seed++) {
     assert.ok(seed < 60, `no gap was dealt for ${[...unseen]}`)
@@ -106,8 +106,11 @@ await withChromium(async openTab => {
     }
 
     const piece = pieces[round - 1]
-    if (filmedRounds.includes(round)) {
-      await compareGaps(tab, deal, piece, round === wholeCircle ? ["exposed", "buried"] : [])
+    if (round === 1) {
+      await compareGaps(tab, deal, piece, piece.circle, [])
+    } else if (round === wholeCircle) {
+      const drums = process.argv.includes("--every-drummer") ? piece.circle : []
+      await compareGaps(tab, deal, piece, drums, ["exposed", "buried"])
     } else {
       await playUnfilmed(await deal(1), piece)
     }

@@ -6,6 +6,8 @@ Tap when you hear the hole, and name the drum. The replay spreads the parts acro
 
 A night is eleven rounds. Three are a warm-up. The other eight are pairs that play the same piece, once with the hole *exposed*, on a beat that no other drum shares, and once with it *buried* under other drums. At the end you see how many of each kind you missed, in how many pairs you missed only one, and how often luck alone would give such a split.
 
+In the practice room you choose the circle, the pace and the kind of hole, and play as many rounds as you like. A record shows how you've done on each drum.
+
 | Key | Does |
 |-|-|
 | Space | Taps |
@@ -43,6 +45,29 @@ The brief left these open:
 - A pair counts once, when both its rounds count. If a tab is duplicated between the two, the totals take the pair from whichever copy answers first.
 - The bars count rounds, and luck goes by pairs. It's the chance that a fair coin, tossed once for each pair in which only one hole was missed, falls at least as unevenly, either way. Halves round up, less than 1% is "under 1%", and an even split gets no figure.
 - The headline goes by all of your nights. It names a kind only when luck, unrounded, is 5% or less. Otherwise it's "No clear difference yet", or "Too few holes were heard to compare" if no pair has ever counted.
+
+### Practice
+
+- The welcome and the findings offer "Practise". A night's replay offers "Practise this circle", which sets that round's drums, pace and kind of hole, and leaves leaning as it was. "Back to the night" leads to the night's next round, or to its findings.
+- The circle is any two to five drums, seated in order of count, and all five can be tried. The pace is 160 to 400 ms a beat, in steps of 10, and is also shown in beats a minute, with halves rounded up. The hole is exposed, buried or either, for which a coin decides each round.
+- The settings start as bass, conga and block, 320 ms, either, and no leaning. If any saved setting makes no sense, they all go back to those.
+- The browser keeps one set of settings for all its tabs. A round keeps those that it was dealt with, and its tab can't reach the settings or the night until it's answered or thrown away.
+- A round lasts 18 times the slowest drum's count in beats, and at least 90. In all else it follows a night's rules, and the three rules above. One that's stopped leads back to the settings.
+- The kind is settled first, then the drummer, then the beat, evenly among those allowed. Every choice of settings can be dealt, with any drummer of the circle as the skipper.
+- Each drummer is as likely as any other, unless leaning is on. Then a drummer's chance is in proportion to (holes not caught + 1) / (rounds + 2), from their record for that kind. A night never leans.
+- Practice never changes a night's rounds, its score, or the bars, pairs and headline of the findings. The night's score isn't shown in practice.
+
+### The record
+
+- For each drum and each kind of hole, it has the rounds in which that drum skipped, how many of those you caught, and how many you named. It's shown beside the settings and with the findings.
+- It takes practice rounds and a night's rounds, warm-ups included. It starts empty, and takes nothing from totals or a night that were saved before it.
+- A round goes in once, when it's answered, under its own drum and kind, if you caught the hole or had its full two seconds. Otherwise none of it goes in, not even a right name, and its replay says so.
+- The browser keeps it, and every tab adds to it. A saved record that makes no sense is read as empty.
+- Clearing it asks first, and clears nothing else. A new night doesn't clear it.
+
+### On a phone
+
+- At 390 by 750, a replay shows who skipped, both verdicts and every lane without scrolling. The drummers move below the chart to make room.
 
 ## What's proved
 

@@ -32,8 +32,9 @@ claim never uses Speaker.play except [player.play]
 claim never uses Night.deal except [game.start_round]
 claim never uses Secret.open except [game.answer]
 
-// Only an answer adds to the totals, so a replay or a reload can't count a round again.
-claim never uses saved.record except [game.answer]
+// Only an answer adds to the totals or the record, so a replay or a reload can't count a round again.
+claim never uses saved.add_to_night except [game.answer]
+claim never uses saved.add_to_record except [game.answer]
 
 view Page() {
   <main class="dark" on.keydown={keys.press(event)}>

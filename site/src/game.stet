@@ -98,7 +98,8 @@ pub fn answer(named: Drum?) {
   :playing(listening) = @phase else return
   if not listening.can_answer() { return }
   outcome = @secret?.open(listening, named) else return
-  saved.record(outcome)
+  saved.add_to_record(outcome)
+  saved.add_to_night(outcome)
   review(saved.night.outcomes.size)
 }
 

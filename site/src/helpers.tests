@@ -6,6 +6,7 @@ import ./rules/cues { Cue, Sound }
 import ./rules/drums { Drum, Stroke }
 import ./rules/night { Night, levels }
 import ./rules/outcome { Outcome }
+import ./rules/record { Record }
 import ./rules/weave { Piece }
 import ./sound/speaker { Speaker }
 
@@ -55,6 +56,10 @@ pub fn open_with(played: Night) -> BrowserTab {
   tab.reload()
   tab.set_frame_rate(10)
   tab
+}
+
+pub fn saved_record(tab: BrowserTab) -> Record {
+  json.decode<Record>(tab.stored(:local, "record") else return Record {})
 }
 
 // The fake's clock only catches up at the end of a wait. So the last frame gets a wait of its

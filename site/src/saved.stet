@@ -1,16 +1,20 @@
-// What outlasts a reload. Each tab has its own night, and they all add to one body of evidence.
+// What outlasts a reload. Each tab has its own night, and they all add to one body of evidence
+// and one record.
 import storage
 import ./rules/experiment { Evidence }
 import ./rules/night { Night }
 import ./rules/outcome { Outcome }
+import ./rules/record { Record }
 
 live night_slot = storage.slot("night", Night {}, from_text: Night.from_saved, area: :session)
 live evidence_slot = storage.slot("evidence", Evidence {})
+live record_slot = storage.slot("record", Record {})
 
 pub live night = @night_slot.value
 pub live evidence = @evidence_slot.value
+pub live record = @record_slot.value
 
-pub fn record(outcome: Outcome) {
+pub fn add_to_night(outcome: Outcome) {
   level = @night.level() else return
   previous: Outcome? = copy @night.outcomes.last()
   @night_slot.set(Night { outcomes: @night.outcomes + [outcome] })
@@ -18,3 +22,5 @@ pub fn record(outcome: Outcome) {
 }
 
 pub fn forget_night() { @night_slot.set(Night {}) }
+
+pub fn add_to_record(outcome: Outcome) { @record_slot.change(it => it.add(outcome)) }

@@ -12,6 +12,8 @@ pub table Exposure | title: Str {
   buried           | "Buried"
 }
 
+pub Exposure is Json
+
 // The last beat of the clean opening. It goes by the slowest drum in the circle, and not by the
 // one that will skip, so its length says nothing about who that is.
 pub fn opening(piece: Piece) -> Int {

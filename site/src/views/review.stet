@@ -37,6 +37,11 @@ pub view Review(number: Int, outcome: Outcome) {
       <Point is_won={outcome.is_caught()} text={verdict.about_tap(outcome)}/>
       <Point is_won={outcome.is_named()} text={verdict.about_name(outcome)}/>
     </ul>
+    if not outcome.is_conclusive() {
+      <p class="hint unrecorded">
+        "This round isn't in your record, since you didn't have two seconds to catch the hole."
+      </p>
+    }
     <button class="primary" on.click={game.go_on()}>
       if saved.night.level() is none { "See the findings" } else { "Next round" }
     </button>

@@ -1,7 +1,10 @@
 import test_tabs { BrowserTab, css }
-import ../helpers { FakeSpeaker, charted, heard, listen, listen_until, open_page, start_drums }
+import ../helpers {
+  FakeSpeaker, charted, heard, listen, listen_until, open_page, saved_record, start_drums,
+}
 import ../rules/drums { Drum, Stroke }
 import ../rules/night { levels }
+import ../rules/record { Record, Score }
 import ../sound/speaker { Speaker }
 
 with test_tabs, Speaker = FakeSpeaker {}
@@ -48,6 +51,22 @@ test "a lucky name before the gap doesn't win" {
     "You tapped 0.50 s before the hole.",
     "You blamed the {gap.drum.name} before anyone had skipped.",
   ]
+}
+
+test "a warm-up that's cut short stays out of the record, and its replay says so" {
+  (tab, gap) = tap_after(-500)
+  after_ms = each(1999, 2000)
+  listen_until(duo.time_of(gap.beat) + after_ms)
+  expect saved_record(tab) == Record {}
+  tab.click("Name {gap.drum.title}")
+  expect tab.is_visible("0 caught · 1 named")
+  if after_ms == 1999 {
+    expect saved_record(tab) == Record {}
+    expect tab.has_text(css(".unrecorded"), "isn't in your record")
+  } else {
+    expect saved_record(tab).score(gap.drum, :exposed) == Score { rounds: 1, named: 1 }
+    expect tab.count(css(".unrecorded")) == 0
+  }
 }
 
 test "a double click on a name doesn't skip the answer" {

@@ -25,12 +25,15 @@ main {
   --muted-foreground: var(--soft-ink);
 }
 
+dialog { background: var(--surface) }
+
 h1, h2, h3, p { margin: 0 }
 h1, h2, h3 { font-family: var(--font-heading); letter-spacing: 0 }
 
 button { min-height: 2.6rem; border-color: var(--edge); background: #251e3d; color: var(--ink) }
 button:hover:enabled { filter: brightness(1.07) }
 button.primary { background: var(--flame); color: #2a1500; font-weight: 700 }
+button.danger { background: var(--bad); color: #2a1500; font-weight: 700 }
 button.quiet { border-color: transparent; background: none; box-shadow: none; color: var(--soft-ink) }
 :focus-visible { outline-color: var(--ink) }
 

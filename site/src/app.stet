@@ -1,4 +1,5 @@
 import site
+import widgets/dialog
 import ./game
 import ./keys
 import ./player
@@ -36,6 +37,9 @@ claim never uses Secret.open except [game.answer]
 claim never uses saved.add_to_night except [game.answer]
 claim never uses saved.add_to_record except [game.answer]
 
+// The record is only cleared after a yes.
+claim before saved.clear_record() { dialog.confirm returned true }
+
 view Page() {
   <main class="dark" on.keydown={keys.press(event)}>
     <header>
@@ -58,5 +62,6 @@ view Page() {
       :review(number, outcome) => <Review number={number} outcome={outcome}/>
       :findings => <Findings/>
     }
+    <dialog.ConfirmDialog/>
   </main>
 }

@@ -7,6 +7,7 @@ import ./rules/drums { Drum, Stroke }
 import ./rules/night { Night, levels }
 import ./rules/outcome { Outcome }
 import ./rules/record { Record }
+import ./rules/round { Exposure }
 import ./rules/weave { Piece }
 import ./sound/speaker { Speaker }
 
@@ -60,6 +61,11 @@ pub fn open_with(played: Night) -> BrowserTab {
 
 pub fn saved_record(tab: BrowserTab) -> Record {
   json.decode<Record>(tab.stored(:local, "record") else return Record {})
+}
+
+// Each drum's rounds, catches and names, as the page shows them for this kind of hole.
+pub fn shown_record(tab: BrowserTab, exposure: Exposure) -> List<Text> {
+  tab.texts(css("[aria-label='{exposure.title} holes'] tbody tr"))
 }
 
 // The fake's clock only catches up at the end of a wait. So the last frame gets a wait of its

@@ -24,3 +24,5 @@ pub fn add_to_night(outcome: Outcome) {
 pub fn forget_night() { @night_slot.set(Night {}) }
 
 pub fn add_to_record(outcome: Outcome) { @record_slot.change(it => it.add(outcome)) }
+
+pub fn clear_record() { @record_slot.set(Record {}) }

@@ -6,6 +6,7 @@ import ../rules/night { levels }
 import ../rules/round { Exposure }
 import ../saved
 import ./hearth { Hearth }
+import ./record_tables { RecordTables }
 import ./rounds_table { RoundsTable }
 
 const everyone = levels[levels.size - 1].piece
@@ -14,6 +15,7 @@ pub view Findings() {
   live tonight = evidence_of(saved.night)
 
   <Hearth passage={everyone.whole()} on.pick={player.audition(everyone, value)}>
+    view aside() { <RecordTables/> }
     <p class="eyebrow">
       "In {levels.size} rounds, you caught {saved.night.caught().with_noun("hole", "holes")} "
       "and named {saved.night.named().with_noun("drum", "drums")}"

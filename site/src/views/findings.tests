@@ -7,6 +7,8 @@ import ../sound/speaker { Speaker }
 
 with test_tabs, Speaker = FakeSpeaker {}
 
+const rounds_rows = `[aria-label="Tonight's rounds"] tbody tr`
+
 // Plays a night as someone who catches these holes, and only dares a name in the first round.
 // `catches` is given the round's number, and whether its hole is exposed.
 fn play_night(tab: BrowserTab, catches: fn(Int, Bool) -> Bool) -> List<Stroke> {
@@ -52,7 +54,7 @@ test "a whole night ends with its score, its finding and a table of its rounds" 
   expect tab.texts(css(".comparison p")) == [about_pairs("4 pairs", 0, 4), about_luck("13%")]
   expect tab.count(css(".left-out")) == 0
 
-  rows = tab.texts(css("tbody tr"))
+  rows = tab.texts(css(rounds_rows))
   (first, third) = (gaps[0], gaps[2])
   expect rows.size == 11
   expect rows[0]
@@ -146,7 +148,7 @@ test "the findings and the table say which paired rounds were left out" {
       + "The drums stopped before you'd had two seconds to catch the hole.",
   ]
   expect tab.texts(css(".comparison p")) == [about_pairs("2 pairs", 0, 0)]
-  rows = tab.texts(css("tbody tr"))
+  rows = tab.texts(css(rounds_rows))
   expect rows.map(row => row.contains(", left out")) == List.filled_by(11, at => at is 3 | 6)
   expect rows[6].contains(", not reached, left out") and not rows[3].contains("not reached")
 }

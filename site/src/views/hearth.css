@@ -8,7 +8,8 @@
 }
 
 @media (min-width: 52rem) {
-  .hearth { grid-template-columns: minmax(0, 1fr) clamp(22rem, 36%, 27rem) }
+  .hearth { grid-template: 1fr auto / minmax(0, 1fr) clamp(22rem, 36%, 27rem) }
+  .panel { grid-area: 1 / 2 / span 2 }
 }
 
 .panel {

@@ -1,0 +1,85 @@
+// The practice room's settings, and how a round is dealt from them.
+import json { Json }
+import random { Rng }
+import ./drums { Drum }
+import ./record { Record }
+import ./round { Exposure, Round, choices }
+import ./weave { Piece }
+
+pub const fewest_drums = 2
+pub const fastest_ms = 160
+pub const slowest_ms = 400
+pub const pace_step_ms = 10
+
+pub type Pace = Int where fastest_ms <= it <= slowest_ms and it % pace_step_ms == 0
+
+pub table Hole | title: Str {
+  exposed      | "Exposed"
+  buried       | "Buried"
+  either       | "Either"
+}
+
+pub Hole is Json
+
+pub data Settings { circle: List<Drum>, beat_ms: Pace, hole: Hole, is_leaning: Bool }
+  where circle.size >= fewest_drums and is_in_order(circle)
+
+pub Settings is Json
+
+pub const first_settings = Settings {
+  circle: [:bass, :conga, :block],
+  beat_ms: 320,
+  hole: :either,
+  is_leaning: false,
+}
+
+// The drummers sit in order of count, so nobody sits twice.
+fn is_in_order(circle: [Drum]) -> Bool {
+  for at in 1..circle.size {
+    if circle[at - 1].count >= circle[at].count { return false }
+  }
+
+  true
+}
+
+pub fn Settings.piece(self) -> Piece {
+  claim result.circle == @circle and result.beat_ms == @beat_ms
+
+  // A round lasts 18 times the slowest drum's count, and at least 90 beats.
+  claim result.beats >= 90 and every drum in @circle { result.beats >= 18 * drum.count }
+  claim result.beats == 90 or any drum in @circle { result.beats == 18 * drum.count }
+
+  slowest = @circle[@circle.size - 1]
+  Piece { circle: @circle, beats: max(18 * slowest.count, 90), beat_ms: @beat_ms }
+}
+
+pub fn Settings.beats_a_minute(self) -> Int {
+  // It's the nearest whole number, and halves round up.
+  claim (2 * result - 1) * @beat_ms <= 2 * 60_000 < (2 * result + 1) * @beat_ms
+
+  (60_000 + @beat_ms / 2) / @beat_ms
+}
+
+// A drummer's chance of skipping this kind of stroke is in proportion to this.
+fn Settings.weight(self, record: Record, drum: Drum, exposure: Exposure) -> F64 {
+  if not @is_leaning { return 1.0 }
+  score = record.score(drum, exposure)
+  (F64(score.rounds - score.caught) + 1.0) / (F64(score.rounds) + 2.0)
+}
+
+// The kind is settled first, then the drummer, and then the beat.
+pub fn Settings.deal(self, record: Record, edit rng: Rng) -> Round? {
+  // The piece is the same whatever is drawn, so its length and its opening give nothing away.
+  claim if result is some(round) { round.piece == @piece() }
+  claim if result is some(round) and @hole == :exposed { round.exposure() == :exposed }
+  claim if result is some(round) and @hole == :buried { round.exposure() == :buried }
+
+  exposure: Exposure = match @hole {
+    :exposed => :exposed
+    :buried => :buried
+    :either => if rng.chance(0.5) { :exposed } else { :buried }
+  }
+
+  seat = try rng.weighted(@circle.map(drum => @weight(record, drum, exposure)))
+  rng.choice(choices(@piece(), @circle[seat], exposure))
+}

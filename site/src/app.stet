@@ -5,11 +5,13 @@ import ./keys
 import ./player
 import ./rules/cues
 import ./rules/night { Night }
+import ./rules/practice { Settings }
 import ./rules/secret { Secret }
 import ./saved
 import ./sound/speaker { Speaker }
 import ./sound/web_audio { WebAudio }
 import ./views/findings { Findings }
+import ./views/practice_room { PracticeRoom }
 import ./views/review { Review }
 import ./views/round_screens { Playing, Ready }
 import ./views/scoreboard { Scoreboard }
@@ -31,6 +33,7 @@ claim never uses Speaker.play except [player.play]
 // A round is dealt as it starts, and then stays shut until it's answered. No view, live value or
 // task can look inside it by any other route.
 claim never uses Night.deal except [game.start_round]
+claim never uses Settings.deal except [game.start_round]
 claim never uses Secret.open except [game.answer]
 
 // Only an answer adds to the totals or the record, so a replay or a reload can't count a round again.
@@ -48,7 +51,7 @@ view Page() {
           "The Drummer Who Skip" <span class="skipped">"p"</span> "ed"
         </button>
       </h1>
-      if game.phase is not :welcome { <Scoreboard night={saved.night}/> }
+      if game.phase is not :welcome and not game.is_practising { <Scoreboard night={saved.night}/> }
     </header>
     if player.has_no_sound {
       <p class="alert danger" role="alert">
@@ -58,8 +61,9 @@ view Page() {
     match game.phase {
       :welcome => <Welcome/>
       :ready(level, was_stopped) => <Ready level={level} was_stopped={was_stopped}/>
-      :playing(listening) => <Playing listening={listening}/>
-      :review(number, outcome) => <Review number={number} outcome={outcome}/>
+      :practice_room(was_stopped) => <PracticeRoom was_stopped={was_stopped}/>
+      :playing(listening, _) => <Playing listening={listening}/>
+      :review(occasion, outcome) => <Review occasion={occasion} outcome={outcome}/>
       :findings => <Findings/>
     }
     <dialog.ConfirmDialog/>

@@ -1,29 +1,39 @@
-// Where the player is in the night, and the moves that take them on.
+// Where the player is in the night or in practice, and the moves that take them on.
 import random
 import ./player
 import ./rules/drums { Drum }
 import ./rules/listening { Listening }
 import ./rules/night { Level, Night }
 import ./rules/outcome { Outcome }
+import ./rules/practice { Settings }
+import ./rules/round { Round }
 import ./rules/secret { Secret }
+import ./rules/weave { Passage }
 import ./saved
 import ./sound/speaker { Speaker }
 import ./sound/web_audio
 
+// A round is either one of the night's, or practice.
+pub type Occasion = night(number: Int) | practice
+
 pub type Phase =
   | welcome
   | ready(level: Level, was_stopped: Bool)
-  | playing(Listening)
-  | review(number: Int, outcome: Outcome)
+  | practice_room(was_stopped: Bool)
+  | playing(Listening, Occasion)
+  | review(Occasion, Outcome)
   | findings
 
 pub var phase = Phase.welcome
+
+pub live is_practising =
+  @phase is :practice_room(_) | :playing(_, :practice) | :review(:practice, _)
 
 // The round that's being played. No view can read this, and only `answer` lets it out.
 var secret: Secret? = none
 
 // No drum is muted during a round, so each one is heard before any of them skips.
-tested claim if @phase is :playing(_) { player.muted.is_empty() }
+tested claim if @phase is :playing(_, _) { player.muted.is_empty() }
 
 // Stops the drums, and goes to the next screen unless a round is waiting for its answer.
 fn enter(next: Phase) {
@@ -34,14 +44,19 @@ fn enter(next: Phase) {
 
 fn change_phase(next: Phase) {
   // Once a round has been tapped or heard to its end, the only way out is to its answer.
-  claim if old @phase is :playing(heard) and heard.can_answer() and next is not :review(_, _) {
-    @phase is :playing(kept)
+  claim if old @phase is :playing(heard, occasion)
+      and heard.can_answer()
+      and next is not :review(_, _) {
+    @phase is :playing(kept, kept_occasion)
+      and kept_occasion == occasion
       and kept.tap_ms == heard.tap_ms
       and kept.can_answer()
       and (@secret is none) == (old @secret is none)
   }
 
-  if edit @phase is :playing(listening) and listening.can_answer() and next is not :review(_, _) {
+  if edit @phase is :playing(listening, _)
+      and listening.can_answer()
+      and next is not :review(_, _) {
     listening.stop()
   } else {
     @secret = none
@@ -62,56 +77,79 @@ pub fn new_night() {
   go_on()
 }
 
+pub fn practise() { enter(:practice_room(was_stopped: false)) }
+
+spec fn is_all_of(passage: Passage, round: Round) -> Bool {
+  passage.piece == round.piece
+    and passage.gap == some(round.gap)
+    and passage.first == 1
+    and passage.last == round.piece.beats
+}
+
 pub fn start_round() {
   // What's played is the round that was dealt, from its first beat to its last.
   claim before player.play(passage) {
-    any Night.deal(_, _) returned some(dealt) {
-      passage.piece == dealt.piece
-        and passage.gap == some(dealt.gap)
-        and passage.first == 1
-        and passage.last == dealt.piece.beats
-    }
+    any Night.deal(_, _) returned some(dealt) { is_all_of(passage, dealt) }
+      or any Settings.deal(_, _, _) returned some(dealt) { is_all_of(passage, dealt) }
   }
 
-  if @phase is not :ready(_, _) { return }
+  occasion: Occasion = match @phase {
+    :ready(_, _) => :night(saved.night.outcomes.size + 1)
+    :practice_room(_) | :review(:practice, _) => :practice
+    else => return
+  }
+
   var rng = random.new(Random.below(1 << 48))
-  round = saved.night.deal(edit rng) else panic("every level can be dealt")
+  round = match occasion {
+    :night(_) => saved.night.deal(edit rng) else panic("every level can be dealt")
+    :practice => saved.settings.deal(saved.record, edit rng) else panic("any settings can be dealt")
+  }
+
+  // A replay leads straight to another practice round, and its drums may have been muted.
+  player.reset()
   player.play(round.piece.whole(gap: round.gap))
-  @phase = :playing(Listening(round.piece, player.now_ms else return))
+  @phase = :playing(Listening(round.piece, player.now_ms else return), occasion)
   @secret = Secret(round)
 }
 
 // A round that can't be answered yet is thrown away, since its gap may have been heard.
 pub fn stop_round() {
-  if @phase is :playing(_) and saved.night.level() is some(level) {
+  :playing(_, occasion) = @phase else return
+  if occasion == :practice {
+    enter(:practice_room(was_stopped: true))
+  } else if saved.night.level() is some(level) {
     enter(:ready(level, was_stopped: true))
   }
 }
 
 pub fn tap() {
   catch_up()
-  if edit @phase is :playing(listening) { listening.tap() }
+  if edit @phase is :playing(listening, _) { listening.tap() }
 }
 
 pub fn answer(named: Drum?) {
   catch_up()
-  :playing(listening) = @phase else return
+  :playing(listening, occasion) = @phase else return
   if not listening.can_answer() { return }
   outcome = @secret?.open(listening, named) else return
   saved.add_to_record(outcome)
-  saved.add_to_night(outcome)
-  review(saved.night.outcomes.size)
+  if occasion is :night(_) { saved.add_to_night(outcome) }
+  replay(occasion, outcome)
 }
 
 pub fn review(number: Int) {
   outcome = saved.night.outcomes.get(number - 1) else return
-  enter(:review(number, outcome))
+  replay(:night(number), outcome)
+}
+
+fn replay(occasion: Occasion, outcome: Outcome) {
+  enter(:review(occasion, outcome))
   player.play(outcome.round.close_up())
 }
 
 // This asks the speaker, so that a tap's time doesn't depend on the frame rate.
 fn catch_up() {
-  if edit @phase is :playing(listening) { listening.advance(Speaker.position_ms()) }
+  if edit @phase is :playing(listening, _) { listening.advance(Speaker.position_ms()) }
 }
 
 task follow_music {
@@ -130,7 +168,7 @@ task stop_when_hidden {
 
 // Nor is it fair to pick a round up again after a silence, such as a phone call's.
 task stop_when_suspended {
-  run while @phase is :playing(_)
+  run while @phase is :playing(_, _)
 
   await web_audio.until_suspended()
   stop_round()

@@ -1,8 +1,8 @@
 import json
-import test_tabs { BrowserTab, css }
+import test_tabs { css }
 import ./helpers {
-  FakeSpeaker, charted, listen, listen_until, open_after, open_page, silenced, start_drums,
-  start_first_round,
+  FakeSpeaker, Interruption, charted, interrupt, listen, listen_until, open_after, open_page,
+  silenced, start_drums, start_first_round,
 }
 import ./rules/experiment { Evidence }
 import ./rules/night { Night, levels }
@@ -10,19 +10,6 @@ import ./rules/night { Night, levels }
 with test_tabs, Speaker = FakeSpeaker {}
 
 const duo = levels[0].piece
-
-type Interruption = escape | title | hiding
-
-fn interrupt(tab: BrowserTab, interruption: Interruption) {
-  match interruption {
-    :escape => tab.press("escape")
-    :title => tab.click(css("h1 button"))
-    :hiding => {
-      tab.hide()
-      tab.show()
-    }
-  }
-}
 
 test "a drummer can be named after a tap, and then the gap is told" {
   tab = open_page()

@@ -85,8 +85,8 @@ pub fn charted(tab: BrowserTab, drum: Drum) -> List<Int> {
 pub fn listen_until(ms: Int) { listen(Duration.from_ms(ms - Speaker.position_ms())) }
 
 // Starts a round and finds its gap by ear, checking the spec's rules on what's played.
-pub fn start_drums(tab: BrowserTab, piece: Piece) -> Stroke {
-  tab.click("Start the drums")
+pub fn start_drums(tab: BrowserTab, piece: Piece, button: Str = "Start the drums") -> Stroke {
+  tab.click(button)
   var missing = List<Stroke>()
   for drum in Drum.all {
     beats = heard(drum, piece.beat_ms)
@@ -108,4 +108,22 @@ pub fn start_first_round(tab: BrowserTab) -> Stroke {
   tab.click(css("h1 button"))
   tab.click(if tab.is_visible("Play") { "Play" } else { "Start over" })
   start_drums(tab, levels[0].piece)
+}
+
+pub type Interruption = escape | title | hiding
+
+pub fn interrupt(tab: BrowserTab, interruption: Interruption) {
+  match interruption {
+    :escape => tab.press("escape")
+    :title => tab.click(css("h1 button"))
+    :hiding => {
+      tab.hide()
+      tab.show()
+    }
+  }
+}
+
+// The kind of a gap, as a listener would tell it.
+pub fn kind_of(gap: Stroke, piece: Piece) -> Exposure {
+  if piece.circle.count(drum => gap.beat % drum.count == 0) == 1 { :exposed } else { :buried }
 }

@@ -1,18 +1,21 @@
 // What outlasts a reload. Each tab has its own night, and they all add to one body of evidence
-// and one record.
+// and one record. They share the practice room's settings too.
 import storage
 import ./rules/experiment { Evidence }
 import ./rules/night { Night }
 import ./rules/outcome { Outcome }
+import ./rules/practice { Settings, first_settings }
 import ./rules/record { Record }
 
 live night_slot = storage.slot("night", Night {}, from_text: Night.from_saved, area: :session)
 live evidence_slot = storage.slot("evidence", Evidence {})
 live record_slot = storage.slot("record", Record {})
+live settings_slot = storage.slot("settings", first_settings)
 
 pub live night = @night_slot.value
 pub live evidence = @evidence_slot.value
 pub live record = @record_slot.value
+pub live settings: Settings = @settings_slot.value
 
 pub fn add_to_night(outcome: Outcome) {
   level = @night.level() else return

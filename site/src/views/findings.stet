@@ -28,6 +28,7 @@ pub view Findings() {
       <Comparison title="All your nights" evidence={saved.evidence}/>
     }
     <button class="primary" on.click={game.new_night()}>"Play another night"</button>
+    <button on.click={game.practise()}>"Practise"</button>
   </Hearth>
   <RoundsTable night={saved.night} on.replay={replay(value)}/>
 }

@@ -1,7 +1,7 @@
 import json
 import test_tabs { BrowserTab, css }
 import ../helpers {
-  FakeSpeaker, listen_until, night_of, open_page, open_with, saved_record, shown_record,
+  FakeSpeaker, kind_of, listen_until, night_of, open_page, open_with, saved_record, shown_record,
   start_drums,
 }
 import ../rules/night { levels }
@@ -80,8 +80,7 @@ test "an older night and its totals carry on, and clearing the record leaves the
   var skipped = List<(Drum, Exposure)>()
   for level in levels[6..] {
     gap = start_drums(tab, level.piece)
-    is_shared = level.piece.circle.count(drum => gap.beat % drum.count == 0) > 1
-    skipped.push((gap.drum, if is_shared { :buried } else { :exposed }))
+    skipped.push((gap.drum, kind_of(gap, level.piece)))
     listen_until(level.piece.end_ms() + 2000)
     tab.click("I can't tell who")
     tab.click(css("button.primary"))

@@ -15,3 +15,6 @@ li {
 .won { color: var(--good) }
 li span { color: var(--ink) }
 li :global(svg) { flex: none; width: 1.4rem; height: 1.4rem }
+
+.onward { display: flex; flex-wrap: wrap; gap: 0.5rem }
+.onward button { flex: auto }

@@ -1,6 +1,6 @@
 // The answer to a round, and its replay on the beat chart.
 import icons { Icon }
-import ../game
+import ../game { Occasion }
 import ../player
 import ../rules/outcome { Outcome }
 import ../rules/verdict
@@ -11,7 +11,7 @@ import ./hearth { Hearth }
 import ./loom { Loom }
 import ./marks { CatchWindow, TapMark }
 
-pub view Review(number: Int, outcome: Outcome) {
+pub view Review(occasion: Occasion, outcome: Outcome) {
   // Whether the latest replay has the stroke put back.
   var is_mended = false
   live shown = outcome.round.piece.whole(
@@ -29,7 +29,10 @@ pub view Review(number: Int, outcome: Outcome) {
     passage={@shown}
     on.pick={replay(Passage { ..round.piece.first_stroke(value), gap: round.gap })}
   >
-    <p class="eyebrow">"Round {number} · {round.exposure().title} stroke"</p>
+    <p class="eyebrow">
+      if occasion is :night(number) { "Round {number}" } else { "Practice" }
+      " · {round.exposure().title} stroke"
+    </p>
     // The focus goes here, so that a late press of Space doesn't skip the answer.
     <h2 tabindex="-1" autofocus>"The {round.gap.drum.name} skipped beat {round.gap.beat}"</h2>
     <p>{verdict.about_cover(round)}</p>
@@ -42,9 +45,16 @@ pub view Review(number: Int, outcome: Outcome) {
         "This round isn't in your record, since you didn't have two seconds to catch the hole."
       </p>
     }
-    <button class="primary" on.click={game.go_on()}>
-      if saved.night.level() is none { "See the findings" } else { "Next round" }
-    </button>
+    <div class="onward">
+      if occasion == :practice {
+        <button class="primary" on.click={game.start_round()}>"Another round"</button>
+        <button on.click={game.practise()}>"Settings"</button>
+      } else {
+        <button class="primary" on.click={game.go_on()}>
+          if saved.night.level() is none { "See the findings" } else { "Next round" }
+        </button>
+      }
+    </div>
   </Hearth>
   <Loom title="Replay">
     view controls() {

@@ -20,11 +20,7 @@ pub view Ready(level: Level, was_stopped: Bool) {
       if level.plan is :lesson(_) { "Warm-up" } else { "Exposed or buried?" }
     </p>
     <h2>{level.title}</h2>
-    if was_stopped {
-      <p>"That round was stopped, so it doesn't count. The hole will be drawn afresh."</p>
-    } else {
-      <p>{level.intro}</p>
-    }
+    if was_stopped { <StoppedNotice/> } else { <p>{level.intro}</p> }
     <p class="hint">"Try each drum, so that you'll know its voice."</p>
     <DrumButtons
       circle={level.piece.circle}
@@ -36,6 +32,10 @@ pub view Ready(level: Level, was_stopped: Bool) {
     </button>
   </Hearth>
   <OpeningChart piece={level.piece} now_ms={none} tap_ms={none}/>
+}
+
+pub view StoppedNotice() {
+  <p>"That round was stopped, so it doesn't count. The hole will be drawn afresh."</p>
 }
 
 pub view Playing(listening: Listening) {
@@ -126,7 +126,7 @@ view DrumButtons(circle: [Drum], verb: Str, is_disabled: Bool = false, on.pick: 
   </div>
 }
 
-view OpeningChart(piece: Piece, now_ms: Int?, tap_ms: Int?) {
+pub view OpeningChart(piece: Piece, now_ms: Int?, tap_ms: Int?) {
   live clean_opening = Passage { ..piece.whole(), last: opening(piece) }
 
   <Loom title="A clean opening, and then the dark">

@@ -28,6 +28,7 @@ pub view Welcome() {
         <button on.click={game.new_night()}>"Start over"</button>
       </div>
     }
+    <button on.click={game.practise()}>"Practise"</button>
     <button on.click={if player.is_playing { player.stop() } else { player.play(jam) }}>
       <Icon name={if player.is_playing { icons.square } else { icons.play }}/>
       if player.is_playing { "Stop" } else { "Hear the circle" }

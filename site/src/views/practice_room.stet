@@ -1,0 +1,25 @@
+// The practice room, where the settings are chosen with the record beside them.
+import icons { Icon }
+import ../game
+import ../player
+import ../rules/round { opening }
+import ../saved
+import ./hearth { Hearth }
+import ./record_tables { RecordTables }
+import ./round_screens { OpeningChart, StoppedNotice }
+
+pub view PracticeRoom(was_stopped: Bool) {
+  live piece = saved.settings.piece()
+
+  <Hearth passage={@piece.whole()} on.pick={player.audition(@piece, value)}>
+    view aside() { <RecordTables/> }
+    <p class="eyebrow">"Practice · {@piece.beats} beats, with an opening of {opening(@piece)}"</p>
+    <h2>"Your own circle"</h2>
+    if was_stopped { <StoppedNotice/> }
+    <button class="primary" autofocus on.click={game.start_round()}>
+      <Icon name={icons.play}/>"Start the drums"
+    </button>
+    <button on.click={game.go_on()}>"Back to the night"</button>
+  </Hearth>
+  <OpeningChart piece={@piece} now_ms={none} tap_ms={none}/>
+}

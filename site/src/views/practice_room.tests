@@ -1,0 +1,148 @@
+import test_tabs { BrowserTab, css }
+import ../helpers {
+  FakeSpeaker, Interruption, interrupt, kind_of, listen, listen_until, open_after, saved_record,
+  shown_record, silenced, start_drums,
+}
+import ../rules/drums { Drum }
+import ../rules/record { Record, Score }
+import ../rules/weave { Piece }
+import ../sound/speaker { Speaker }
+
+with test_tabs, Speaker = FakeSpeaker {}
+
+const trio = Piece { circle: [:bass, :conga, :block], beats: 90, beat_ms: 320 }
+
+// Goes to the practice room, with this many of the night's rounds played.
+fn open_room(played: Int = 0) -> BrowserTab {
+  tab = open_after(played)
+  tab.set_frame_rate(1)
+  tab.click("Practise")
+  tab
+}
+
+fn rounds_recorded(tab: BrowserTab) -> Int {
+  saved_record(tab).scores.values().sum(score => Int(score.rounds))
+}
+
+test "a practice round is judged and replayed, and goes into the record but not the night" {
+  set_time_limit(2m)
+  tab = open_room(played: 4)
+  night = tab.stored(:session, "night")
+  expect tab.is_visible("Practice · 90 beats, with an opening of 20")
+  expect tab.has_text(css(".record"), "No rounds yet") and tab.count(css(".scoreboard")) == 0
+
+  gap = start_drums(tab, trio)
+  listen_until(trio.time_of(gap.beat) + 500)
+  tab.press("space")
+  expect not tab.screen().contains("xposed") and not tab.screen().contains("uried")
+  expect tab.count(css(".scoreboard")) == 0 and saved_record(tab) == Record {}
+
+  innocent: Drum = if gap.drum == :bass { :conga } else { :bass }
+  tab.press("{innocent.count}")
+  kind = kind_of(gap, trio)
+  expect tab.is_visible("Practice · {kind.title} stroke") and tab.count(css(".scoreboard")) == 0
+  expect tab.is_visible("The {gap.drum.name} skipped beat {gap.beat}")
+  expect tab.texts(css(".panel .won")) == ["You caught it, in 0.50 s."]
+
+  // A late key neither answers again nor skips the answer.
+  for key in ["space", "{innocent.count}"] { tab.press(key) }
+  tab.click("Settings")
+  expect shown_record(tab, kind)[Int(gap.drum)] == "{gap.drum.title} 1 1 0"
+  expect rounds_recorded(tab) == 1
+  expect tab.stored(:session, "night") == night and tab.stored(:local, "evidence") is none
+  tab.click("Back to the night")
+  expect tab.is_visible("Round 5 of 11 · Exposed or buried?") and tab.count(css(".scoreboard")) == 1
+}
+
+test "there's no last round, and each has every drum, whatever the replay had muted" {
+  set_time_limit(3m)
+  tab = open_room()
+  var gaps = [start_drums(tab, trio)].list()
+  for _ in 0..12 {
+    listen_until(trio.time_of(21) + 10)
+    tab.press("space")
+    tab.press("2")
+    tab.click("Mute Conga")
+    gaps.push(start_drums(tab, trio, button: "Another round"))
+    expect silenced() == [:tick] and tab.is_focused("I heard a hole")
+  }
+
+  expect gaps.any(gap => kind_of(gap, trio) != kind_of(gaps[0], trio))
+}
+
+test "a practice round that's cut short stays out of the record, and its replay says so" {
+  set_time_limit(2m)
+  tab = open_room()
+  gap = start_drums(tab, trio)
+  listen_until(trio.time_of(gap.beat) - 500)
+  tab.press("space")
+  after_ms = each(1999, 2000)
+  listen_until(trio.time_of(gap.beat) + after_ms)
+  tab.press("{gap.drum.count}")
+  expect tab.texts(css(".panel .won")) == ["You named the {gap.drum.name}. That's the one."]
+  expect tab.count(css(".unrecorded")) == if after_ms == 1999 { 1 } else { 0 }
+  expect saved_record(tab).score(gap.drum, kind_of(gap, trio))
+    == if after_ms == 1999 { Score {} } else { Score { rounds: 1, named: 1 } }
+}
+
+test "an interruption throws away an untapped practice round, even once the night is over" {
+  set_time_limit(3m)
+  tab = open_room(played: each(0, 11))
+  for interruption in Interruption.all {
+    gap = start_drums(tab, trio)
+    listen_until(trio.time_of(gap.beat) + 2100)
+    stops = Speaker.stop.calls.size
+    interrupt(tab, interruption)
+    expect Speaker.stop.calls.size == stops + 1 and saved_record(tab) == Record {}
+    expect tab.has_text(css(".panel"), "That round was stopped") == (interruption != :title)
+    if interruption == :title { tab.click("Practise") }
+    expect tab.is_visible("Your own circle") and tab.is_focused("Start the drums")
+  }
+}
+
+test "a tapped practice round waits for its answer, with no way to the settings or the night" {
+  set_time_limit(3m)
+  tab = open_room(played: 4)
+  for done, interruption in Interruption.all {
+    gap = start_drums(tab, trio)
+    listen_until(trio.time_of(gap.beat) + 100)
+    tab.press("space")
+    interrupt(tab, interruption)
+    listen(3s)
+    expect tab.texts(css(".panel button")).size == 5 and tab.count(css(".panel input")) == 0
+    expect tab.has_text(css(".prompt"), "have stopped") and rounds_recorded(tab) == done
+    tab.click("I can't tell who")
+    expect tab.is_visible("You caught it, in 0.10 s.") and rounds_recorded(tab) == done + 1
+    tab.click("Settings")
+  }
+}
+
+test "two tabs that practise at once both add to the record" {
+  set_time_limit(2m)
+  (one, other) = (open_room(), open_room())
+  gaps = [start_drums(one, trio), start_drums(other, trio)]
+  var taps = [(gaps[0].beat, one), (gaps[1].beat, other)]
+  taps.sort_by(it => it.0)
+  for (beat, tab) in taps {
+    listen_until(trio.time_of(beat) + 100)
+    tab.press("space")
+  }
+
+  for tab in [one, other] { tab.click("I can't tell who") }
+  for tab in [one, other] { tab.click("Settings") }
+  for gap in gaps {
+    kind = kind_of(gap, trio)
+    rounds = gaps.count(it => it.drum == gap.drum and kind_of(it, trio) == kind)
+    for tab in [one, other] {
+      expect shown_record(tab, kind)[Int(gap.drum)] == "{gap.drum.title} {rounds} {rounds} 0"
+    }
+  }
+}
+
+test "the findings lead to practice, and practice leads back to them" {
+  tab = open_after(11)
+  tab.click("Carry on")
+  tab.click("Practise")
+  tab.click("Back to the night")
+  expect tab.is_visible("Play another night")
+}

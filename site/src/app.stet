@@ -40,6 +40,8 @@ claim never uses Secret.open except [game.answer]
 claim never uses saved.add_to_night except [game.answer]
 claim never uses saved.add_to_record except [game.answer]
 
+claim never uses saved.set_settings except [game.choose]
+
 // The record is only cleared after a yes.
 claim before saved.clear_record() { dialog.confirm returned true }
 

@@ -79,6 +79,13 @@ pub fn new_night() {
 
 pub fn practise() { enter(:practice_room(was_stopped: false)) }
 
+pub fn choose(settings: Settings) {
+  // The settings can't change until a round is answered or thrown away.
+  claim if old @phase is :playing(_, _) { saved.set_settings never called }
+
+  if @phase is not :playing(_, _) { saved.set_settings(settings) }
+}
+
 spec fn is_all_of(passage: Passage, round: Round) -> Bool {
   passage.piece == round.piece
     and passage.gap == some(round.gap)

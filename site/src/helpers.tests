@@ -6,6 +6,7 @@ import ./rules/cues { Cue, Sound }
 import ./rules/drums { Drum, Stroke }
 import ./rules/night { Night, levels }
 import ./rules/outcome { Outcome }
+import ./rules/practice { Hole }
 import ./rules/record { Record }
 import ./rules/round { Exposure }
 import ./rules/weave { Piece }
@@ -66,6 +67,16 @@ pub fn saved_record(tab: BrowserTab) -> Record {
 // Each drum's rounds, catches and names, as the page shows them for this kind of hole.
 pub fn shown_record(tab: BrowserTab, exposure: Exposure) -> List<Text> {
   tab.texts(css("[aria-label='{exposure.title} holes'] tbody tr"))
+}
+
+// The practice room's settings, as its controls show them.
+pub fn shown_settings(tab: BrowserTab) -> Text {
+  seated = Drum.all.map(drum => drum.title).filter(title => tab.is_checked("Seat {title}"))
+  holes = Hole.all.map(hole => hole.title).filter(title => tab.is_checked(title))
+  pace = tab.texts(css(".pace"))[0]
+  expect pace.starts_with("{tab.value("Pace")} ms")
+  leaning = if tab.is_checked("Lean on my weak drums") { ", leaning" } else { "" }
+  "{seated.join(" ")}, {pace}, {holes.join(" ")}{leaning}"
 }
 
 // The fake's clock only catches up at the end of a wait. So the last frame gets a wait of its

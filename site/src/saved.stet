@@ -29,3 +29,5 @@ pub fn forget_night() { @night_slot.set(Night {}) }
 pub fn add_to_record(outcome: Outcome) { @record_slot.change(it => it.add(outcome)) }
 
 pub fn clear_record() { @record_slot.set(Record {}) }
+
+pub fn set_settings(next: Settings) { @settings_slot.set(next) }

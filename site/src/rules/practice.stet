@@ -6,7 +6,7 @@ import ./record { Record }
 import ./round { Exposure, Round, choices }
 import ./weave { Piece }
 
-pub const fewest_drums = 2
+const fewest_drums = 2
 pub const fastest_ms = 160
 pub const slowest_ms = 400
 pub const pace_step_ms = 10
@@ -42,6 +42,13 @@ fn is_in_order(circle: [Drum]) -> Bool {
   true
 }
 
+// The settings once this drummer has joined or left the circle, or none if too few would be left.
+pub fn Settings.toggled(self, drum: Drum) -> Settings? {
+  circle = Drum.all.filter(other => @circle.has(other) != (other == drum))
+  if circle.size < fewest_drums { return none }
+  Settings { ..self, circle }
+}
+
 pub fn Settings.piece(self) -> Piece {
   claim result.circle == @circle and result.beat_ms == @beat_ms
 
@@ -51,6 +58,11 @@ pub fn Settings.piece(self) -> Piece {
 
   slowest = @circle[@circle.size - 1]
   Piece { circle: @circle, beats: max(18 * slowest.count, 90), beat_ms: @beat_ms }
+}
+
+// A piece in which to try this drum. One that's in the circle is heard from its own seat.
+pub fn Settings.piece_with(self, drum: Drum) -> Piece {
+  if @circle.has(drum) { @piece() } else { Piece { ..@piece(), circle: Drum.all } }
 }
 
 pub fn Settings.beats_a_minute(self) -> Int {

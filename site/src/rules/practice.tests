@@ -48,6 +48,13 @@ test "with every circle at every pace, any drummer can skip either kind of strok
   expect tried == 26 * 25
 }
 
+test "a drummer joins in order of count, and may leave unless that leaves one" {
+  duo = Settings { ..first_settings, circle: [:conga, :cymbal] }
+  expect duo.toggled(:block) == Settings { ..duo, circle: [:conga, :block, :cymbal] }
+  expect duo.toggled(:bass)?.toggled(:conga) == Settings { ..duo, circle: [:bass, :cymbal] }
+  expect duo.toggled(:conga) is none
+}
+
 test "no record rules a drummer out, or stops a deal" (rounds: u32, caught: u32, seed: u32) {
   settings = Settings { ..first_settings, is_leaning: true }
   for score in [

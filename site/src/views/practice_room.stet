@@ -7,6 +7,7 @@ import ../saved
 import ./hearth { Hearth }
 import ./record_tables { RecordTables }
 import ./round_screens { OpeningChart, StoppedNotice }
+import ./settings_form { SettingsForm }
 
 pub view PracticeRoom(was_stopped: Bool) {
   live piece = saved.settings.piece()
@@ -16,6 +17,7 @@ pub view PracticeRoom(was_stopped: Bool) {
     <p class="eyebrow">"Practice · {@piece.beats} beats, with an opening of {opening(@piece)}"</p>
     <h2>"Your own circle"</h2>
     if was_stopped { <StoppedNotice/> }
+    <SettingsForm settings={saved.settings}/>
     <button class="primary" autofocus on.click={game.start_round()}>
       <Icon name={icons.play}/>"Start the drums"
     </button>

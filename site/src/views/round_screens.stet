@@ -110,7 +110,7 @@ view Answers(listening: Listening) {
   </div>
 }
 
-view DrumButtons(circle: [Drum], verb: Str, is_disabled: Bool = false, on.pick: Drum) {
+pub view DrumButtons(circle: [Drum], verb: Str, is_disabled: Bool = false, on.pick: Drum) {
   <div class="drums">
     for drum in circle {
       <button

@@ -1,0 +1,73 @@
+// The practice room's settings, each of which is saved as it's changed.
+import ../game
+import ../player
+import ../rules/drums { Drum }
+import ../rules/practice { Hole, Settings, fastest_ms, pace_step_ms, slowest_ms }
+import ./round_screens { DrumButtons }
+
+pub view SettingsForm(settings: Settings) {
+  live pace = "{settings.beat_ms} ms a beat, or {settings.beats_a_minute()} beats a minute"
+
+  <fieldset>
+    <legend>"Try any drum, and tick two or more"</legend>
+    <DrumButtons
+      circle={Drum.all}
+      verb="Hear"
+      on.pick={player.audition(settings.piece_with(value), value)}
+    />
+    <div class="choices">
+      for drum in Drum.all {
+        <label class="seat">
+          <input
+            type="checkbox"
+            aria-label="Seat {drum.title}"
+            checked={settings.circle.has(drum)}
+            disabled={settings.toggled(drum) is none}
+            on.change={if settings.toggled(drum) is some(next) { game.choose(next) }}
+          />
+        </label>
+      }
+    </div>
+  </fieldset>
+  <label>
+    <span class="pace">{@pace}</span>
+    <input
+      type="range"
+      aria-label="Pace"
+      aria-valuetext={@pace}
+      min={fastest_ms}
+      max={slowest_ms}
+      step={pace_step_ms}
+      value={settings.beat_ms}
+      on.input={game.choose(Settings { ..settings, beat_ms: value })}
+    />
+  </label>
+  <fieldset>
+    <legend>"The hole"</legend>
+    <div class="choices">
+      for hole in Hole.all {
+        <label>
+          <input
+            type="radio"
+            name="hole"
+            checked={settings.hole == hole}
+            on.change={game.choose(Settings { ..settings, hole })}
+          />
+          {hole.title}
+        </label>
+      }
+    </div>
+  </fieldset>
+  <label>
+    <input
+      type="checkbox"
+      role="switch"
+      checked={settings.is_leaning}
+      on.change={lean(settings, checked)}
+      on.keydown.enter={if not event.repeat { lean(settings, not settings.is_leaning) }}
+    />
+    "Lean on my weak drums"
+  </label>
+}
+
+fn lean(settings: Settings, is_leaning: Bool) { game.choose(Settings { ..settings, is_leaning }) }

@@ -1,0 +1,118 @@
+import test_tabs { BrowserTab, css }
+import ../helpers {
+  FakeSpeaker, heard, kind_of, listen_until, open_page, shown_record, shown_settings, start_drums,
+}
+import ../rules/weave { Piece }
+import ../sound/speaker { Speaker }
+
+with test_tabs, Speaker = FakeSpeaker {}
+
+const first_shown = "Bass Conga Block, 320 ms a beat, or 188 beats a minute, Either"
+
+fn open_room() -> BrowserTab {
+  tab = open_page()
+  tab.set_frame_rate(1)
+  tab.click("Practise")
+  tab
+}
+
+test "the settings start as a trio, and can't go down to one drum" {
+  tab = open_room()
+  expect shown_settings(tab) == first_shown and tab.is_enabled("Seat Bass")
+  tab.click("Seat Block")
+  expect tab.is_visible("Practice · 90 beats, with an opening of 12")
+  expect Drum.all.map(drum => tab.is_disabled("Seat {drum.title}"))
+    == [true, true, false, false, false]
+  _ = start_drums(tab, Piece { circle: [:bass, :conga], beats: 90, beat_ms: 320 })
+}
+
+test "the settings are remembered, and a round is dealt from them in order of count" {
+  tab = open_room()
+  for drum in ["Cymbal", "Bell", "Bass", "Conga", "Block"] { tab.click("Seat {drum}") }
+  tab.type("Pace", "160")
+  tab.click("Buried")
+  tab.press_in("Lean on my weak drums", "enter")
+  tab.reload()
+  tab.click("Practise")
+  expect shown_settings(tab) == "Bell Cymbal, 160 ms a beat, or 375 beats a minute, Buried, leaning"
+  expect tab.texts(css(".drummer .name")) == ["7 Bell", "11 Cymbal"]
+  for _ in 0..4 {
+    expect start_drums(tab, Piece { circle: [:bell, :cymbal], beats: 198, beat_ms: 160 }).beat is 77
+      | 154
+    tab.press("escape")
+  }
+}
+
+test "every drum can be tried by its button or its key, in the circle or out of it" {
+  tab = open_room()
+  for drum in Drum.all {
+    tab.click("Hear {drum.title}")
+    expect Drum.all.flat_map(it => heard(it, 320)) == [drum.count]
+  }
+
+  for control in ["Pace", "Seat Bell", "Either"] {
+    for drum in Drum.all {
+      tab.press_in(control, "{drum.count % 10}")
+      expect Drum.all.flat_map(it => heard(it, 320)) == [drum.count]
+    }
+  }
+
+  expect shown_settings(tab) == first_shown
+}
+
+test "saved settings that make no sense all go back to the first ones" {
+  tab = open_page()
+  (circle, beat_ms) = each((`"bell"`, "200"), (`"bell","cymbal"`, "5"))
+  tab.store(
+    :local,
+    "settings",
+    `{"hole":"buried","is_leaning":true,"circle":[` + circle + `],"beat_ms":` + beat_ms + "}",
+  )
+  tab.reload()
+  tab.click("Practise")
+  expect shown_settings(tab) == first_shown
+}
+
+test "the switch makes the deal lean on the record, in practice and never in a night" {
+  set_time_limit(3m)
+  tab = open_room()
+  perfect = `"exposed"],{"rounds":1000000,"caught":1000000}]`
+  tab.store(:local, "record", `{"scores":[[["bass",` + perfect + `,[["block",` + perfect + "]}")
+  tab.click("Exposed")
+  trio = Piece { circle: [:bass, :conga, :block], beats: 90, beat_ms: 320 }
+  expect skippers(tab, trio).size == 3
+  tab.click("Lean on my weak drums")
+  expect skippers(tab, trio) == [:conga]
+  tab.click("Back to the night")
+  expect skippers(tab, Piece { circle: [:bass, :conga], beats: 42, beat_ms: 320 }).size == 2
+}
+
+// The drums that skip in some rounds, each of which has an exposed hole and is thrown away.
+fn skippers(tab: BrowserTab, piece: Piece) -> List<Drum> {
+  var seen = List<Drum>()
+  for _ in 0..12 {
+    gap = start_drums(tab, piece)
+    expect kind_of(gap, piece) == :exposed
+    if not seen.has(gap.drum) { seen.push(gap.drum) }
+    tab.press("escape")
+  }
+
+  seen
+}
+
+test "a round keeps its piece and its kind when another tab changes the settings" {
+  set_time_limit(2m)
+  (one, other) = (open_room(), open_room())
+  one.click("Exposed")
+  trio = Piece { circle: [:bass, :conga, :block], beats: 90, beat_ms: 320 }
+  gap = start_drums(one, trio)
+  screen = one.screen()
+  for control in ["Seat Cymbal", "Seat {gap.drum.title}", "Buried"] { other.click(control) }
+  other.type("Pace", "400")
+  expect one.screen() == screen
+
+  listen_until(trio.time_of(gap.beat) + 100)
+  one.press("space")
+  one.press("{gap.drum.count}")
+  expect shown_record(other, :exposed)[Int(gap.drum)] == "{gap.drum.title} 1 1 1"
+}

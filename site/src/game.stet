@@ -79,6 +79,11 @@ pub fn new_night() {
 
 pub fn practise() { enter(:practice_room(was_stopped: false)) }
 
+pub fn practise_circle_of(round: Round) {
+  choose(saved.settings.matching(round))
+  practise()
+}
+
 pub fn choose(settings: Settings) {
   // The settings can't change until a round is answered or thrown away.
   claim if old @phase is :playing(_, _) { saved.set_settings never called }

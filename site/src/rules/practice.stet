@@ -49,6 +49,16 @@ pub fn Settings.toggled(self, drum: Drum) -> Settings? {
   Settings { ..self, circle }
 }
 
+// The settings for practising one of a night's rounds. Leaning stays as it was.
+pub fn Settings.matching(self, round: Round) -> Settings {
+  Settings {
+    ..self,
+    circle: round.piece.circle,
+    beat_ms: round.piece.beat_ms,
+    hole: if round.exposure() == :exposed { :exposed } else { :buried },
+  }
+}
+
 pub fn Settings.piece(self) -> Piece {
   claim result.circle == @circle and result.beat_ms == @beat_ms
 

@@ -1,4 +1,4 @@
-import ./night { Night }
+import ./night { Night, levels }
 import ./outcome { Outcome }
 import ./record { Score }
 import ./round { opening }
@@ -53,6 +53,17 @@ test "a drummer joins in order of count, and may leave unless that leaves one" {
   expect duo.toggled(:block) == Settings { ..duo, circle: [:conga, :block, :cymbal] }
   expect duo.toggled(:bass)?.toggled(:conga) == Settings { ..duo, circle: [:bass, :cymbal] }
   expect duo.toggled(:conga) is none
+}
+
+test "any of a night's rounds can be practised, with leaning as it was" (is_leaning: Bool) {
+  for level in levels {
+    (circle, beat_ms) = (level.piece.circle, level.piece.beat_ms)
+    for (kind, hole) in [(Exposure.exposed, Hole.exposed), (:buried, :buried)] {
+      round = choices(level.piece, circle[0], kind)[0]
+      expect Settings { ..first_settings, is_leaning }.matching(round)
+        == Settings { circle, beat_ms, hole, is_leaning }
+    }
+  }
 }
 
 test "no record rules a drummer out, or stops a deal" (rounds: u32, caught: u32, seed: u32) {

@@ -1,9 +1,12 @@
+import json
 import test_tabs { BrowserTab, css }
 import ../helpers {
   FakeSpeaker, Interruption, interrupt, kind_of, listen, listen_until, open_after, saved_record,
-  shown_record, silenced, start_drums,
+  shown_record, shown_settings, silenced, start_drums,
 }
 import ../rules/drums { Drum }
+import ../rules/experiment { Evidence, Pairs, Tally }
+import ../rules/night { levels }
 import ../rules/record { Record, Score }
 import ../rules/weave { Piece }
 import ../sound/speaker { Speaker }
@@ -145,4 +148,64 @@ test "the findings lead to practice, and practice leads back to them" {
   tab.click("Practise")
   tab.click("Back to the night")
   expect tab.is_visible("Play another night")
+}
+
+// Hears a round to its end without a tap.
+fn miss(tab: BrowserTab, piece: Piece, button: Str = "Start the drums") {
+  _ = start_drums(tab, piece, button: button)
+  listen_until(piece.end_ms() + 2000)
+  tab.click("I can't tell who")
+}
+
+test "practising a circle between a pair's rounds leaves the pair and the score alone" {
+  set_time_limit(4m)
+  tab = open_room(played: 3)
+  for control in ["Seat Cymbal", "Lean on my weak drums", "Back to the night"] {
+    tab.click(control)
+  }
+
+  // Round 4 is dealt afresh until its hole is exposed.
+  piece = levels[3].piece
+  var gap = start_drums(tab, piece)
+  while kind_of(gap, piece) != :exposed {
+    tab.press("escape")
+    gap = start_drums(tab, piece)
+  }
+
+  listen_until(piece.time_of(gap.beat) + 300)
+  tab.press("space")
+  tab.press("{gap.drum.count}")
+  kept = (tab.stored(:session, "night"), tab.stored(:local, "evidence"))
+  tab.click("Practise this circle")
+  expect shown_settings(tab)
+    == "Bass Conga Block, 280 ms a beat, or 214 beats a minute, Exposed, leaning"
+
+  miss(tab, piece)
+  miss(tab, piece, button: "Another round")
+  expect tab.is_visible("Practice · Exposed stroke") and not tab.is_visible("Practise this circle")
+  tab.click("Settings")
+  tab.click("Buried")
+  miss(tab, piece)
+  expect tab.is_visible("Practice · Buried stroke")
+  tab.click("Settings")
+  tab.click("Back to the night")
+  expect (tab.stored(:session, "night"), tab.stored(:local, "evidence")) == kept
+  expect tab.is_visible("Round 5 of 11 · Exposed or buried?")
+    and tab.is_visible("1 caught · 1 named")
+
+  miss(tab, piece)
+  expect tab.is_visible("Round 5 · Buried stroke") and rounds_recorded(tab) == 5
+  expect json.decode<Evidence>(tab.stored(:local, "evidence") else panic("nothing was saved"))
+    == Evidence {
+      exposed: Tally { caught: 1 },
+      buried: Tally { missed: 1 },
+      pairs: Pairs { only_buried: 1 },
+    }
+}
+
+test "a round that's replayed from the findings can be practised too" {
+  tab = open_after(11)
+  for control in ["Carry on", "Replay round 3", "Practise this circle"] { tab.click(control) }
+  expect shown_settings(tab) == "Bass Conga Bell, 290 ms a beat, or 207 beats a minute, Buried"
+  expect tab.is_visible("Practice · 126 beats, with an opening of 28")
 }

@@ -53,6 +53,7 @@ pub view Review(occasion: Occasion, outcome: Outcome) {
         <button class="primary" on.click={game.go_on()}>
           if saved.night.level() is none { "See the findings" } else { "Next round" }
         </button>
+        <button on.click={game.practise_circle_of(round)}>"Practise this circle"</button>
       }
     </div>
   </Hearth>

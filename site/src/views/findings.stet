@@ -30,12 +30,7 @@ pub view Findings() {
     <button class="primary" on.click={game.new_night()}>"Play another night"</button>
     <button on.click={game.practise()}>"Practise"</button>
   </Hearth>
-  <RoundsTable night={saved.night} on.replay={replay(value)}/>
-}
-
-fn replay(number: Int) {
-  game.review(number)
-  Window.scroll("html", 0, 0)
+  <RoundsTable night={saved.night} on.replay={game.review(value)}/>
 }
 
 table headline(finding: Finding) -> Str {

@@ -18,3 +18,7 @@ li :global(svg) { flex: none; width: 1.4rem; height: 1.4rem }
 
 .onward { display: flex; flex-wrap: wrap; gap: 0.5rem }
 .onward button { flex: auto }
+
+@media (max-width: 40rem) {
+  li { padding-block: 0.4rem }
+}

@@ -18,6 +18,12 @@ pub view Review(occasion: Occasion, outcome: Outcome) {
     gap: if @is_mended and player.is_playing { none } else { outcome.round.gap }
   )
 
+  // The last screen may have been scrolled, and a short window has no room for the stage.
+  task bring_into_view {
+    Window.scroll("html", 0, 0)
+    Window.scroll_into_view("who-skipped")
+  }
+
   fn replay(passage: Passage) {
     @is_mended = passage.gap is none
     player.play(passage)
@@ -27,6 +33,7 @@ pub view Review(occasion: Occasion, outcome: Outcome) {
 
   <Hearth
     passage={@shown}
+    words_first
     on.pick={replay(Passage { ..round.piece.first_stroke(value), gap: round.gap })}
   >
     <p class="eyebrow">
@@ -34,7 +41,9 @@ pub view Review(occasion: Occasion, outcome: Outcome) {
       " · {round.exposure().title} stroke"
     </p>
     // The focus goes here, so that a late press of Space doesn't skip the answer.
-    <h2 tabindex="-1" autofocus>"The {round.gap.drum.name} skipped beat {round.gap.beat}"</h2>
+    <h2 id="who-skipped" tabindex="-1" autofocus>
+      "The {round.gap.drum.name} skipped beat {round.gap.beat}"
+    </h2>
     <p>{verdict.about_cover(round)}</p>
     <ul>
       <Point is_won={outcome.is_caught()} text={verdict.about_tap(outcome)}/>

@@ -1,10 +1,12 @@
 import test_tabs { BrowserTab, css }
 import ../helpers {
-  FakeSpeaker, charted, heard, listen, listen_until, open_page, saved_record, start_drums,
+  FakeSpeaker, charted, heard, listen, listen_until, night_of, open_after, open_page, open_with,
+  saved_record, start_drums,
 }
 import ../rules/drums { Drum, Stroke }
 import ../rules/night { levels }
 import ../rules/record { Record, Score }
+import ../rules/round { Exposure, choices }
 import ../sound/speaker { Speaker }
 
 with test_tabs, Speaker = FakeSpeaker {}
@@ -117,4 +119,80 @@ test "on a phone, the chart scrolls to put the gap in the middle" {
   tab.click("Name Bass")
   tab.click("Stop")
   expect middle(tab, css(".gap")).is_near(middle(tab, css("#chart-window")), 2.0)
+}
+
+// Checks that the answer, its buttons and all five lanes are on a screen of 390 by 750.
+fn expect_in_view(tab: BrowserTab) {
+  expect tab.count(css(".panel li")) == 2 and not tab.overflows_horizontally(css("html"))
+  parts: List<Text> = [".panel h2", ".panel ul", ".onward", ".gap", ".playhead"]
+  for part in parts + Drum.all.map(drum => ".lane.drum-{drum.name}") {
+    box = tab.bounding_box(css(part))
+    expect box.height > 0.0 and box.y >= 0.0 and box.y + box.height <= 750.0
+  }
+}
+
+test "on a phone, the wordiest of a night's answers are in view with all five lanes" {
+  set_time_limit(3m)
+  var night = night_of(11)
+
+  // Each is a tap and an answer, from the cymbal's hole. Two are too hasty for the record.
+  (kind, tap_ms, answered_ms) = each(
+    (Exposure.exposed, -12_000, -1),
+    (Exposure.buried, -1000, -1),
+    (Exposure.buried, 12_000, 12_000),
+  )
+  round = choices(levels[10].piece, :cymbal, kind).max_by(it => it.piece.cover(it.gap).size)
+    else panic("the cymbal can skip")
+  night.outcomes[10] = Outcome {
+    round,
+    tap_ms: round.gap_ms() + tap_ms,
+    named: :conga,
+    answered_ms: round.gap_ms() + answered_ms,
+  }
+
+  tab = open_with(night)
+  tab.resize(390, 750)
+  tab.click("Carry on")
+  tab.click("Replay round 11")
+  expect tab.is_visible("The cymbal skipped beat {round.gap.beat}")
+  expect_in_view(tab)
+}
+
+test "on a phone, an answer brings its replay into view, however the round was scrolled" {
+  set_time_limit(3m)
+  (tab, piece) = (open_after(10), levels[10].piece)
+  tab.resize(390, 750)
+  tab.set_frame_rate(2)
+  if each(true, false) {
+    tab.click("Carry on")
+  } else {
+    for control in ["Practise", "Seat Bell", "Seat Cymbal"] { tab.click(control) }
+    tab.type("Pace", "210")
+  }
+
+  var gap = start_drums(tab, piece)
+  while gap.drum != :cymbal {
+    tab.press("escape")
+    gap = start_drums(tab, piece)
+  }
+
+  listen_until(piece.time_of(gap.beat) + 300)
+  tab.tap("I heard a hole")
+  tab.scroll_by(css("html"), 0.0, 500.0)
+  expect tab.bounding_box(css("h1")).y < 0.0
+  tab.press("1")
+  for _ in 0..3 {
+    expect_in_view(tab)
+    listen(2s)
+  }
+}
+
+test "on a phone that's on its side, an answer shows who skipped" {
+  set_time_limit(2m)
+  (tab, _) = tap_after(300)
+  tab.resize(750, 390)
+  tab.click("Name Bass")
+  listen(1s)
+  heading = tab.bounding_box(css(".panel h2"))
+  expect heading.y >= 0.0 and heading.y + heading.height <= 390.0
 }

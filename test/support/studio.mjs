@@ -106,7 +106,9 @@ function install({ seed, latency, isSlowToWake }) {
       .map(bytes => bytes.toBase64())
   }
 
-  window.studio = { draw, press, rollTo, finish, setState, now: () => context?.currentTime ?? 0 }
+  const reseed = next => (seed = next)
+  const now = () => context?.currentTime ?? 0
+  window.studio = { draw, press, rollTo, finish, setState, reseed, now }
 }
 
 // Reloads the tab with a fresh tape. The seed decides the gaps. The latency is in seconds, and
@@ -119,6 +121,7 @@ export async function openStudio(tab, { seed = 1, latency, isSlowToWake } = {}) 
   return {
     now: () => call("now"),
     draw: () => call("draw"),
+    reseed: seed => call("reseed", seed),
 
     // This draws no frame, so the picture falls behind as it does on a busy page.
     rollTo: seconds => call("rollTo", seconds),
@@ -159,4 +162,15 @@ export async function openStudio(tab, { seed = 1, latency, isSlowToWake } = {}) 
 // Long enough for a piece, its count-in and the ring of its last stroke.
 export function secondsFor(piece) {
   return (piece.beats + 4) * piece.beatSeconds + 1
+}
+
+// Saves the practice room's settings, for the next load.
+export function saveSettings(tab, piece, { hole, isLeaning = false }) {
+  const settings = {
+    circle: piece.circle.map(drum => drum.toLowerCase()),
+    beat_ms: Math.round(1000 * piece.beatSeconds),
+    hole,
+    is_leaning: isLeaning,
+  }
+  return tab.run(text => localStorage.setItem("settings", text), JSON.stringify(settings))
 }

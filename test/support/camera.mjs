@@ -1,0 +1,151 @@
+// Rule 3: films a round with different gaps, and expects the same film each time. A frame is the
+// whole document, so this needn't guess where a gap might show.
+import assert from "node:assert/strict"
+import { counts, openStudio, pieces, secondsFor } from "./studio.mjs"
+
+// This runs in the page. Each frame of the film lists what has changed since the one before.
+async function shoot(times, isTapping) {
+  const frames = []
+  let previous = []
+  function photograph() {
+    const unwritten = [...document.querySelectorAll("*")].map(element => {
+      if (element.matches("canvas") || element.shadowRoot) throw new Error("this can't be filmed")
+      const { localName, scrollLeft, scrollTop, checked } = element
+      return `${[localName, scrollLeft, scrollTop, checked, element === document.activeElement]}`
+    })
+    const parts = [location.href, ...document.documentElement.outerHTML.split("<"), ...unwritten]
+    const changes = [...parts.entries()].filter(([at, part]) => part !== previous[at])
+    frames.push(`${parts.length} parts\n${changes.join("\n")}`)
+    previous = parts
+  }
+
+  // A frame doesn't record how far a style's animation has run, and they only slow the filming.
+  const still = new CSSStyleSheet()
+  still.replaceSync("*, ::after { transition: none !important; animation: none !important }")
+  document.adoptedStyleSheets.push(still)
+
+  const { press, rollTo, draw } = window.studio
+  photograph()
+  await press("Start the drums")
+  photograph()
+  for (const time of times) {
+    await rollTo(time)
+    await (isTapping ? press("I heard a hole") : draw())
+    photograph()
+  }
+  return frames
+}
+
+function everyFewBeats(piece, beats) {
+  const step = beats * piece.beatSeconds
+  return Array.from({ length: Math.ceil(secondsFor(piece) / step) }, (_, at) => (at + 1) * step)
+}
+
+// The times of a full film's frames. Without taps there's one in every beat. With them there's a
+// tap and a frame every four beats, so that some are early, some catch the gap and some are late.
+export function fullFilm(piece, isTapping) {
+  return everyFewBeats(piece, isTapping ? 4 : 0.8)
+}
+
+// A short film has a frame every sixteen beats, and in the beats at and beside each of the gaps.
+// The first click is beat -3, and comes a tenth of a second after the press.
+export function shortFilm(piece, isTapping, gaps) {
+  const beats = new Set(gaps.flatMap(({ beat }) => [beat - 1, beat, beat + 1]))
+  const near = [...beats].map(beat => 0.1 + (beat + 3.2) * piece.beatSeconds)
+  return [...near, ...everyFewBeats(piece, 16)].sort((a, b) => a - b)
+}
+
+async function film(tab, times, isTapping) {
+  const frames = await tab.run(shoot, times, isTapping)
+
+  // A page that had stopped drawing would give nothing away either.
+  const tapState = isTapping ? "Marked at beat" : "Ears only now"
+  for (const words of ["Learn the weave", tapState, "The drums have stopped"]) {
+    assert.ok(frames.some(frame => frame.includes(words)), `no frame says "${words}"`)
+  }
+  return frames
+}
+
+// This goes a line at a time, so that a failure shows just the part that differs.
+function assertSameFilm(film, expected) {
+  const [lines, due] = [film, expected].map(frames => frames.join("\n\f").split("\n"))
+  for (const [at, line] of due.entries()) assert.equal(lines[at], line)
+  assert.equal(lines.length, due.length)
+}
+
+// Answers as soon as the opening is over, which is the quickest way to learn a gap.
+async function playUnfilmed(studio, piece) {
+  await studio.press("Start the drums")
+  await studio.listen((4 * counts[piece.circle.at(-1)] + 6) * piece.beatSeconds)
+  await studio.press("I heard a hole", "I can't tell who")
+  return studio.toldGap()
+}
+
+// This runs in the page.
+function restore(session, local) {
+  sessionStorage.clear()
+  localStorage.clear()
+  Object.assign(sessionStorage, session)
+  Object.assign(localStorage, local)
+}
+
+// Returns a function that goes back to what's saved now, and presses the button that leads to a
+// round. It takes a seed, which decides the gap.
+export async function bookmark(tab, button) {
+  const saved = await tab.run(() => [{ ...sessionStorage }, { ...localStorage }])
+  return async seed => {
+    await tab.run(restore, ...saved)
+    const studio = await openStudio(tab)
+    await studio.press(button)
+
+    // The seed comes last, since the record's tables draw random ids as they appear.
+    await studio.reseed(seed)
+    return studio
+  }
+}
+
+// Plays a new night up to this round, and returns a bookmark for it.
+export async function bookmarkRound(tab, number) {
+  await tab.run(() => sessionStorage.clear())
+  let deal = await bookmark(tab, "Play")
+  for (const piece of pieces.slice(0, number - 1)) {
+    await playUnfilmed(await deal(1), piece)
+    deal = await bookmark(tab, "Carry on")
+  }
+  return deal
+}
+
+// Finds seeds whose gaps have, between them, each of these drums and kinds.
+async function findGaps(deal, piece, wanted) {
+  const unseen = new Set(wanted)
+  const found = new Map()
+  for (let seed = 100; unseen.size > 0; seed += 100) {
+    assert.ok(seed < 6000, `no gap was dealt for ${[...unseen]}`)
+    const gap = await playUnfilmed(await deal(seed), piece)
+    const due = piece.circle.filter(drum => gap.beat % counts[drum] === 0)
+    const kind = due.length > 1 ? "buried" : "exposed"
+    if (!unseen.has(gap.drum) && !unseen.has(kind)) continue
+    unseen.delete(gap.drum)
+    unseen.delete(kind)
+    found.set(seed, gap)
+    console.log(`${piece.circle}: ${gap.drum} skips beat ${gap.beat}, ${kind}`)
+  }
+  return found
+}
+
+// `deal` is a bookmark, `wanted` lists drums and kinds, and `timesOf` is `fullFilm` or `shortFilm`.
+export async function compareGaps(tab, deal, piece, wanted, timesOf) {
+  const gaps = await findGaps(deal, piece, wanted)
+  for (const isTapping of [false, true]) {
+    const times = timesOf(piece, isTapping, [...gaps.values()])
+    let firstFilm
+    for (const [seed, gap] of gaps) {
+      const studio = await deal(seed)
+      const frames = await film(tab, times, isTapping)
+      firstFilm ??= frames
+      assertSameFilm(frames, firstFilm)
+      await studio.press("I can't tell who")
+      assert.deepEqual(await studio.toldGap(), gap)
+    }
+  }
+}

@@ -18,12 +18,12 @@ export const pieces = [
 ]
 
 // This runs in the page.
-function install({ seed, latency, isSlowToWake }) {
+function install({ seed, latency, isSlowToWake, tapeSeconds }) {
   let context
   let state = "suspended"
   window.AudioContext = class extends OfflineAudioContext {
     constructor() {
-      super(2, 60 * 44_100, 44_100)
+      super(2, Math.ceil(tapeSeconds) * 44_100, 44_100)
       if (latency !== undefined) this.outputLatency = latency
       context = this
 
@@ -114,9 +114,9 @@ function install({ seed, latency, isSlowToWake }) {
 // Reloads the tab with a fresh tape. The seed decides the gaps. The latency is in seconds, and
 // without one this is a browser that doesn't report it. Sound that's slow to wake waits for
 // `setSound`.
-export async function openStudio(tab, { seed = 1, latency, isSlowToWake } = {}) {
+export async function openStudio(tab, { seed = 1, latency, isSlowToWake, tapeSeconds = 60 } = {}) {
   await tab.load()
-  await tab.run(install, { seed, latency, isSlowToWake })
+  await tab.run(install, { seed, latency, isSlowToWake, tapeSeconds })
   const call = (name, ...args) => tab.run((name, args) => window.studio[name](...args), name, args)
   return {
     now: () => call("now"),

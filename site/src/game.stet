@@ -54,6 +54,9 @@ fn change_phase(next: Phase) {
       and (@secret is none) == (old @secret is none)
   }
 
+  // A round whose answer is shown is gone, so it can't be answered again.
+  claim if next is :review(_, _) { @secret is none }
+
   if edit @phase is :playing(listening, _)
       and listening.can_answer()
       and next is not :review(_, _) {
@@ -144,8 +147,8 @@ pub fn answer(named: Drum?) {
   :playing(listening, occasion) = @phase else return
   if not listening.can_answer() { return }
   outcome = @secret?.open(listening, named) else return
-  saved.add_to_record(outcome)
   if occasion is :night(_) { saved.add_to_night(outcome) }
+  saved.add_to_record(outcome)
   replay(occasion, outcome)
 }
 

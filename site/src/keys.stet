@@ -12,7 +12,8 @@ var listener = shortcuts.Listener()
 
 live commands: List<Command<Move>> = match game.phase {
   :ready(level, _) => level.piece.circle.map(drum => pick(drum, :hear(level.piece, drum)))
-  :practice_room(_) => Drum.all.map(drum => pick(drum, :hear(saved.settings.piece_with(drum), drum)))
+  :practice_room(_) =>
+    Drum.all.map(drum => pick(drum, :hear(saved.settings.piece_with(drum), drum)))
   :playing(listening, _) => listening.piece.circle.map(drum => pick(drum, :name(drum))) + [
     Command { id: Move.tap, label: "I heard a hole", keys: "space" },
     Command { id: Move.stop_round, label: "Stop this round", keys: "escape" },

@@ -44,6 +44,12 @@ fn is_in_order(circle: [Drum]) -> Bool {
 
 // The settings once this drummer has joined or left the circle, or none if too few would be left.
 pub fn Settings.toggled(self, drum: Drum) -> Settings? {
+  claim if result is some(next) {
+    every other: Drum {
+      next.circle.has(other) == (@circle.has(other) != (other == drum))
+    }
+  }
+
   circle = Drum.all.filter(other => @circle.has(other) != (other == drum))
   if circle.size < fewest_drums { return none }
   Settings { ..self, circle }

@@ -6,8 +6,14 @@ import ./stage { Stage }
 
 // `aside` goes under the stage, or on a phone under the words. With `words_first`, a phone has
 // the stage at the foot of the page.
-pub view Hearth(passage: Passage, is_dark: Bool = false,  words_first: Bool = false,
-  on.pick: Drum, aside: view() = view() {}, children: view()) {
+pub view Hearth(
+  passage: Passage,
+  is_dark: Bool = false,
+  words_first: Bool = false,
+  on.pick: Drum,
+  aside: view() = view() {},
+  children: view(),
+) {
   <div class="hearth" class.words-first={words_first}>
     <Stage passage={passage} now_ms={player.now_ms} is_dark={is_dark} on.pick={on.pick(value)}/>
     <div class="panel">children()</div>

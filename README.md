@@ -52,7 +52,7 @@ The brief left these open:
 - The circle is any two to five drums, seated in order of count, and all five can be tried. The pace is 160 to 400 ms a beat, in steps of 10, and is also shown in beats a minute, with halves rounded up. The hole is exposed, buried or either, for which a coin decides each round.
 - The settings start as bass, conga and block, 320 ms, either, and no leaning. If any saved setting makes no sense, they all go back to those.
 - The browser keeps one set of settings for all its tabs. A round keeps those that it was dealt with, and its tab can't reach the settings or the night until it's answered or thrown away.
-- A round lasts 18 times the slowest drum's count in beats, and at least 90. In all else it follows a night's rules, and the three rules above. One that's stopped leads back to the settings.
+- A round lasts 18 times the slowest drum's count in beats, and at least 90. In all else it follows a night's rules, and the three rules above. One that's thrown away leads back to the settings, or by the title to the welcome.
 - The kind is settled first, then the drummer, then the beat, evenly among those allowed. Every choice of settings can be dealt, with any drummer of the circle as the skipper.
 - Each drummer is as likely as any other, unless leaning is on. Then a drummer's chance is in proportion to (holes not caught + 1) / (rounds + 2), from their record for that kind. A night never leans.
 - Practice never changes a night's rounds, its score, or the bars, pairs and headline of the findings. The night's score isn't shown in practice.
@@ -86,7 +86,7 @@ These hold for every piece, wherever the code returns. Those about what the page
 
 **Rule 3, the secret.** No proof says what a view draws, or that the code which starts a round and plays it keeps no copy of the gap.
 
-- A round's piece is its level's, whichever gap is dealt, so its length and its opening give nothing away.
+- A round's piece is its level's, or in practice its settings', whichever gap is dealt, so its length and its opening give nothing away.
 - Only starting a round deals one. Only answering opens the `Secret` that it's kept in, and only after a tap or once the last beat has passed.
 
 **The judging and the pairs.** The proofs take the speaker's clock on trust.
@@ -107,23 +107,35 @@ These hold for every piece, wherever the code returns. Those about what the page
 - Luck is exactly the share of all the ways that a coin can fall that are at least as uneven as the split.
 - A kind is named exactly when that share is 5% or less, and it's the kind that was missed alone in more pairs. There are "too few" exactly when no pair has counted.
 
+**Practice and the record.** The three rules' proofs, and those of the judging, cover practice rounds too. That a round started in practice is marked as practice, and that the page hands these rules the saved settings and record, are only tested.
+
+- A practice piece has the chosen drums and pace, and lasts 18 times the slowest count, and at least 90 beats. Beats a minute are the nearest whole number, with halves rounded up.
+- A round that's dealt has an exposed hole if that was asked for, and a buried one if that was.
+- Adding a round to a record adds one round to its own drum and kind, with its catch and its name, exactly when it was caught or had its two seconds. No other figure changes.
+- Only an answer adds to the record, and only a round that it has judged. Showing the answer forgets the secret. That each answer adds its round just once is only tested.
+- The step that adds to the night and its totals is only taken in a night's round.
+- The step that saves the settings isn't taken during that tab's round, and the one that clears the record only follows a yes. That these steps write nothing else is only tested.
+
 ## What's only tested
 
 The scripts in test/ run the built page in Chromium. All but real_sound.mjs and real_suspension.mjs send its Web Audio to a tape, which is an offline context whose clock they move.
 
-- **That the list is what's heard.** taped_night.mjs records all eleven rounds of one night. Each drum has to be plain in both ears, and every sample has to match those voices on their multiples, apart from the gap that the answer names. real_sound.mjs plays one round in real time. The voices are tested for pitch order, clicks and clipping, but no person has listened to them yet.
+- **That the list is what's heard.** taped_night.mjs records all eleven rounds of one night. Each drum has to be plain in both ears, and every sample has to match those voices on their multiples, apart from the gap that the answer names. taped_practice.mjs does the same for five drums at the slowest and the fastest pace, and for a round that follows a muted replay. It also suspends a practice round, and reloads one. real_sound.mjs plays one round in real time. The voices are tested for pitch order, clicks and clipping, but no person has listened to them yet.
 - **Stopping and muting.** taped_controls.mjs records that a stopped or answered round plays no further, and that muted drums are back for the next round. Page tests check after each event that no drum is muted in a round.
 - **Suspended sound.** taped_suspensions.mjs takes the sound away at each stage of a round, records that nothing plays when it comes back, and wakes it slowly. real_suspension.mjs suspends Chromium's own clock. No real phone call has been tried.
 - **When a tap happened.** taped_taps.mjs taps on each side of both ends of the two seconds, with up to a quarter of a second of latency. It makes that latency up, and no real headphones have been tried. A tap is timed when the page handles it, so on a slow device it can be a frame late.
-- **The picture's secrecy.** filmed_rounds.mjs films round 1 with each drummer as the skipper, and round 10 with each kind of gap, with and without taps. slow/film_every_drummer.sh films each of round 10's drummers too. The whole document, its scrolling and its focus have to match, in every beat of a film without taps and after each tap in the others. It doesn't compare pixels. real_sound.mjs sees that only the playhead changes from dusk until the gap has gone by.
+- **The picture's secrecy.** filmed_rounds.mjs films round 1 with each drummer as the skipper, and round 10 with each kind of gap, with and without taps. The whole document, its scrolling and its focus have to match, in every beat of a film without taps and after each tap in the others. filmed_drummers.mjs makes a short film of round 10 with each of the five drums as the skipper, which has frames at and beside each of the gaps, and every sixteen beats. filmed_practice.mjs makes full films of a duo and short ones of all five, with each drummer and each kind. slow/film_every_drummer.sh makes full films of round 10's five. It doesn't compare pixels. real_sound.mjs sees that only the playhead changes from dusk until the gap has gone by.
 - **The page.** Tests play whole nights against a fake speaker, find each gap from what it's handed, check rules 1 and 2 on that, and read back the chart, the verdicts and the totals. They also reload it, interrupt a round by Escape, the title and hiding the tab, work a round's controls by pointer and by key, and play in two tabs at once, and in a duplicated one.
 - **Blind taps.** A test tries the best moments in each paired piece against every hole that can be dealt, and a sample of real deals has to match the chances that it supposes.
 - **That every level can be dealt, and that the deal is even.**
+- **That every choice of settings can be dealt.** A test tries all 26 circles at all 25 paces, with each drummer and each kind. Samples of real deals have to match the chances of leaning, and of not leaning.
+- **The practice room and the record.** Page tests read back the settings and the record, interrupt practice rounds, practise between a pair's rounds and in two tabs at once, and open a night and totals that were saved before there was a record.
+- **The phone.** Page tests measure the replay in Chromium at 390 by 750, with its wordiest verdicts. No real phone has been tried.
 
-At run time, a saved night is checked as it's read, and is ignored if a round hasn't its level's piece, or its gap or its tap breaks the rules.
+At run time, a saved night is checked as it's read, and is ignored if a round hasn't its level's piece, or its gap or its tap breaks the rules. The saved settings and the record are checked as they're read too.
 
 ## The code
 
 In site/src, rules/ has the rules, with no vars or views. sound/ has the voices and the speaker. game.stet, player.stet, keys.stet and saved.stet have the state, and views/ draws it.
 
-It uses Stet's look, icons, shortcuts and data_table. The beat chart doesn't use zoomable, since it moves along one axis to follow the playhead, and its labels stay put. Notices aren't toasts, since they should stay until the next round starts.
+It uses Stet's look, icons, shortcuts, dialog and data_table. The beat chart doesn't use zoomable, since it moves along one axis to follow the playhead, and its labels stay put. Notices aren't toasts, since they should stay until the next round starts.

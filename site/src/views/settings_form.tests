@@ -116,3 +116,16 @@ test "a round keeps its piece and its kind when another tab changes the settings
   one.press("{gap.drum.count}")
   expect shown_record(other, :exposed)[Int(gap.drum)] == "{gap.drum.title} 1 1 1"
 }
+
+test "practice goes on when nothing can be saved" {
+  set_time_limit(2m)
+  tab = open_room()
+  tab.set_storage_full(true)
+  for control in ["Seat Block", "Exposed"] { tab.click(control) }
+  duo = Piece { circle: [:bass, :conga], beats: 90, beat_ms: 320 }
+  gap = start_drums(tab, duo)
+  listen_until(duo.time_of(gap.beat) + 100)
+  for key in ["space", "{gap.drum.count}"] { tab.press(key) }
+  tab.click("Settings")
+  expect shown_record(tab, :exposed)[Int(gap.drum)] == "{gap.drum.title} 1 1 1"
+}

@@ -22,7 +22,7 @@ It's written in Stet, whose pages are experimental. It has only been tried in Ch
     stet run --watch                 # serves the page
     stet prove --thorough
     stet test --thorough --scripts
-    slow/film_every_drummer.sh       # takes over a minute, so it isn't among those scripts
+    slow/film_every_drummer.sh       # takes about a minute, so it isn't among those scripts
     stet release                     # writes the site to site/dist
 
 ## The rules

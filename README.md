@@ -6,7 +6,7 @@ Tap when you hear the hole, and name the drum. The replay spreads the parts acro
 
 A night is eleven rounds. Three are a warm-up. The other eight are pairs that play the same piece, once with the hole *exposed*, on a beat that no other drum shares, and once with it *buried* under other drums. At the end you see how many of each kind you missed, in how many pairs you missed only one, and how often luck alone would give such a split.
 
-In the practice room you choose the circle, the pace and the kind of hole, and play as many rounds as you like. A record shows how you've done on each drum.
+In the practice room you choose the circle, the pace and the kind of hole, can skip the opening, and play as many rounds as you like. A record shows how you've done on each drum.
 
 | Key | Does |
 |-|-|
@@ -27,8 +27,8 @@ It's written in Stet, whose pages are experimental. It has only been tried in Ch
 
 ## The rules
 
-1. Apart from the single omission, each drummer strikes on exactly the multiples of their number. Beats count from 1, after four clicks.
-2. A stroke is only removed after that drum has been heard at least four times. The opening lasts for four strokes of the circle's slowest drum, and no drum can be muted during a round.
+1. Apart from the single omission, each drummer strikes on exactly the multiples of their number. Beats count from 1, and four clicks lead in to the first that's played.
+2. A stroke is only removed after that drum has been heard at least four times in that round. The opening lasts for four strokes of the circle's slowest drum, and if it's skipped they aren't counted. No drum can be muted during a round.
 3. The picture never gives the gap away before the answer. A round's length and its opening don't depend on the gap, and a tap isn't judged until you answer.
 
 The brief left these open:
@@ -48,14 +48,22 @@ The brief left these open:
 
 ### Practice
 
-- The welcome and the findings offer "Practise". A night's replay offers "Practise this circle", which sets that round's drums, pace and kind of hole, and leaves leaning as it was. "Back to the night" leads to the night's next round, or to its findings.
+- The welcome and the findings offer "Practise". A night's replay offers "Practise this circle", which sets that round's drums, pace and kind of hole, and leaves both switches as they were. "Back to the night" leads to the night's next round, or to its findings.
 - The circle is any two to five drums, seated in order of count, and all five can be tried. The pace is 160 to 400 ms a beat, in steps of 10, and is also shown in beats a minute, with halves rounded up. The hole is exposed, buried or either, for which a coin decides each round.
-- The settings start as bass, conga and block, 320 ms, either, and no leaning. If any saved setting makes no sense, they all go back to those.
+- The settings start as bass, conga and block, 320 ms, either, and both switches off. If any saved setting makes no sense, they all go back to those.
 - The browser keeps one set of settings for all its tabs. A round keeps those that it was dealt with, and its tab can't reach the settings or the night until it's answered or thrown away.
-- A round lasts 18 times the slowest drum's count in beats, and at least 90. In all else it follows a night's rules, and the three rules above. One that's thrown away leads back to the settings, or by the title to the welcome.
+- A round's last beat is 18 times the slowest drum's count, and at least 90. In all else it follows a night's rules, and the three rules above. One that's thrown away leads back to the settings, or by the title to the welcome.
 - The kind is settled first, then the drummer, then the beat, evenly among those allowed. Every choice of settings can be dealt, with any drummer of the circle as the skipper.
 - Each drummer is as likely as any other, unless leaning is on. Then a drummer's chance is in proportion to (holes not caught + 1) / (rounds + 2), from their record for that kind. A night never leans.
 - Practice never changes a night's rounds, its score, or the bars, pairs and headline of the findings. The night's score isn't shown in practice.
+
+### Skipping the opening
+
+- "Skip the opening" is one of the practice room's settings. Settings that were saved without it are kept, with it off. A night never skips its opening.
+- With it on, the four clicks lead straight to the first beat after the opening, and no drum sounds before that. Beats keep their numbers, and the last beat is the same. The room says which will be played, as in "beats 21 to 90".
+- Rule 2 still holds, so the hole comes after four of the skipper's strokes that were played. With bass, conga and block, the block strikes 25, 30, 35 and 40, and can't skip before 45. The kind and the drummer are chosen as ever, and every choice of settings can still be dealt with any drummer.
+- The fire is down from the first click. A tap in the clicks is ignored, and taps count from the first beat.
+- Charts start at the first beat that's played. In the replay, "From the top" plays the clicks and then the beats that were heard. A drum can still be tried alone, in the room and in the replay.
 
 ### The record
 
@@ -68,6 +76,7 @@ The brief left these open:
 ### On a phone
 
 - At 390 by 750, a replay shows who skipped, both verdicts and every lane without scrolling. The drummers move below the chart to make room.
+- At that size, the practice room shows both switches and "Start the drums" without scrolling.
 
 ## What's proved
 

@@ -97,7 +97,7 @@ pub fn choose(settings: Settings) {
 spec fn is_all_of(passage: Passage, round: Round) -> Bool {
   passage.piece == round.piece
     and passage.gap == some(round.gap)
-    and passage.first == 1
+    and passage.first == round.piece.first_beat
     and passage.last == round.piece.beats
 }
 

@@ -8,9 +8,10 @@ pub data Cue { sound: Sound, ms: Int, seat: F64 = 0.0 }
 
 pub const count_in_beats = 4
 
-// A passage from the top is counted in, on the beats before beat 1.
+// A passage from the top is counted in, on the beats before its first.
 pub fn start_ms(passage: Passage) -> Int {
-  passage.piece.time_of(if passage.first == 1 { 1 - count_in_beats } else { passage.first })
+  is_from_top = passage.first == passage.piece.first_beat
+  passage.piece.time_of(if is_from_top { passage.first - count_in_beats } else { passage.first })
 }
 
 // A cue is faithful unless it's a stroke that's off its drummer's count, or the one that's skipped.
@@ -77,7 +78,10 @@ fn clicks(passage: Passage) -> List<Cue> {
   piece = passage.piece
   var all = List<Cue>()
   for beat in piece.beat_at(start_ms(passage))..=passage.last {
-    all.push(Cue { sound: if beat < 1 { :count_in } else { :tick }, ms: piece.time_of(beat) })
+    all.push(Cue {
+      sound: if beat < passage.first { :count_in } else { :tick },
+      ms: piece.time_of(beat),
+    })
   }
 
   all

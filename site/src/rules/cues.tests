@@ -22,6 +22,22 @@ test "a passage from the middle starts at once" {
   expect times(passage, :count_in).is_empty()
 }
 
+test "a piece that starts late is counted in to its first beat, with no drum under the clicks" {
+  passage = Piece { ..duo, beats: 16, first_beat: 13 }.whole()
+  expect start_ms(passage) == 900
+  expect times(passage, :count_in) == [900, 1000, 1100, 1200]
+  expect times(passage, :tick) == [1300, 1400, 1500, 1600]
+  expect times(passage, :stroke(:bass)) == [1400, 1600]
+  expect times(passage, :stroke(:conga)) == [1500]
+}
+
+test "a drum is tried in the same way, wherever its piece starts" {
+  late = Piece { ..duo, beats: 16, first_beat: 13 }
+  for drum in duo.circle {
+    expect cues(late.first_stroke(drum)) == cues(duo.first_stroke(drum))
+  }
+}
+
 // The proofs say nothing of a call that panics, so this makes every call that a round can.
 test "every round that can be dealt has all of its strokes but one" {
   set_time_limit(2m)

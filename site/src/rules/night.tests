@@ -122,6 +122,7 @@ test "a saved round is only read with its level's piece, and a tap in its dark" 
     Piece { ..piece, circle: other.circle },
     Piece { ..piece, beats: other.beats },
     Piece { ..piece, beat_ms: other.beat_ms },
+    Piece { ..piece, first_beat: other.first_beat },
   ] {
     expect is_read(night, at, json.encode(piece), json.encode(saved)) == (saved == piece)
   }

@@ -26,6 +26,7 @@ fn may_skip(piece: Piece, stroke: Stroke) -> Bool {
   piece.circle.has(stroke.drum)
     and stroke.beat % stroke.drum.count == 0
     and stroke.beat > opening(piece) + 2  // The listener gets two beats to settle.
+    and stroke.beat - 4 * stroke.drum.count >= piece.first_beat  // Four strokes have been played.
     and stroke.beat <= piece.beats - catch_ms.ceil_div(piece.beat_ms)
 }
 
@@ -73,8 +74,10 @@ pub fn choices(piece: Piece, drum: Drum, exposure: Exposure) -> List<Round> {
 // never due. This is about the parts that are played, and not about how the gap was chosen.
 pub proof fn the_gap_is_fair(round: Round) {
   spec played = round.piece.whole(gap: round.gap).part(round.gap.drum)
+  spec count = round.gap.drum.count
+  spec unplayed = (round.piece.first_beat - 1) / count
   claim every nth in 1..=4 {
-    played.has(nth * round.gap.drum.count) and nth * round.gap.drum.count < round.gap.beat
+    played.has((unplayed + nth) * count) and (unplayed + nth) * count < round.gap.beat
   }
 
   claim round.piece.whole().part(round.gap.drum).has(round.gap.beat)
@@ -92,8 +95,9 @@ pub proof fn exposed_means_silent(round: Round) {
 // A listener is never misled by a second hole, or by a first one that isn't there. From the first
 // beat to the last, the speaker's list has each stroke that's due, apart from the gap.
 pub proof fn the_gap_is_the_only_hole(round: Round, drum: Drum, beat: Int) {
-  spec is_due =
-    round.piece.circle.has(drum) and 1 <= beat <= round.piece.beats and beat % drum.count == 0
+  spec is_due = round.piece.circle.has(drum)
+    and round.piece.first_beat <= beat <= round.piece.beats
+    and beat % drum.count == 0
   spec is_gap = drum == round.gap.drum and beat == round.gap.beat
   spec played = round.piece.whole(gap: round.gap)
   claim if played.part(drum) returns _ {

@@ -24,3 +24,11 @@ test "there's no gap for an absent drummer, or in a piece that's all opening" {
   expect beats_for(Piece { ..trio, circle: [] }, :bass, :exposed).is_empty()
   expect beats_for(Piece { ..trio, beats: 20 }, :bass, :exposed).is_empty()
 }
+
+test "strokes that aren't played don't count toward the four before a gap" {
+  late = Piece { ..trio, first_beat: 21 }
+  expect beats_for(late, :block, :exposed) == [55]
+  expect beats_for(late, :block, :buried) == [45, 50]
+  expect beats_for(late, :conga, :exposed) == [33, 39, 51]
+  expect beats_for(late, :bass, :buried)[0] == 30 and beats_for(late, :bass, :exposed)[0] == 32
+}

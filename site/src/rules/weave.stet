@@ -2,8 +2,11 @@
 import json { Json }
 import ./drums { Drum, Stroke }
 
-// Beats are counted from 1, and beat n sounds at n * beat_ms on the piece's clock.
-pub data Piece { circle: List<Drum>, beats: Int, beat_ms: Int } where beats >= 1 and beat_ms >= 1
+// Beats are counted from 1, and beat n sounds at n * beat_ms on the piece's clock. It's played from
+// `first_beat` to beat `beats`.
+pub data Piece { circle: List<Drum>, beats: Int, beat_ms: Int, first_beat: Int = 1 }
+  where beats >= 1 and beat_ms >= 1 and first_beat >= 1
+
 pub Piece is Json
 
 pub fn Piece.time_of(self, beat: Int) -> Int { beat * @beat_ms }
@@ -37,7 +40,7 @@ pub fn Piece.cover(self, stroke: Stroke) -> List<Drum> {
 pub data Passage { piece: Piece, gap: Stroke?, first: Int, last: Int }
 
 pub fn Piece.whole(self, gap: Stroke? = none) -> Passage {
-  Passage { piece: self, gap, first: 1, last: @beats }
+  Passage { piece: self, gap, first: @first_beat, last: @beats }
 }
 
 // A drum's first stroke is always alone, since no other prime divides its count.

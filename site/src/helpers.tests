@@ -33,6 +33,15 @@ pub fn heard(drum: Drum, beat_ms: Int) -> List<Int> {
   times.map(ms => ms / beat_ms)
 }
 
+// The beats that are counted in, in what the speaker was last given. It has to start on the first.
+pub fn clicked(beat_ms: Int) -> List<Int> {
+  played = Speaker.play.calls.last() else return []
+  times = played.args.cues.filter(cue => cue.sound == :count_in).map(cue => cue.ms)
+  expect times.all(ms => ms % beat_ms == 0)
+  if times.first() is some(ms) { expect played.args.from_ms == ms }
+  times.map(ms => ms / beat_ms)
+}
+
 pub fn open_page() -> BrowserTab {
   tab = open_tab("/")
   tab.set_frame_rate(10)
@@ -76,7 +85,8 @@ pub fn shown_settings(tab: BrowserTab) -> Text {
   pace = tab.texts(css(".pace"))[0]
   expect pace.starts_with("{tab.value("Pace")} ms")
   leaning = if tab.is_checked("Lean on my weak drums") { ", leaning" } else { "" }
-  "{seated.join(" ")}, {pace}, {holes.join(" ")}{leaning}"
+  skipping = if tab.is_checked("Skip the opening") { ", skipping" } else { "" }
+  "{seated.join(" ")}, {pace}, {holes.join(" ")}{leaning}{skipping}"
 }
 
 // The fake's clock only catches up at the end of a wait. So the last frame gets a wait of its
@@ -102,7 +112,7 @@ pub fn start_drums(tab: BrowserTab, piece: Piece, button: Str = "Start the drums
   for drum in Drum.all {
     beats = heard(drum, piece.beat_ms)
     strokes = if piece.circle.has(drum) { piece.beats / drum.count } else { 0 }
-    due = List.filled_by(strokes, n => (n + 1) * drum.count)
+    due = List.filled_by(strokes, n => (n + 1) * drum.count).filter(beat => beat >= piece.first_beat)
     expect beats == due.filter(beat => beats.has(beat))
     for beat in due.filter(beat => not beats.has(beat)) {
       expect beats.count(earlier => earlier < beat) >= 4
@@ -112,6 +122,11 @@ pub fn start_drums(tab: BrowserTab, piece: Piece, button: Str = "Start the drums
 
   expect missing.size == 1
   missing[0]
+}
+
+// Throws rounds away until one has this gap.
+pub fn start_until(tab: BrowserTab, piece: Piece, gap: Stroke) {
+  while start_drums(tab, piece) != gap { tab.press("escape") }
 }
 
 // Starts a night afresh, from any screen that isn't waiting for an answer.

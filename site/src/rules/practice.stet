@@ -3,7 +3,7 @@ import json { Json }
 import random { Rng }
 import ./drums { Drum }
 import ./record { Record }
-import ./round { Exposure, Round, choices }
+import ./round { Exposure, Round, choices, opening }
 import ./weave { Piece }
 
 const fewest_drums = 2
@@ -21,8 +21,13 @@ pub table Hole | title: Str {
 
 pub Hole is Json
 
-pub data Settings { circle: List<Drum>, beat_ms: Pace, hole: Hole, is_leaning: Bool }
-  where circle.size >= fewest_drums and is_in_order(circle)
+pub data Settings {
+  circle: List<Drum>,
+  beat_ms: Pace,
+  hole: Hole,
+  is_leaning: Bool,
+  skips_opening: Bool = false,
+} where circle.size >= fewest_drums and is_in_order(circle)
 
 pub Settings is Json
 
@@ -55,7 +60,7 @@ pub fn Settings.toggled(self, drum: Drum) -> Settings? {
   Settings { ..self, circle }
 }
 
-// The settings for practising one of a night's rounds. Leaning stays as it was.
+// The settings for practising one of a night's rounds. Both switches stay as they were.
 pub fn Settings.matching(self, round: Round) -> Settings {
   Settings {
     ..self,
@@ -68,12 +73,13 @@ pub fn Settings.matching(self, round: Round) -> Settings {
 pub fn Settings.piece(self) -> Piece {
   claim result.circle == @circle and result.beat_ms == @beat_ms
 
-  // A round lasts 18 times the slowest drum's count, and at least 90 beats.
+  // The last beat is 18 times the slowest drum's count, and at least 90.
   claim result.beats >= 90 and every drum in @circle { result.beats >= 18 * drum.count }
   claim result.beats == 90 or any drum in @circle { result.beats == 18 * drum.count }
 
   slowest = @circle[@circle.size - 1]
-  Piece { circle: @circle, beats: max(18 * slowest.count, 90), beat_ms: @beat_ms }
+  piece = Piece { circle: @circle, beats: max(18 * slowest.count, 90), beat_ms: @beat_ms }
+  if @skips_opening { Piece { ..piece, first_beat: opening(piece) + 1 } } else { piece }
 }
 
 // A piece in which to try this drum. One that's in the circle is heard from its own seat.

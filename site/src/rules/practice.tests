@@ -1,7 +1,6 @@
 import ./night { Night, levels }
 import ./outcome { Outcome }
 import ./record { Score }
-import ./round { opening }
 
 fn beats_for(settings: Settings, drum: Drum, exposure: Exposure) -> List<Int> {
   choices(settings.piece(), drum, exposure).map(round => round.gap.beat)
@@ -30,13 +29,26 @@ test "the slow drums have few holes, and the pace decides the last of them" {
   expect beats_for(Settings { ..everyone, beat_ms: 190 }, :cymbal, :exposed) == [121, 143, 187]
 }
 
+test "without its opening, a round keeps its last beat, and its hole waits for four strokes" {
+  trio = Settings { ..first_settings, beat_ms: 300, skips_opening: true }
+  expect trio.piece() == Piece { circle: trio.circle, beats: 90, beat_ms: 300, first_beat: 21 }
+  expect beats_for(trio, :block, :exposed) == [55, 65]
+  expect beats_for(trio, :block, :buried) == [45, 50, 60, 70, 75, 80]
+
+  // The bell strikes 49, 56, 63 and 70, but the cymbal has only struck 55 and 66.
+  metal = Settings { ..trio, circle: [:bell, :cymbal] }
+  expect beats_for(metal, :bell, :buried) == [77, 154]
+  expect beats_for(metal, :cymbal, :buried) == [154]
+}
+
 test "with every circle at every pace, any drummer can skip either kind of stroke" {
+  skips_opening = each(false, true)
   var tried = 0
   for seated in 0..32 {
     circle = Drum.all.filter(drum => (seated >> Int(drum)) & 1 == 1)
     if circle.size < 2 { continue }
     for tens in 16..=40 {
-      settings = Settings { ..first_settings, circle, beat_ms: 10 * tens }
+      settings = Settings { ..first_settings, circle, beat_ms: 10 * tens, skips_opening }
       for drum in circle {
         for kind in Exposure.all { expect not beats_for(settings, drum, kind).is_empty() }
       }
@@ -55,13 +67,16 @@ test "a drummer joins in order of count, and may leave unless that leaves one" {
   expect duo.toggled(:conga) is none
 }
 
-test "any of a night's rounds can be practised, with leaning as it was" (is_leaning: Bool) {
+test "any of a night's rounds can be practised, with both switches as they were" (
+  is_leaning: Bool,
+  skips_opening: Bool,
+) {
   for level in levels {
     (circle, beat_ms) = (level.piece.circle, level.piece.beat_ms)
     for (kind, hole) in [(Exposure.exposed, Hole.exposed), (:buried, :buried)] {
       round = choices(level.piece, circle[0], kind)[0]
-      expect Settings { ..first_settings, is_leaning }.matching(round)
-        == Settings { circle, beat_ms, hole, is_leaning }
+      expect Settings { ..first_settings, is_leaning, skips_opening }.matching(round)
+        == Settings { circle, beat_ms, hole, is_leaning, skips_opening }
     }
   }
 }
@@ -110,7 +125,8 @@ fn expect_twelfths(dealt: [Round], exposed: [Int], buried: [Int]) {
 test "leaning goes by the holes that weren't caught, of the kind that was settled" {
   set_time_limit(2m)
   is_leaning = each(true, false)
-  (settings, record) = (Settings { ..first_settings, is_leaning }, lopsided())
+  skips_opening = each(false, true)
+  (settings, record) = (Settings { ..first_settings, is_leaning, skips_opening }, lopsided())
   if is_leaning {
     expect settings.circle.map(drum => settings.weight(record, drum, :exposed)) == [0.1, 0.6, 0.5]
   }
@@ -144,7 +160,7 @@ test "saved settings are only read if they could have been chosen" {
   for (right, wrong) in [
     (`,"conga","block"`, ""), (`"conga"`, `"bass"`), (`"conga"`, `"bell"`), ("conga", "gong"),
     ("320", "5"), ("320", "150"), ("320", "325"), ("320", "410"), ("either", "both"),
-    (`"beat_ms":320,`, ""),
+    (`"beat_ms":320,`, ""), ("false", `false,"skips_opening":"yes"`),
   ] {
     expect json.try_decode<Settings>(text.replace(right, wrong)) is none
   }

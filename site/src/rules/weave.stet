@@ -11,6 +11,8 @@ pub Piece is Json
 
 pub fn Piece.time_of(self, beat: Int) -> Int { beat * @beat_ms }
 
+pub fn Piece.has_opening(self) -> Bool { @first_beat == 1 }
+
 pub fn Piece.end_ms(self) -> Int { @time_of(@beats) }
 
 // The latest beat to have sounded by this time.

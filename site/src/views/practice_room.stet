@@ -14,7 +14,13 @@ pub view PracticeRoom(was_stopped: Bool) {
 
   <Hearth passage={@piece.whole()} on.pick={player.audition(@piece, value)}>
     view aside() { <RecordTables/> }
-    <p class="eyebrow">"Practice · {@piece.beats} beats, with an opening of {opening(@piece)}"</p>
+    <p class="eyebrow">
+      if @piece.has_opening() {
+        "Practice · {@piece.beats} beats, with an opening of {opening(@piece)}"
+      } else {
+        "Practice · beats {@piece.first_beat} to {@piece.beats}"
+      }
+    </p>
     <h2>"Your own circle"</h2>
     if was_stopped { <StoppedNotice/> }
     <SettingsForm settings={saved.settings}/>

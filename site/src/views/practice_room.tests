@@ -2,9 +2,9 @@ import json
 import test_tabs { BrowserTab, css }
 import ../helpers {
   FakeSpeaker, Interruption, interrupt, kind_of, listen, listen_until, open_after, saved_record,
-  shown_record, shown_settings, silenced, start_drums,
+  shown_record, shown_settings, silenced, start_drums, clicked, heard, start_until,
 }
-import ../rules/drums { Drum }
+import ../rules/drums { Drum, Stroke }
 import ../rules/experiment { Evidence, Pairs, Tally }
 import ../rules/night { levels }
 import ../rules/record { Record, Score }
@@ -208,4 +208,42 @@ test "a round that's replayed from the findings can be practised too" {
   for control in ["Carry on", "Replay round 3", "Practise this circle"] { tab.click(control) }
   expect shown_settings(tab) == "Bass Conga Bell, 290 ms a beat, or 207 beats a minute, Buried"
   expect tab.is_visible("Practice · 126 beats, with an opening of 28")
+}
+
+test "a round without its opening goes from four clicks to beat 21, and is judged as any other" {
+  set_time_limit(3m)
+  tab = open_room()
+  for control in ["Skip the opening", "Exposed"] { tab.click(control) }
+  tab.type("Pace", "300")
+  start_until(
+    tab,
+    Piece { ..trio, beat_ms: 300, first_beat: 21 },
+    Stroke { drum: :block, beat: 65 },
+  )
+  expect clicked(300) == [17, 18, 19, 20]
+  expect trio.circle.map(drum => heard(drum, 300)[0]) == [22, 21, 25]
+  for drum in trio.circle { expect heard(drum, 300).last() == 90 }
+
+  after_ms = each(15_200, 15_201)
+  listen_until(21 * 300 + after_ms)
+  for key in ["space", "5"] { tab.press(key) }
+  expect tab.is_visible("The block skipped beat 65")
+  tab.click("Settings")
+  expect shown_record(tab, :exposed)[2]
+    == if after_ms == 15_200 { "Block 1 1 1" } else { "Block 1 0 1" }
+  expect rounds_recorded(tab) == 1
+}
+
+test "a night's round keeps its opening, and practising its circle leaves the switch on" {
+  set_time_limit(2m)
+  tab = open_room(played: 3)
+  for control in ["Skip the opening", "Back to the night"] { tab.click(control) }
+  piece = levels[3].piece
+  gap = start_drums(tab, piece)
+  expect clicked(280) == [-3, -2, -1, 0] and heard(:bass, 280)[0] == 2
+  expect tab.is_visible("Learn the weave") and tab.count(css(".dusk")) == 0
+  listen_until(piece.time_of(gap.beat) + 300)
+  for key in ["space", "2"] { tab.press(key) }
+  tab.click("Practise this circle")
+  expect tab.is_checked("Skip the opening") and tab.is_visible("Practice · beats 21 to 90")
 }

@@ -58,16 +58,27 @@ pub view SettingsForm(settings: Settings) {
       }
     </div>
   </fieldset>
+  <Switch
+    label="Lean on my weak drums"
+    is_on={settings.is_leaning}
+    on.flip={game.choose(Settings { ..settings, is_leaning: value })}
+  />
+  <Switch
+    label="Skip the opening"
+    is_on={settings.skips_opening}
+    on.flip={game.choose(Settings { ..settings, skips_opening: value })}
+  />
+}
+
+view Switch(label: Str, is_on: Bool, on.flip: Bool) {
   <label>
     <input
       type="checkbox"
       role="switch"
-      checked={settings.is_leaning}
-      on.change={lean(settings, checked)}
-      on.keydown.enter={if not event.repeat { lean(settings, not settings.is_leaning) }}
+      checked={is_on}
+      on.change={on.flip(checked)}
+      on.keydown.enter={if not event.repeat { on.flip(not is_on) }}
     />
-    "Lean on my weak drums"
+    {label}
   </label>
 }
-
-fn lean(settings: Settings, is_leaning: Bool) { game.choose(Settings { ..settings, is_leaning }) }

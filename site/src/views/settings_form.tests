@@ -43,6 +43,33 @@ test "the settings are remembered, and a round is dealt from them in order of co
   }
 }
 
+test "the opening is played until its switch is turned on, and that's remembered" {
+  tab = open_room()
+  trio = Piece { circle: [:bass, :conga, :block], beats: 90, beat_ms: 320 }
+  expect not tab.is_checked("Skip the opening")
+  _ = start_drums(tab, trio)
+  tab.press("escape")
+  tab.click("Skip the opening")
+  tab.reload()
+  tab.click("Practise")
+  expect shown_settings(tab) == "{first_shown}, skipping"
+  expect tab.texts(css(".eyebrow")) == ["Practice · beats 21 to 90"]
+  _ = start_drums(tab, Piece { ..trio, first_beat: 21 })
+  tab.press("escape")
+  tab.press_in("Skip the opening", "enter")
+  expect tab.texts(css(".eyebrow")) == ["Practice · 90 beats, with an opening of 20"]
+  _ = start_drums(tab, trio)
+}
+
+test "settings that were saved before the opening could be skipped are kept" {
+  tab = open_page()
+  earlier = `{"circle":["bell","cymbal"],"beat_ms":160,"hole":"buried","is_leaning":true}`
+  tab.store(:local, "settings", earlier)
+  tab.reload()
+  tab.click("Practise")
+  expect shown_settings(tab) == "Bell Cymbal, 160 ms a beat, or 375 beats a minute, Buried, leaning"
+}
+
 test "every drum can be tried by its button or its key, in the circle or out of it" {
   tab = open_room()
   for drum in Drum.all {
@@ -107,7 +134,10 @@ test "a round keeps its piece and its kind when another tab changes the settings
   trio = Piece { circle: [:bass, :conga, :block], beats: 90, beat_ms: 320 }
   gap = start_drums(one, trio)
   screen = one.screen()
-  for control in ["Seat Cymbal", "Seat {gap.drum.title}", "Buried"] { other.click(control) }
+  for control in ["Seat Cymbal", "Seat {gap.drum.title}", "Buried", "Skip the opening"] {
+    other.click(control)
+  }
+
   other.type("Pace", "400")
   expect one.screen() == screen
 

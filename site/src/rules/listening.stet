@@ -16,7 +16,7 @@ pub type Listening {
     @tap_ms is not none or @now_ms > @piece.beats * @piece.beat_ms
   }
 
-// When the opening is over, and the fire dies down.
+// When the opening is over, and taps begin to count.
 pub fn dusk_ms(piece: Piece) -> Int { piece.time_of(opening(piece) + 1) }
 
 pub fn Listening.new(piece: Piece, now_ms: Int) -> Listening {
@@ -26,9 +26,12 @@ pub fn Listening.new(piece: Piece, now_ms: Int) -> Listening {
   Listening { piece, now_ms, tap_ms: none }
 }
 
-pub fn Listening.is_dark(self) -> Bool { @now_ms >= dusk_ms(@piece) }
+// The fire dies down at dusk, and without an opening it's down from the first click.
+pub fn Listening.is_dark(self) -> Bool { @now_ms >= dusk_ms(@piece) or not @piece.has_opening() }
 
 pub fn Listening.is_over(self) -> Bool { @is_stopped or @now_ms > @piece.end_ms() }
+
+pub fn Listening.can_tap(self) -> Bool { @now_ms >= dusk_ms(@piece) and not @is_over() }
 
 pub fn Listening.can_answer(self) -> Bool {
   claim result == (@tap_ms is not none or @now_ms > @piece.beats * @piece.beat_ms)
@@ -63,5 +66,5 @@ pub fn Listening.tap(edit self) {
 
   claim @now_ms == old @now_ms and @piece == old @piece and @is_stopped == old @is_stopped
 
-  if @is_dark() and not @is_over() { @tap_ms = @now_ms }
+  if @can_tap() { @tap_ms = @now_ms }
 }

@@ -48,6 +48,7 @@ pub fn Outcome.is_named(self) -> Bool {
 pub proof fn a_prompt_tap_is_always_taken(round: Round, listening: Listening) {
   require listening.piece == round.piece and 0 <= listening.now_ms - round.gap_ms() <= 2000
   claim listening.is_dark() and listening.is_over() == listening.is_stopped
+  claim listening.can_tap() == not listening.is_stopped
 }
 
 // A round is judged by the tap that was kept, and by the time at which it was answered.

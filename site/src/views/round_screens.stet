@@ -69,7 +69,7 @@ fn prompt(listening: Listening) -> (Literal, Literal) {
 view TapPad(listening: Listening) {
   <button
     class="pad"
-    class.armed={listening.is_dark() and not listening.is_over()}
+    class.armed={listening.can_tap()}
     aria-label="I heard a hole"
     autofocus
     on.pointerdown={game.tap()}
@@ -80,8 +80,10 @@ view TapPad(listening: Listening) {
       <small class="marked" key={ms}>"Marked at beat {listening.piece.beat_at(ms)}"</small>
     } else if listening.is_over() {
       <small>"You didn't tap"</small>
-    } else if listening.is_dark() {
+    } else if listening.can_tap() {
       <small>"Tap here" <span class="wide-only">", or press Space"</span></small>
+    } else if listening.is_dark() {
+      <small>"Wait for the first beat"</small>
     } else {
       <small>"Wait for the dark"</small>
     }

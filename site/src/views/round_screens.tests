@@ -1,5 +1,7 @@
 import test_tabs { BrowserTab, css }
-import ../helpers { FakeSpeaker, listen, listen_until, open_after, start_drums, start_first_round }
+import ../helpers {
+  FakeSpeaker, clicked, heard, listen, listen_until, open_after, start_drums, start_first_round,
+}
 import ../rules/drums { Stroke }
 import ../sound/speaker { Speaker }
 
@@ -95,4 +97,39 @@ test "a round of five drums fits a phone, and the pad stays where it is" {
     expect not tab.overflows_horizontally(css("html, .panel"))
     tab.click(button)
   }
+}
+
+const late_duo = Piece { circle: [:bass, :conga], beats: 90, beat_ms: 320, first_beat: 13 }
+
+fn open_room_for_late_duo() -> BrowserTab {
+  tab = open_after(0)
+  for control in ["Practise", "Seat Block", "Skip the opening"] { tab.click(control) }
+  expect tab.is_visible("Practice · beats 13 to 90")
+  tab
+}
+
+test "without an opening the fire is down from the first click, and taps wait for the first beat" {
+  tab = open_room_for_late_duo()
+  _ = start_drums(tab, late_duo)
+  expect clicked(320) == [9, 10, 11, 12]
+  expect heard(:bass, 320)[0] == 14 and heard(:conga, 320)[0] == 15
+  for ms in [9 * 320, 12 * 320, 13 * 320 - 1] {
+    listen_until(ms)
+    tab.press("space")
+    expect tab.count(css(".dusk")) == 1 and tab.texts(css(".prompt h2")) == ["Ears only now"]
+    expect tab.texts(css(".pad small")) == ["Wait for the first beat"]
+    expect tab.count(css(".armed")) == 0 and tab.is_disabled("Name Bass")
+  }
+
+  listen_until(13 * 320)
+  tab.press("space")
+  expect tab.is_visible("Marked at beat 13") and tab.count(css(".armed")) == 1
+}
+
+test "a round that's interrupted in its clicks is thrown away, though it was tapped" {
+  tab = open_room_for_late_duo()
+  _ = start_drums(tab, late_duo)
+  listen_until(12 * 320)
+  for key in ["space", "escape"] { tab.press(key) }
+  expect tab.has_text(css(".panel"), "That round was stopped")
 }

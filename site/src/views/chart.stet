@@ -5,10 +5,18 @@ import ../player
 import ../rules/drums { Drum }
 import ../rules/weave { Passage, Piece }
 
-// How far across the chart a time is, in percent. There's a beat of margin at each end.
-pub fn across(piece: Piece, ms: Int) -> F64 {
-  (100.0 * F64(ms) / F64(piece.time_of(piece.beats + 1))).clamp(0.0, 100.0).round_to(3)
+// The chart has the beats that are played, and a beat of margin at each end.
+fn left_beat(piece: Piece) -> Int { piece.first_beat - 1 }
+
+fn beats_wide(piece: Piece) -> Int { piece.beats + 1 - left_beat(piece) }
+
+// How much of the chart's width a stretch of time takes, in percent.
+pub fn width_of(piece: Piece, ms: Int) -> F64 {
+  (100.0 * F64(ms) / F64(piece.time_of(beats_wide(piece)))).clamp(0.0, 100.0).round_to(3)
 }
+
+// How far across the chart a time is, in percent.
+pub fn across(piece: Piece, ms: Int) -> F64 { width_of(piece, ms - piece.time_of(left_beat(piece))) }
 
 // A chart that's spread out scrolls to the beat `center`, and its drums can be muted. Otherwise it
 // fits its box. The children are laid over the lanes.
@@ -32,7 +40,7 @@ pub view Chart(
     }
   }
 
-  <div class="chart" class.spread={is_spread} style.--beats={passage.piece.beats + 1}>
+  <div class="chart" class.spread={is_spread} style.--beats={beats_wide(passage.piece)}>
     <div class="labels">
       for drum in passage.piece.circle { <Label drum={drum} can_mute={is_spread}/> }
     </div>
@@ -97,7 +105,7 @@ view Lane(passage: Passage, drum: Drum, sounding: Int?) {
     role="group"
     aria-label="{drum.title} strokes"
   >
-    <svg viewBox="0 0 {piece.beats + 1} 2" preserveAspectRatio="none" aria-hidden="true">
+    <svg viewBox="{left_beat(piece)} 0 {beats_wide(piece)} 2" preserveAspectRatio="none" aria-hidden="true">
       // A thread leads up to each stroke from the one that was due before it.
       for beat in @part {
         <path d="M{beat - drum.count} 2q{F64(drum.count) / 2.0} -3.8 {drum.count} 0"/>

@@ -1,7 +1,7 @@
 // What's laid over the beat chart's lanes.
 import ../rules/round { Round, catch_ms }
 import ../rules/weave { Piece }
-import ./chart { across }
+import ./chart { across, width_of }
 
 pub view Darkness(piece: Piece, from_ms: Int) {
   <div class="darkness" style.left="{across(piece, from_ms)}%">"The hole is somewhere in here"</div>
@@ -21,7 +21,7 @@ pub view CatchWindow(round: Round) {
   <div
     class="window"
     style.left="{across(round.piece, round.gap_ms())}%"
-    style.width="{across(round.piece, catch_ms)}%"
+    style.width="{width_of(round.piece, catch_ms)}%"
   >
     <span>"Time to catch it"</span>
   </div>

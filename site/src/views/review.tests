@@ -1,12 +1,13 @@
 import test_tabs { BrowserTab, css }
 import ../helpers {
-  FakeSpeaker, charted, heard, listen, listen_until, night_of, open_after, open_page, open_with,
-  saved_record, start_drums,
+  FakeSpeaker, charted, clicked, start_until, heard, listen, listen_until, night_of, open_after,
+  open_page, open_with, saved_record, start_drums,
 }
 import ../rules/drums { Drum, Stroke }
 import ../rules/night { levels }
 import ../rules/record { Record, Score }
 import ../rules/round { Exposure, choices }
+import ../rules/weave { Piece }
 import ../sound/speaker { Speaker }
 
 with test_tabs, Speaker = FakeSpeaker {}
@@ -111,6 +112,39 @@ test "the hole replays by itself, and can be heard mended or from the top" {
   expect heard(gap.drum, duo.beat_ms) == whole
   tab.click("The hole")
   expect heard(gap.drum, duo.beat_ms) == hole
+}
+
+test "a round without its opening is charted and replayed from the first beat that was played" {
+  set_time_limit(3m)
+  tab = open_page()
+  tab.set_frame_rate(1)
+  for control in ["Practise", "Seat Bell", "Seat Cymbal", "Exposed", "Skip the opening"] {
+    tab.click(control)
+  }
+
+  tab.type("Pace", "400")
+  piece = Piece { circle: Drum.all, beats: 198, beat_ms: 400, first_beat: 45 }
+  start_until(tab, piece, Stroke { drum: :cymbal, beat: 143 })
+  played = Drum.all.map(drum => heard(drum, 400))
+  expect played.map(part => part[0]) == [46, 45, 45, 49, 55]
+
+  // With its opening, the first click would be on beat -3.
+  expect Speaker.position_ms() == -3 * 400 + 17_600
+  listen_until(piece.time_of(146))
+  for key in ["space", "1"] { tab.press(key) }
+  expect tab.is_visible("The cymbal skipped beat 143") and clicked(400).is_empty()
+  expect Drum.all.map(drum => charted(tab, drum)) == played
+
+  tab.click("From the top")
+  expect clicked(400) == [41, 42, 43, 44] and Drum.all.map(drum => heard(drum, 400)) == played
+
+  // The chart runs from beat 44 to beat 199.
+  lanes = tab.bounding_box(css("#lanes"))
+  beat_width = lanes.width / 155.0
+  expect middle(tab, css(".stroke", text: "46")).is_near(lanes.x + 2.0 * beat_width, 1.0)
+  expect middle(tab, css(".gap")).is_near(lanes.x + 99.0 * beat_width, 1.0)
+  expect middle(tab, css(".tap")).is_near(lanes.x + 102.0 * beat_width, 2.0)
+  expect tab.bounding_box(css(".window")).width.is_near(5.0 * beat_width, 1.0)
 }
 
 test "on a phone, the chart scrolls to put the gap in the middle" {

@@ -131,7 +131,15 @@ pub view DrumButtons(circle: [Drum], verb: Str, is_disabled: Bool = false, on.pi
 pub view OpeningChart(piece: Piece, now_ms: Int?, tap_ms: Int?) {
   live clean_opening = Passage { ..piece.whole(), last: opening(piece) }
 
-  <Loom title="A clean opening, and then the dark">
+  <Loom
+    title={
+      if piece.has_opening() {
+        "A clean opening, and then the dark"
+      } else {
+        "Straight into the dark"
+      }
+    }
+  >
     <Chart passage={@clean_opening} now_ms={now_ms} is_spread={false}>
       <Darkness piece={piece} from_ms={dusk_ms(piece)}/>
       if tap_ms is some(ms) { <TapMark piece={piece} ms={ms}/> }

@@ -126,6 +126,19 @@ test "without an opening the fire is down from the first click, and taps wait fo
   expect tab.is_visible("Marked at beat 13") and tab.count(css(".armed")) == 1
 }
 
+test "without an opening, the chart before the answer is all dark, and has no strokes" {
+  tab = open_after(0)
+  tab.click("Practise")
+  expect tab.count(css(".stroke")) == 20 and tab.is_visible("A clean opening, and then the dark")
+  for control in ["Skip the opening", "Start the drums"] {
+    tab.click(control)
+    expect tab.count(css(".stroke, .lane path")) == 0 and tab.is_visible("Straight into the dark")
+
+    // The chart runs from beat 20 to beat 91.
+    expect tab.attribute(css(".darkness"), "style") == "left: 1.408%;"
+  }
+}
+
 test "a round that's interrupted in its clicks is thrown away, though it was tapped" {
   tab = open_room_for_late_duo()
   _ = start_drums(tab, late_duo)

@@ -17,7 +17,7 @@ pub data Pose {
 pub fn pose_at(passage: Passage, drum: Drum, now_ms: Int) -> Pose {
   piece = passage.piece
   beat = piece.beat_at(now_ms)
-  counted = if beat < 1 { 0 } else { (beat - 1) % drum.count + 1 }
+  counted = if beat < passage.first { 0 } else { (beat - 1) % drum.count + 1 }
   if is_shrugging(passage, drum, now_ms) { return Pose { left: 1.0, right: 1.0, counted } }
 
   part = passage.part(drum)

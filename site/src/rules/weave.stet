@@ -50,6 +50,9 @@ pub fn Piece.first_stroke(self, drum: Drum) -> Passage {
   Passage { piece: self, gap: none, first: drum.count, last: drum.count }
 }
 
+// A drum is tried on its first stroke, so the stage needs the opening then, even if it's skipped.
+pub fn Passage.with_opening(self) -> Passage { Passage { ..self, first: 1 } }
+
 // The beats on which a drum is struck.
 pub fn Passage.part(self, drum: Drum) -> List<Int> {
   // Apart from the gap, a drummer in the circle strikes on exactly the multiples of their count.

@@ -14,20 +14,22 @@ pub view PracticeRoom(was_stopped: Bool) {
 
   <Hearth passage={@piece.whole().with_opening()} on.pick={player.audition(@piece, value)}>
     view aside() { <RecordTables/> }
-    <p class="eyebrow">
-      if @piece.has_opening() {
-        "Practice · {@piece.beats} beats, with an opening of {opening(@piece)}"
-      } else {
-        "Practice · beats {@piece.first_beat} to {@piece.beats}"
-      }
-    </p>
-    <h2>"Your own circle"</h2>
-    if was_stopped { <StoppedNotice/> }
-    <SettingsForm settings={saved.settings}/>
-    <button class="primary" autofocus on.click={game.start_round()}>
-      <Icon name={icons.play}/>"Start the drums"
-    </button>
-    <button on.click={game.go_on()}>"Back to the night"</button>
+    <div class="room">
+      <p class="eyebrow">
+        if @piece.has_opening() {
+          "Practice · {@piece.beats} beats, with an opening of {opening(@piece)}"
+        } else {
+          "Practice · beats {@piece.first_beat} to {@piece.beats}"
+        }
+      </p>
+      <h2>"Your own circle"</h2>
+      if was_stopped { <StoppedNotice/> }
+      <SettingsForm settings={saved.settings}/>
+      <button class="primary" autofocus on.click={game.start_round()}>
+        <Icon name={icons.play}/>"Start the drums"
+      </button>
+      <button on.click={game.go_on()}>"Back to the night"</button>
+    </div>
   </Hearth>
   <OpeningChart piece={@piece} now_ms={none} tap_ms={none}/>
 }

@@ -1,4 +1,4 @@
-import test_tabs { BrowserTab, css }
+import test_tabs { BrowserTab, css, open_blank_tab }
 import ../helpers {
   FakeSpeaker, heard, kind_of, listen_until, open_page, shown_record, shown_settings, start_drums,
 }
@@ -61,13 +61,33 @@ test "the opening is played until its switch is turned on, and that's remembered
   _ = start_drums(tab, trio)
 }
 
-test "settings that were saved before the opening could be skipped are kept" {
-  tab = open_page()
+test "settings that were saved before the opening could be skipped are kept, and fit a phone" {
+  set_time_limit(2m)
+  tab = open_blank_tab()
+  if each(false, true) { tab.add_touch_screen() }
+  tab.resize(390, 750)
+  tab.visit("/")
   earlier = `{"circle":["bell","cymbal"],"beat_ms":160,"hole":"buried","is_leaning":true}`
   tab.store(:local, "settings", earlier)
   tab.reload()
   tab.click("Practise")
   expect shown_settings(tab) == "Bell Cymbal, 160 ms a beat, or 375 beats a minute, Buried, leaning"
+  expect_in_view(tab)
+
+  // The notice of a stopped round makes the room longer.
+  for control in ["Skip the opening", "Start the drums", "Stop this round"] { tab.click(control) }
+  expect tab.has_text(css(".panel"), "That round was stopped")
+  expect_in_view(tab)
+}
+
+// Checks that both switches and the way to start are on a screen of 390 by 750, unscrolled.
+fn expect_in_view(tab: BrowserTab) {
+  expect tab.bounding_box(css("h1")).y >= 0.0
+  expect not tab.overflows_horizontally(css("html"))
+  for control in ["Lean on my weak drums", "Skip the opening", "Start the drums"] {
+    box = tab.bounding_box(control)
+    expect box.height > 0.0 and box.y >= 0.0 and box.y + box.height <= 750.0
+  }
 }
 
 test "every drum can be tried by its button or its key, in the circle or out of it" {

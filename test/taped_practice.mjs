@@ -40,6 +40,18 @@ async function everyStrokeIsHeardButOne(tab, piece) {
   assertFair(await studio.finish(), piece, tries, round)
 }
 
+async function theTopIsWhatWasHeard(tab, piece) {
+  const studio = await openRoom(tab, piece, 2 * secondsFor(piece) + 15)
+  const tries = await tryDrums(studio, piece)
+  const round = await hearRound(studio, piece, "Start the drums")
+  await studio.press("Stop")
+  await studio.listen(ringSeconds)
+  await studio.press("From the top")
+  const replay = { ...round, stretch: await studio.listen(secondsFor(piece)) }
+  const tape = await studio.finish()
+  for (const hearing of [round, replay]) assertFair(tape, piece, tries, hearing)
+}
+
 async function anotherRoundHasTheDrumsThatWereMuted(tab, piece) {
   const studio = await openRoom(tab, piece)
   const tries = await tryDrums(studio, piece)
@@ -83,6 +95,8 @@ await withChromium(async openTab => {
   for (const [scene, piece] of [
     [everyStrokeIsHeardButOne, longest],
     [everyStrokeIsHeardButOne, busiest],
+    [everyStrokeIsHeardButOne, { ...longest, firstBeat: 45 }],
+    [theTopIsWhatWasHeard, { ...shortest, firstBeat: 21 }],
     [anotherRoundHasTheDrumsThatWereMuted, shortest],
     [aSuspensionThrowsAnotherRoundAway, shortest],
     [aReloadDropsATappedRound, shortest],

@@ -1,7 +1,7 @@
 // Rule 3: films a round with different gaps, and expects the same film each time. A frame is the
 // whole document, so this needn't guess where a gap might show.
 import assert from "node:assert/strict"
-import { counts, openStudio, pieces, secondsFor } from "./studio.mjs"
+import { counts, firstBeat, openStudio, pieces, secondsFor } from "./studio.mjs"
 
 // This runs in the page. Each frame of the film lists what has changed since the one before.
 async function shoot(times, isTapping) {
@@ -48,19 +48,20 @@ export function fullFilm(piece, isTapping) {
 }
 
 // A short film has a frame every sixteen beats, and in the beats at and beside each of the gaps.
-// The first click is beat -3, and comes a tenth of a second after the press.
+// The first click is four beats early, and comes a tenth of a second after the press.
 export function shortFilm(piece, isTapping, gaps) {
   const beats = new Set(gaps.flatMap(({ beat }) => [beat - 1, beat, beat + 1]))
-  const near = [...beats].map(beat => 0.1 + (beat + 3.2) * piece.beatSeconds)
+  const near = [...beats].map(beat => 0.1 + (beat - firstBeat(piece) + 4.2) * piece.beatSeconds)
   return [...near, ...everyFewBeats(piece, 16)].sort((a, b) => a - b)
 }
 
-async function film(tab, times, isTapping) {
+async function film(tab, piece, times, isTapping) {
   const frames = await tab.run(shoot, times, isTapping)
 
   // A page that had stopped drawing would give nothing away either.
   const tapState = isTapping ? "Marked at beat" : "Ears only now"
-  for (const words of ["Learn the weave", tapState, "The drums have stopped"]) {
+  const atFirst = firstBeat(piece) === 1 ? "Learn the weave" : "Wait for the first beat"
+  for (const words of [atFirst, tapState, "The drums have stopped"]) {
     assert.ok(frames.some(frame => frame.includes(words)), `no frame says "${words}"`)
   }
   return frames
@@ -76,7 +77,7 @@ function assertSameFilm(film, expected) {
 // Answers as soon as the opening is over, which is the quickest way to learn a gap.
 async function playUnfilmed(studio, piece) {
   await studio.press("Start the drums")
-  await studio.listen((4 * counts[piece.circle.at(-1)] + 6) * piece.beatSeconds)
+  await studio.listen((4 * counts[piece.circle.at(-1)] - firstBeat(piece) + 7) * piece.beatSeconds)
   await studio.press("I heard a hole", "I can't tell who")
   return studio.toldGap()
 }
@@ -141,7 +142,7 @@ export async function compareGaps(tab, deal, piece, wanted, timesOf) {
     let firstFilm
     for (const [seed, gap] of gaps) {
       const studio = await deal(seed)
-      const frames = await film(tab, times, isTapping)
+      const frames = await film(tab, piece, times, isTapping)
       firstFilm ??= frames
       assertSameFilm(frames, firstFilm)
       await studio.press("I can't tell who")

@@ -1,6 +1,6 @@
 // Listens to a tape. A sound is a list of samples for each ear.
 import assert from "node:assert/strict"
-import { counts, sampleRate } from "./studio.mjs"
+import { counts, firstBeat, sampleRate } from "./studio.mjs"
 
 // No drum rings for longer than this.
 export const ringSeconds = 0.75
@@ -48,7 +48,7 @@ export function learnVoices(tape, tries) {
 
 // Rule 1: every multiple of each drummer's count, apart from the gap.
 export function strokesDue(piece, gap) {
-  const beats = Array.from({ length: piece.beats }, (_, at) => at + 1)
+  const beats = Array.from({ length: piece.beats }, (_, at) => at + 1).slice(firstBeat(piece) - 1)
   return piece.circle
     .flatMap(drum => beats.filter(beat => beat % counts[drum] === 0).map(beat => ({ drum, beat })))
     .filter(({ drum, beat }) => drum !== gap.drum || beat !== gap.beat)
@@ -58,7 +58,7 @@ export function strokesDue(piece, gap) {
 // so a stroke that's missing, added, late or faint leaves something over.
 export function assertPlayed(sound, piece, voices, strokes) {
   const firstClick = onset(sound)
-  const timeOf = beat => firstClick + (beat + 3) * piece.beatSeconds
+  const timeOf = beat => firstClick + (beat - firstBeat(piece) + 4) * piece.beatSeconds
   const rest = sound.map(ear => ear.slice())
   const subtract = (voice, beat) => {
     const start = samples(timeOf(beat))
@@ -67,7 +67,7 @@ export function assertPlayed(sound, piece, voices, strokes) {
   }
 
   const click = cut(sound, { from: firstClick, to: firstClick + 0.05 })
-  for (const beat of [-3, -2, -1, 0]) subtract(click, beat)
+  for (const early of [4, 3, 2, 1]) subtract(click, firstBeat(piece) - early)
   for (const { drum, beat } of strokes) subtract(voices.get(drum), beat)
   for (const ear of [0, 1]) {
     const stray = rest[ear].findIndex(sample => !(Math.abs(sample) < 0.001))

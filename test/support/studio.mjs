@@ -159,9 +159,12 @@ export async function openStudio(tab, { seed = 1, latency, isSlowToWake, tapeSec
   }
 }
 
+// A piece that skips its opening says which beat it starts on.
+export const firstBeat = piece => piece.firstBeat ?? 1
+
 // Long enough for a piece, its count-in and the ring of its last stroke.
 export function secondsFor(piece) {
-  return (piece.beats + 4) * piece.beatSeconds + 1
+  return (piece.beats - firstBeat(piece) + 5) * piece.beatSeconds + 1
 }
 
 // Saves the practice room's settings, for the next load.
@@ -171,6 +174,7 @@ export function saveSettings(tab, piece, { hole, isLeaning = false }) {
     beat_ms: Math.round(1000 * piece.beatSeconds),
     hole,
     is_leaning: isLeaning,
+    skips_opening: firstBeat(piece) > 1,
   }
   return tab.run(text => localStorage.setItem("settings", text), JSON.stringify(settings))
 }

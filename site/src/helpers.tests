@@ -112,7 +112,9 @@ pub fn start_drums(tab: BrowserTab, piece: Piece, button: Str = "Start the drums
   for drum in Drum.all {
     beats = heard(drum, piece.beat_ms)
     strokes = if piece.circle.has(drum) { piece.beats / drum.count } else { 0 }
-    due = List.filled_by(strokes, n => (n + 1) * drum.count).filter(beat => beat >= piece.first_beat)
+    due = List
+      .filled_by(strokes, n => (n + 1) * drum.count)
+      .filter(beat => beat >= piece.first_beat)
     expect beats == due.filter(beat => beats.has(beat))
     for beat in due.filter(beat => not beats.has(beat)) {
       expect beats.count(earlier => earlier < beat) >= 4

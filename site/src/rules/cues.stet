@@ -23,6 +23,10 @@ spec fn is_faithful(cue: Cue, passage: Passage) -> Bool {
     and passage.gap != some(Stroke { drum, beat })
 }
 
+spec fn is_early(cue: Cue, passage: Passage) -> Bool {
+  cue.ms < passage.first * passage.piece.beat_ms
+}
+
 // The times at which a list of cues strikes a drum.
 pub spec fn strikes(list: [Cue], drum: Drum) -> [Int] {
   list.filter(cue => cue.sound == :stroke(drum)).map(cue => cue.ms)
@@ -46,8 +50,13 @@ pub fn cues(passage: Passage) -> List<Cue> {
   // The speaker's clock starts early enough for every cue to sound.
   claim every cue in result { cue.ms >= start_ms(passage) }
 
+  // All that comes before the first beat is the count-in, so no drum sounds under it.
+  claim every cue in result { (cue.sound == :count_in) == is_early(cue, passage) }
+
+  clicked = clicks(passage)
   var all = List<Cue>()
   for done, drum in Drum.all {
+    invariant every cue in all { cue.sound is :stroke(_) and not is_early(cue, passage) }
     invariant every cue in all { is_faithful(cue, passage) and cue.ms >= start_ms(passage) }
     invariant every other: Drum {
       strikes(all, other)
@@ -57,7 +66,7 @@ pub fn cues(passage: Passage) -> List<Cue> {
     all.append(strokes(passage, drum))
   }
 
-  all + clicks(passage)
+  all + clicked
 }
 
 fn strokes(passage: Passage, drum: Drum) -> List<Cue> {
@@ -65,6 +74,7 @@ fn strokes(passage: Passage, drum: Drum) -> List<Cue> {
     cue.sound == :stroke(drum) and is_faithful(cue, passage) and cue.ms >= start_ms(passage)
   }
 
+  claim every cue in result { not is_early(cue, passage) }
   claim strikes(result, drum) == times_of(passage.part(drum), passage.piece)
 
   piece = passage.piece
@@ -74,6 +84,7 @@ fn strokes(passage: Passage, drum: Drum) -> List<Cue> {
 
 fn clicks(passage: Passage) -> List<Cue> {
   claim every cue in result { cue.sound is not :stroke(_) and cue.ms >= start_ms(passage) }
+  claim every cue in result { (cue.sound == :count_in) == is_early(cue, passage) }
 
   piece = passage.piece
   var all = List<Cue>()

@@ -53,6 +53,9 @@ pub const levels: List<Level> = [
     Piece { circle: [:bass, :conga, :block, :bell, :cymbal], beats: 198, beat_ms: 210 },
   )
 
+// A night never skips an opening.
+claim every level in levels { level.piece.first_beat == 1 }
+
 // A paired piece has to be long enough to spread its holes out, or a guess would favour one kind.
 fn pair(title: Str, intro: Str, piece: Piece) -> List<Level> {
   [

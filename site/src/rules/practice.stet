@@ -77,6 +77,14 @@ pub fn Settings.piece(self) -> Piece {
   claim result.beats >= 90 and every drum in @circle { result.beats >= 18 * drum.count }
   claim result.beats == 90 or any drum in @circle { result.beats == 18 * drum.count }
 
+  // It starts on beat 1, or else on the beat after the slowest drum's fourth stroke.
+  claim if @skips_opening {
+    (every drum in @circle { result.first_beat > 4 * drum.count })
+      and any drum in @circle { result.first_beat == 4 * drum.count + 1 }
+  } else {
+    result.first_beat == 1
+  }
+
   slowest = @circle[@circle.size - 1]
   piece = Piece { circle: @circle, beats: max(18 * slowest.count, 90), beat_ms: @beat_ms }
   if @skips_opening { Piece { ..piece, first_beat: opening(piece) + 1 } } else { piece }

@@ -1,6 +1,6 @@
 // A round is a piece with one stroke left out. These are the rules for which stroke that may be.
 import json { Json }
-import ./cues { cues, strikes, times_match_beats }
+import ./cues { cues, start_ms, strikes, times_match_beats }
 import ./drums { Drum, Stroke }
 import ./weave { Passage, Piece }
 
@@ -45,6 +45,9 @@ pub fn Round.gap_ms(self) -> Int { @piece.time_of(@gap.beat) }
 
 // The beats round the gap, with at least two of the skipper's strokes to lead up to it.
 pub fn Round.close_up(self) -> Passage {
+  // It never reaches back into an opening that wasn't played.
+  claim result.first >= @piece.first_beat
+
   Passage {
     piece: @piece,
     gap: @gap,
@@ -82,6 +85,14 @@ pub proof fn the_gap_is_fair(round: Round) {
 
   claim round.piece.whole().part(round.gap.drum).has(round.gap.beat)
   claim not played.has(round.gap.beat)
+}
+
+// Nobody sits through an opening that they skipped, or has a drum under the clicks.
+pub proof fn no_drum_is_early(round: Round) {
+  spec played = round.piece.whole(gap: round.gap)
+  spec first_ms = round.piece.first_beat * round.piece.beat_ms
+  claim start_ms(played) == first_ms - 4 * round.piece.beat_ms
+  claim every cue in cues(played) { (cue.sound == :count_in) == (cue.ms < first_ms) }
 }
 
 // An exposed gap is a beat on which no drum sounds, and a buried one always has a drum over it.

@@ -16,7 +16,9 @@ pub fn width_of(piece: Piece, ms: Int) -> F64 {
 }
 
 // How far across the chart a time is, in percent.
-pub fn across(piece: Piece, ms: Int) -> F64 { width_of(piece, ms - piece.time_of(left_beat(piece))) }
+pub fn across(piece: Piece, ms: Int) -> F64 {
+  width_of(piece, ms - piece.time_of(left_beat(piece)))
+}
 
 // A chart that's spread out scrolls to the beat `center`, and its drums can be muted. Otherwise it
 // fits its box. The children are laid over the lanes.
@@ -105,7 +107,11 @@ view Lane(passage: Passage, drum: Drum, sounding: Int?) {
     role="group"
     aria-label="{drum.title} strokes"
   >
-    <svg viewBox="{left_beat(piece)} 0 {beats_wide(piece)} 2" preserveAspectRatio="none" aria-hidden="true">
+    <svg
+      viewBox="{left_beat(piece)} 0 {beats_wide(piece)} 2"
+      preserveAspectRatio="none"
+      aria-hidden="true"
+    >
       // A thread leads up to each stroke from the one that was due before it.
       for beat in @part {
         <path d="M{beat - drum.count} 2q{F64(drum.count) / 2.0} -3.8 {drum.count} 0"/>

@@ -61,7 +61,7 @@ The brief left these open:
 
 - "Skip the opening" is one of the practice room's settings. Settings that were saved without it are kept, with it off. A night never skips its opening.
 - With it on, the four clicks lead straight to the first beat after the opening, and no drum sounds before that. Beats keep their numbers, and the last beat is the same. The room says which will be played, as in "beats 21 to 90".
-- Rule 2 still holds, so the hole comes after four of the skipper's strokes that were played. With bass, conga and block, the block strikes 25, 30, 35 and 40, and can't skip before 45. The kind and the drummer are chosen as ever, and every choice of settings can still be dealt with any drummer.
+- Rule 2 still holds, so the hole comes after four of the skipper's strokes that were played. With bass, conga and block, the block strikes 25, 30, 35 and 40, and can't skip before 45. With only the bell and the cymbal, that leaves the cymbal one buried hole, on beat 154. The kind and the drummer are chosen as ever, and every choice of settings can still be dealt with any drummer.
 - The fire is down from the first click. A tap in the clicks is ignored, and taps count from the first beat.
 - Charts start at the first beat that's played. In the replay, "From the top" plays the clicks and then the beats that were heard. A drum can still be tried alone, in the room and in the replay.
 
@@ -85,13 +85,14 @@ These hold for every piece, wherever the code returns. Those about what the page
 **Rule 1, the strokes.** The proof stops where the list is handed to the speaker.
 
 - The counts are different primes.
-- A drummer's part has exactly the multiples of their count, once each, apart from the gap.
+- From the first beat that's played to the last, a drummer's part has exactly the multiples of their count, once each, apart from the gap.
 - The list for the speaker has each drummer's whole part, on time, and no other stroke. So in a round, the gap is the only hole.
+- A round's sound starts four beats before its first beat, and has only clicks until then. That there's a click on each of the four is only tested.
 - Whatever is pressed, the speaker only gets such a list, whole and from its start. Starting a round plays nothing but the round that was dealt, from its first beat to its last. That no later press replaces it, and that it's the round that is judged, are only tested.
 
 **Rule 2, four strokes first.** The proof is about the strokes in that list, and not about how loud they are.
 
-- Every round's gap is a stroke that was due, and that drummer's part has four strokes before it.
+- Every round's gap is a stroke that was due, and that drummer's part has four strokes before it. Those of a skipped opening aren't in the part.
 
 **Rule 3, the secret.** No proof says what a view draws, or that the code which starts a round and plays it keeps no copy of the gap.
 
@@ -118,7 +119,8 @@ These hold for every piece, wherever the code returns. Those about what the page
 
 **Practice and the record.** The three rules' proofs, and those of the judging, cover practice rounds too. That a round started in practice is marked as practice, and that the page hands these rules the saved settings and record, are only tested.
 
-- A practice piece has the chosen drums and pace, and lasts 18 times the slowest count, and at least 90 beats. Beats a minute are the nearest whole number, with halves rounded up.
+- A practice piece has the chosen drums and pace, and its last beat is 18 times the slowest count, and at least 90. Beats a minute are the nearest whole number, with halves rounded up.
+- It starts on the beat after the slowest drum's fourth stroke if the opening is skipped, and otherwise on beat 1. A night's pieces all start on beat 1. The replay of a hole never reaches back before the first beat.
 - A round that's dealt has an exposed hole if that was asked for, and a buried one if that was.
 - Adding a round to a record adds one round to its own drum and kind, with its catch and its name, exactly when it was caught or had its two seconds. No other figure changes.
 - Only an answer adds to the record, and only a round that it has judged. Showing the answer forgets the secret. That each answer adds its round just once is only tested.
@@ -129,17 +131,18 @@ These hold for every piece, wherever the code returns. Those about what the page
 
 The scripts in test/ run the built page in Chromium. All but real_sound.mjs and real_suspension.mjs send its Web Audio to a tape, which is an offline context whose clock they move.
 
-- **That the list is what's heard.** taped_night.mjs records all eleven rounds of one night. Each drum has to be plain in both ears, and every sample has to match those voices on their multiples, apart from the gap that the answer names. taped_practice.mjs does the same for five drums at the slowest and the fastest pace, and for a round that follows a muted replay. It also suspends a practice round, and reloads one. real_sound.mjs plays one round in real time. The voices are tested for pitch order, clicks and clipping, but no person has listened to them yet.
+- **That the list is what's heard.** taped_night.mjs records all eleven rounds of one night. Each drum has to be plain in both ears, and every sample has to match those voices on their multiples, apart from the gap that the answer names. taped_practice.mjs does the same for five drums at the slowest and the fastest pace, for a round that follows a muted replay, and for two that skip their opening, one of which it also plays from the top. It also suspends a practice round, and reloads one. real_sound.mjs plays one round in real time. The voices are tested for pitch order, clicks and clipping, but no person has listened to them yet.
 - **Stopping and muting.** taped_controls.mjs records that a stopped or answered round plays no further, and that muted drums are back for the next round. Page tests check after each event that no drum is muted in a round.
 - **Suspended sound.** taped_suspensions.mjs takes the sound away at each stage of a round, records that nothing plays when it comes back, and wakes it slowly. real_suspension.mjs suspends Chromium's own clock. No real phone call has been tried.
 - **When a tap happened.** taped_taps.mjs taps on each side of both ends of the two seconds, with up to a quarter of a second of latency. It makes that latency up, and no real headphones have been tried. A tap is timed when the page handles it, so on a slow device it can be a frame late.
-- **The picture's secrecy.** filmed_rounds.mjs films round 1 with each drummer as the skipper, and round 10 with each kind of gap, with and without taps. The whole document, its scrolling and its focus have to match, in every beat of a film without taps and after each tap in the others. filmed_drummers.mjs makes a short film of round 10 with each of the five drums as the skipper, which has frames at and beside each of the gaps, and every sixteen beats. filmed_practice.mjs makes full films of a duo and short ones of all five, with each drummer and each kind. slow/film_every_drummer.sh makes full films of round 10's five. It doesn't compare pixels. real_sound.mjs sees that only the playhead changes from dusk until the gap has gone by.
+- **The picture's secrecy.** filmed_rounds.mjs films round 1 with each drummer as the skipper, and round 10 with each kind of gap, with and without taps. The whole document, its scrolling and its focus have to match, in every beat of a film without taps and after each tap in the others. filmed_drummers.mjs makes a short film of round 10 with each of the five drums as the skipper, which has frames at and beside each of the gaps, and every sixteen beats. filmed_practice.mjs makes full films of a duo and short ones of all five, with each drummer and each kind. filmed_without_opening.mjs does that for a trio and for all five, with the opening skipped. slow/film_every_drummer.sh makes full films of round 10's five. It doesn't compare pixels. real_sound.mjs sees that only the playhead changes from dusk until the gap has gone by.
 - **The page.** Tests play whole nights against a fake speaker, find each gap from what it's handed, check rules 1 and 2 on that, and read back the chart, the verdicts and the totals. They also reload it, interrupt a round by Escape, the title and hiding the tab, work a round's controls by pointer and by key, and play in two tabs at once, and in a duplicated one.
 - **Blind taps.** A test tries the best moments in each paired piece against every hole that can be dealt, and a sample of real deals has to match the chances that it supposes.
 - **That every level can be dealt, and that the deal is even.**
-- **That every choice of settings can be dealt.** A test tries all 26 circles at all 25 paces, with each drummer and each kind. Samples of real deals have to match the chances of leaning, and of not leaning.
+- **That every choice of settings can be dealt.** A test tries all 26 circles at all 25 paces, with each drummer and each kind, with and without the opening. Samples of real deals have to match the chances of leaning, and of not leaning.
 - **The practice room and the record.** Page tests read back the settings and the record, interrupt practice rounds, practise between a pair's rounds and in two tabs at once, and open a night and totals that were saved before there was a record.
-- **The phone.** Page tests measure the replay in Chromium at 390 by 750, with its wordiest verdicts. No real phone has been tried.
+- **Skipping the opening.** Page tests read back the clicks, the fire, the taps on each side of the first beat, the charts and the drummers' poses, and open settings that were saved before there was a switch.
+- **The phone.** Page tests measure the replay in Chromium at 390 by 750, with its wordiest verdicts, and the practice room, with and without the notice of a stop. No real phone has been tried.
 
 At run time, a saved night is checked as it's read, and is ignored if a round hasn't its level's piece, or its gap or its tap breaks the rules. The saved settings and the record are checked as they're read too.
 

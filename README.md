@@ -80,52 +80,59 @@ The brief left these open:
 
 ## What's proved
 
-These hold for every piece, wherever the code returns. Those about what the page may call rest on Stet's experimental model of a page.
+The proofs cover a night's rounds and practice alike. A *piece* is a round's drums, pace and length, and its *hole*, or gap, is the stroke that's left out. Three limits apply to all of them:
 
-**Rule 1, the strokes.** The proof stops where the list is handed to the speaker.
+- They're about the game's rules. That each control hands those rules the right drum, round, settings or totals, and that the page words and draws their answers rightly, is only tested.
+- They stop at the list of sounds that's handed to the speaker, and take the speaker's clock on trust. That the list is heard, with no drum muted in a round, is only tested.
+- They say nothing of code that crashes or hangs, and those about when the page takes a step rest on Stet's experimental model of a page.
+
+**Rule 1, the strokes.**
 
 - The counts are different primes.
-- From the first beat that's played to the last, a drummer's part has exactly the multiples of their count, once each, apart from the gap.
-- The list for the speaker has each drummer's whole part, on time, and no other stroke. So in a round, the gap is the only hole.
-- A round's sound starts four beats before its first beat, and has only clicks until then. That there's a click on each of the four is only tested.
-- Whatever is pressed, the speaker only gets such a list, whole and from its start. Starting a round plays nothing but the round that was dealt, from its first beat to its last. That no later press replaces it, and that it's the round that is judged, are only tested.
+- From a round's first beat to its last, the list has each drummer's strokes on exactly the multiples of their count, once each and on time, apart from the one hole.
+- A round's list starts four beats before its first beat, and has only clicks until then. That there's a click on each of the four is only tested.
+- Starting a round plays nothing but the round that was dealt, from start to end. That no later press replaces it, and that it's the round that is judged, are only tested.
+- Replays keep to the counts too, and the replay of a hole never reaches back before the round's first beat. That a replay has the hole that you heard, and that "From the top" leaves out a skipped opening, are only tested.
 
-**Rule 2, four strokes first.** The proof is about the strokes in that list, and not about how loud they are.
+**Rule 2, four strokes first.**
 
-- Every round's gap is a stroke that was due, and that drummer's part has four strokes before it. Those of a skipped opening aren't in the part.
+- The hole is a stroke that was due, and the list has four of that drummer's strokes before it. Those of a skipped opening don't count.
 
-**Rule 3, the secret.** No proof says what a view draws, or that the code which starts a round and plays it keeps no copy of the gap.
+**Rule 3, the secret.** Only these parts are proved. That the picture never gives the hole away is only tested.
 
-- A round's piece is its level's, or in practice its settings', whichever gap is dealt, so its length and its opening give nothing away.
-- Only starting a round deals one. Only answering opens the `Secret` that it's kept in, and only after a tap or once the last beat has passed.
+- A round's length and its opening are the same whichever hole is dealt.
+- A hole is dealt only as a round starts. The `Secret` that holds it is opened only by an answer, after a tap or the last beat, and is forgotten when the answer is shown. Nothing proves that no other copy of the hole is kept.
 
-**The judging and the pairs.** The proofs take the speaker's clock on trust.
+**The judging.**
 
-- A tap is kept exactly when it's between dusk and the last beat and you haven't stopped the drums, and it replaces the one before.
-- That tap is judged a catch exactly when it's in the two seconds from the gap, and all of that time is after the opening and before the end.
-- A name is judged right exactly when it's the skipper's, and wasn't given before the gap. An answer before the gap wins nothing.
-- Asking for any screen but an answer keeps a round that has been tapped or has ended, and its tap. That each control asks in this way is only tested.
-- A stopped round's clock stands still.
-- A gap is called buried exactly when another drum's part has that beat.
-- A warm-up that's dealt has the kind of gap that it teaches, and the second round of a pair has the other kind from the first.
-- Counting a round adds one catch or one miss to its own kind, unless it's a warm-up, or wasn't caught and stopped short of the two seconds after its hole. So nobody is charged with a miss before that time is up.
-- It adds a pair exactly when it's a second round that counts, and the round before it counted and is still waiting in the totals. That uses the first round up, so no round is in two pairs. The pair is one-sided exactly when just one hole was missed, and goes to that hole's kind.
-- Only an answer records a round. That it does so once, with the right level and the right round before it, is only tested.
+- A tap is kept exactly when it comes from the first beat after the opening to the last beat, and the drums haven't been stopped. It replaces the one before.
+- That tap is a catch exactly when it's in the two seconds from the hole. Those two seconds never overlap the opening, or run past the end.
+- A name is right exactly when it's the skipper's, and wasn't given before the hole. An answer before the hole wins nothing.
+- Once a round has been tapped or has ended, moving to any screen but its answer keeps the round and its tap.
+- A stopped round's clock stands still. That Escape, the title, a hidden tab and suspended sound each stop the round is only tested.
+- A hole is buried exactly when another drum strikes on its beat.
 
-**The findings.** Which totals the page hands to these rules, and how it words and rounds their answers, are only tested.
+**The pairs and the findings.**
 
-- Luck is exactly the share of all the ways that a coin can fall that are at least as uneven as the split.
-- A kind is named exactly when that share is 5% or less, and it's the kind that was missed alone in more pairs. There are "too few" exactly when no pair has counted.
+- A warm-up has the kind of hole that it teaches, and the second round of a pair has the other kind from the first. That both play the same piece is only tested.
+- A paired round counts exactly when you caught its hole or had the full two seconds. It then adds one catch or one miss to its own kind. A warm-up adds nothing.
+- A pair is added when both its rounds count, unless its first round has already been used up, as by a duplicated tab. So no round is in two pairs. If just one hole was missed, the pair goes to that hole's kind.
+- Luck is exactly the chance that a fair coin falls at least as unevenly as the split. Its rounding is only tested.
+- The headline names a kind exactly when that chance is 5% or less, and it's the kind that was missed alone in more pairs. It says "too few" exactly when no pair has counted.
 
-**Practice and the record.** The three rules' proofs, and those of the judging, cover practice rounds too. That a round started in practice is marked as practice, and that the page hands these rules the saved settings and record, are only tested.
+**Practice and the record.**
 
-- A practice piece has the chosen drums and pace, and its last beat is 18 times the slowest count, and at least 90. Beats a minute are the nearest whole number, with halves rounded up.
-- It starts on the beat after the slowest drum's fourth stroke if the opening is skipped, and otherwise on beat 1. A night's pieces all start on beat 1. The replay of a hole never reaches back before the first beat.
-- A round that's dealt has an exposed hole if that was asked for, and a buried one if that was.
-- Adding a round to a record adds one round to its own drum and kind, with its catch and its name, exactly when it was caught or had its two seconds. No other figure changes.
-- Only an answer adds to the record, and only a round that it has judged. Showing the answer forgets the secret. That each answer adds its round just once is only tested.
-- The step that adds to the night and its totals is only taken in a night's round.
-- The step that saves the settings isn't taken during that tab's round, and the one that clears the record only follows a yes. That these steps write nothing else is only tested.
+- A practice round has the chosen drums and pace, and an exposed or buried hole if you asked for one. Its last beat is 18 times the slowest count, and at least 90.
+- If the opening is skipped, the round starts on the beat after the slowest drum's fourth stroke. Otherwise it starts on beat 1, as a night's rounds all do.
+- Beats a minute are the nearest whole number, with halves rounded up.
+- A round goes into the record, with its catch and its name, exactly when you caught its hole or had the full two seconds. It goes under its own drum and kind, and no other figure changes.
+
+**Saving.** The proofs say when each step that saves may be taken. That it saves only what it should, that nothing else changes what's saved, and that an answer adds its round just once, are only tested.
+
+- The step that adds to the record is only taken by an answer, with the round that it has judged.
+- The step that adds to the night and its totals is only taken by an answer in a night's round. That a round started in practice is never taken for a night's is only tested.
+- The step that saves the settings isn't taken during that tab's round.
+- The step that clears the record only follows a yes.
 
 ## What's only tested
 
@@ -138,13 +145,13 @@ The scripts in test/ run the built page in Chromium. All but real_sound.mjs and 
 - **The picture's secrecy.** filmed_rounds.mjs films round 1 with each drummer as the skipper, and round 10 with each kind of gap, with and without taps. The whole document, its scrolling and its focus have to match, in every beat of a film without taps and after each tap in the others. filmed_drummers.mjs makes a short film of round 10 with each of the five drums as the skipper, which has frames at and beside each of the gaps, and every sixteen beats. filmed_practice.mjs makes full films of a duo and short ones of all five, with each drummer and each kind. filmed_without_opening.mjs does that for a trio and for all five, with the opening skipped. slow/film_every_drummer.sh makes full films of round 10's five. It doesn't compare pixels. real_sound.mjs sees that only the playhead changes from dusk until the gap has gone by.
 - **The page.** Tests play whole nights against a fake speaker, find each gap from what it's handed, check rules 1 and 2 on that, and read back the chart, the verdicts and the totals. They also reload it, interrupt a round by Escape, the title and hiding the tab, work a round's controls by pointer and by key, and play in two tabs at once, and in a duplicated one.
 - **Blind taps.** A test tries the best moments in each paired piece against every hole that can be dealt, and a sample of real deals has to match the chances that it supposes.
-- **That every level can be dealt, and that the deal is even.**
+- **That every round of a night can be dealt, and that the deal is even.**
 - **That every choice of settings can be dealt.** A test tries all 26 circles at all 25 paces, with each drummer and each kind, with and without the opening. Samples of real deals have to match the chances of leaning, and of not leaning.
 - **The practice room and the record.** Page tests read back the settings and the record, interrupt practice rounds, practise between a pair's rounds and in two tabs at once, and open a night and totals that were saved before there was a record.
 - **Skipping the opening.** Page tests read back the clicks, the fire, the taps on each side of the first beat, the charts and the drummers' poses, and open settings that were saved before there was a switch.
 - **The phone.** Page tests measure the replay in Chromium at 390 by 750, with its wordiest verdicts, and the practice room, with and without the notice of a stop. No real phone has been tried.
 
-At run time, a saved night is checked as it's read, and is ignored if a round hasn't its level's piece, or its gap or its tap breaks the rules. The saved settings and the record are checked as they're read too.
+At run time, a saved night is checked as it's read, and is ignored if a round has the wrong piece, or its gap or its tap breaks the rules. The saved settings and the record are checked as they're read too.
 
 ## The code
 

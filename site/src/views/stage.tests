@@ -1,0 +1,116 @@
+// These compare the strokes that are seen, on the stage and the chart, with those that are heard.
+import test_tabs { BrowserTab, css, wait }
+import ../helpers { FakeSpeaker, heard, night_of, open_page, open_with, silenced }
+import ../rules/drums { Stroke }
+import ../rules/night { levels }
+import ../rules/outcome { Outcome }
+import ../rules/round { choices }
+import ../sound/speaker { Speaker }
+
+with test_tabs, Speaker = FakeSpeaker {}
+
+// The beats that a drummer was seen to swing for and to ripple for, and whose dots were lit.
+data Seen { swung: List<Int> = [], rippled: List<Int> = [], lit: List<Int> = [] }
+
+fn is_raised(tab: BrowserTab, drum: Drum, arm: Str) -> Bool {
+  tab.count(css(".drum-{drum.name} .lit > {arm} .skin:not([cy^='-58'])")) > 0
+}
+
+// Adds what this frame shows of a drummer. Two hands in the air are a shrug, and not a swing.
+fn Seen.look(edit self, tab: BrowserTab, drum: Drum, beat: Int) {
+  last = beat.floor_div(drum.count) * drum.count
+  if is_raised(tab, drum, ":last-child") != is_raised(tab, drum, ":nth-last-child(2)") {
+    note(edit @swung, last + drum.count)
+  }
+
+  if tab.count(css(".drum-{drum.name} .ripple:not([opacity='0'])")) > 0 {
+    note(edit @rippled, last)
+  }
+
+  for dot in tab.texts(css(".drum-{drum.name} .sounding")) {
+    note(edit @lit, dot.to_int() else panic("a dot has its beat's number"))
+  }
+}
+
+fn note(edit beats: List<Int>, beat: Int) {
+  if not beats.has(beat) { beats.push(beat) }
+}
+
+// What each drum shows, frame by frame, until a time in the piece.
+fn watch(tab: BrowserTab, beat_ms: Int, until_ms: Int) -> List<Seen> {
+  tab.set_frame_rate(20)
+  var seen = Drum.all.map(_ => Seen {})
+  loop {
+    // This is the time that the page was last told, and so the one that it has drawn.
+    drawn_ms = Speaker.position_ms.calls.last()?.result else panic("nothing has been played")
+    for at, drum in Drum.all { seen[at].look(tab, drum, drawn_ms.floor_div(beat_ms)) }
+    if Speaker.position_ms() > until_ms { return seen }
+    wait(50ms)
+  }
+}
+
+// Checks that a drum that has just been tried is heard once, and that nobody else is seen to play.
+fn expect_alone(tab: BrowserTab, tried: Drum, beat_ms: Int, shown: Seen) {
+  expect Drum.all.flat_map(drum => heard(drum, beat_ms)) == [tried.count]
+  expect watch(tab, beat_ms, tried.count * beat_ms + 600)
+    == Drum.all.map(drum => if drum == tried { shown } else { Seen {} })
+}
+
+test "before round 1, only the bass is seen to strike when it's tried" {
+  tab = open_page()
+  tab.click("Play")
+  match each("button", "key", "drummer") {
+    "button" => tab.click("Hear Bass")
+    "key" => tab.press("2")
+    else => tab.click(css(".drummer.drum-bass"))
+  }
+
+  expect_alone(tab, :bass, 320, Seen { rippled: [2] })
+}
+
+test "in the room, only the drum that's tried strikes, and nobody does if it isn't seated" {
+  tab = open_page()
+  tab.click("Practise")
+  tab.type("Pace", "160")
+  if each(false, true) { tab.click("Skip the opening") }
+  tab.click("Hear Block")
+  expect_alone(tab, :block, 160, Seen { rippled: [5] })
+  tab.click("Hear Cymbal")
+  expect_alone(tab, :cymbal, 160, Seen {})
+}
+
+// Opens the replay of a round 2 in which the conga skipped beat 33.
+fn open_replay() -> BrowserTab {
+  var night = night_of(11)
+  round = choices(levels[1].piece, :conga, :exposed).first_where(it => it.gap.beat == 33)
+    else panic("the conga can skip 33")
+  night.outcomes[1] = Outcome { ..night.outcomes[1], round }
+  tab = open_with(night)
+  for control in ["Carry on", "Replay round 2"] { tab.click(control) }
+  tab
+}
+
+test "a replay of beats 25 to 39 shows just their strokes, even those of a muted drum" {
+  set_time_limit(3m)
+  tab = open_replay()
+  tab.click("Mute Bass")
+  (button, conga): (Str, List<Int>) =
+    each(("Mended", [27, 30, 33, 36, 39]), ("The hole", [27, 30, 36, 39]))
+  tab.click(button)
+  expect silenced().has(:stroke(:bass))
+  bass: List<Int> = [26, 28, 30, 32, 34, 36, 38]
+  expect watch(tab, 320, 41 * 320) == [
+    Seen { swung: bass, rippled: bass, lit: bass },
+    Seen { swung: conga, rippled: conga, lit: conga },
+    Seen { swung: [30, 35], rippled: [25, 30, 35], lit: [25, 30, 35] },
+    Seen {},
+    Seen {},
+  ]
+}
+
+test "in a replay, only the drummer who is pressed strikes" {
+  set_time_limit(2m)
+  tab = open_replay()
+  tab.click(css(".drummer.drum-block"))
+  expect_alone(tab, :block, 320, Seen { rippled: [5], lit: [5] })
+}

@@ -12,11 +12,12 @@ import ./rules/round { Exposure }
 import ./rules/weave { Piece }
 import ./sound/speaker { Speaker }
 
-pub data FakeSpeaker { origin_ms: Int = 0 }
+// A real speaker takes a moment to start, in which its clock is short of the first cue.
+pub data FakeSpeaker { origin_ms: Int = 0, lead_ms: Int = 0 }
 
 pub FakeSpeaker is Speaker {
   fn play(edit self, _cues: [Cue], from_ms: Int) -> Bool {
-    @origin_ms = Clock.now().ms() - from_ms
+    @origin_ms = Clock.now().ms() + @lead_ms - from_ms
     true
   }
 

@@ -1,10 +1,18 @@
 // These compare the strokes that are seen, on the stage and the chart, with those that are heard.
+import json
+import random { Rng }
 import test_tabs { BrowserTab, css, wait }
-import ../helpers { FakeSpeaker, heard, night_of, open_page, open_with, silenced }
+import ../helpers {
+  FakeSpeaker, heard, listen_until, night_of, open_after, open_page, open_with, silenced,
+  start_until,
+}
 import ../rules/drums { Stroke }
+import ../rules/listening { dusk_ms }
 import ../rules/night { levels }
 import ../rules/outcome { Outcome }
+import ../rules/practice { Settings }
 import ../rules/round { choices }
+import ../rules/weave { Piece }
 import ../sound/speaker { Speaker }
 
 with test_tabs, Speaker = FakeSpeaker {}
@@ -113,4 +121,92 @@ test "in a replay, only the drummer who is pressed strikes" {
   tab = open_replay()
   tab.click(css(".drummer.drum-block"))
   expect_alone(tab, :block, 320, Seen { rippled: [5], lit: [5] })
+}
+
+test "at the fastest pace, nobody swings for a hole that comes just after dusk" {
+  set_time_limit(2m)
+  tab = open_page()
+  tab.set_frame_rate(1)
+  for control in ["Practise", "Seat Block", "Exposed"] { tab.click(control) }
+  tab.type("Pace", "160")
+  duo = Piece { circle: [:bass, :conga], beats: 90, beat_ms: 160 }
+  start_until(tab, duo, Stroke { drum: :conga, beat: 15 })
+  listen_until(9 * 160)
+  expect watch(tab, 160, 17 * 160).map(seen => seen.swung) == [[10, 12, 14], [12], [], [], []]
+}
+
+type Screen = welcome | ready | room | round | replay | findings
+
+fn draw_settings(edit rng: Rng) -> Settings {
+  var circle = List<Drum>()
+  while circle.size < 2 { circle = Drum.all.filter(_ => rng.chance(0.6)) }
+  Settings {
+    circle,
+    beat_ms: 160 + 10 * rng.below(25),
+    hole: :either,
+    is_leaning: false,
+    skips_opening: rng.chance(0.5),
+  }
+}
+
+// Opens a screen, and returns its piece and each control on it that makes a sound.
+fn open_screen(screen: Screen, edit rng: Rng) -> (BrowserTab, Piece, List<Text>) {
+  played = if screen == :findings { 11 } else { rng.below(11) }
+  (tab, settings) = (open_after(played), draw_settings(edit rng))
+  tab.set_frame_rate(1)
+  tab.store(:local, "settings", json.encode(settings))
+  piece = match screen {
+    :welcome => Piece { circle: Drum.all, beats: 210, beat_ms: 240 }
+    :ready | :findings => levels[min(played, 10)].piece
+    :room | :round | :replay => settings.piece()
+  }
+
+  if screen is :ready | :findings { tab.click(css("button.primary")) }
+  if screen is :room | :round | :replay { tab.click("Practise") }
+  if screen == :replay {
+    tab.click("Start the drums")
+    listen_until(dusk_ms(piece))
+    tab.press("space")
+    tab.click("I can't tell who")
+  }
+
+  drum = piece.circle[rng.below(piece.circle.size)]
+  drummer = css(".drummer.drum-{drum.name}")
+  controls: List<Text> = match screen {
+    :welcome => [drummer, "Hear the circle"]
+    :ready => [drummer, "Hear {drum.title}"]
+    :room => [drummer, "Hear {Drum.all[rng.below(5)].title}"]
+    :round => ["Start the drums"]
+    :replay => ["The hole", drummer, "Mended", "From the top"]
+    :findings => [drummer]
+  }
+
+  (tab, piece, controls)
+}
+
+test "on every screen, whatever is played, a stroke is only seen if it's heard"
+    with Speaker = FakeSpeaker { lead_ms: 250 } {
+  set_time_limit(5m)
+  screen = each(Screen.all)
+  var rng = random.new(10 * Int(screen) + each(0..2))
+  (tab, piece, controls) = open_screen(screen, edit rng)
+  for control in controls {
+    tab.click(control)
+    parts = Drum.all.map(drum => heard(drum, piece.beat_ms))
+    last = parts.flat_map(part => part).max() else panic("nothing was struck")
+
+    // A long passage is watched as it starts and as it ends, and a round as the fire goes down.
+    end_ms = if screen == :round { dusk_ms(piece) } else { piece.time_of(last) }
+    at_start = watch(tab, piece.beat_ms, Speaker.position_ms() + 500)
+    tab.set_frame_rate(1)
+    if Speaker.position_ms() < end_ms - 300 { listen_until(end_ms - 300) }
+    at_end = watch(tab, piece.beat_ms, end_ms + 700)
+    for at, drum in Drum.all {
+      shown = [at_start[at], at_end[at]].flat_map(seen => seen.swung + seen.rippled + seen.lit)
+      expect shown.filter(beat => not parts[at].has(beat)) == []
+      if screen != :round and piece.circle.has(drum) and parts[at].has(last) {
+        expect shown.has(last)
+      }
+    }
+  }
 }

@@ -36,6 +36,7 @@ The brief left these open:
 - A tap catches the hole if it comes in the two seconds after it. Only your latest tap counts, and one in the opening is ignored.
 - The tap and the name score separately, so you can guess a name without tapping once the drums stop.
 - An answer stops the drums. If it comes before the hole it wins nothing.
+- A drummer only swings, strikes or ripples, and a dot only lights, for a stroke of what's being played. The beads stop counting on its last beat. A muted drum still shows its strokes, and the charts keep all of their dots. In a round, nobody swings for a beat that could be the hole.
 - A paired round that isn't caught is a miss only if the drums played on for the full two seconds after its hole. Otherwise it's left out of the comparison, and the findings and the table of rounds say so.
 - The paired pieces are long enough that no tap at a fixed moment catches more than a quarter of either kind of hole.
 - A round is dealt afresh if you stop it, press the title or hide the tab while it's playing and you haven't tapped. After a tap or the last beat, those only stop the drums. The round waits for your answer, and is judged as it stood.
@@ -101,7 +102,12 @@ The proofs cover a night's rounds and practice alike. A *piece* is a round's dru
 **Rule 3, the secret.** Only these parts are proved. That the picture never gives the hole away is only tested.
 
 - A round's length and its opening are the same whichever hole is dealt.
+- So is the part of a round that the drummers and the chart are given to act out.
 - A hole is dealt only as a round starts. The `Secret` that holds it is opened only by an answer, after a tap or the last beat, and is forgotten when the answer is shown. Nothing proves that no other copy of the hole is kept.
+
+**The strokes that are seen.**
+
+- Each stroke that the drummers and the chart are given to act out is one of those being played. That they move and light for just those strokes is only tested.
 
 **The judging.**
 
@@ -143,6 +149,7 @@ The scripts in test/ run the built page in Chromium. All but real_sound.mjs and 
 - **Suspended sound.** taped_suspensions.mjs takes the sound away at each stage of a round, records that nothing plays when it comes back, and wakes it slowly. real_suspension.mjs suspends Chromium's own clock. No real phone call has been tried.
 - **When a tap happened.** taped_taps.mjs taps on each side of both ends of the two seconds, with up to a quarter of a second of latency. It makes that latency up, and no real headphones have been tried. A tap is timed when the page handles it, so on a slow device it can be a frame late.
 - **The picture's secrecy.** filmed_rounds.mjs films round 1 with each drummer as the skipper, and round 10 with each kind of gap, with and without taps. The whole document, its scrolling and its focus have to match, in every beat of a film without taps and after each tap in the others. filmed_drummers.mjs makes a short film of round 10 with each of the five drums as the skipper, which has frames at and beside each of the gaps, and every sixteen beats. filmed_practice.mjs makes full films of a duo and short ones of all five, with each drummer and each kind. filmed_without_opening.mjs does that for a trio and for all five, with the opening skipped. slow/film_every_drummer.sh makes full films of round 10's five. It doesn't compare pixels. real_sound.mjs sees that only the playhead changes from dusk until the gap has gone by.
+- **The strokes that are seen.** Page tests press each kind of control that makes a sound, on each screen and with drawn settings, and compare the swings, ripples and lit dots with the speaker's list, at 20 frames a second. They watch a long passage only as it starts and ends.
 - **The page.** Tests play whole nights against a fake speaker, find each gap from what it's handed, check rules 1 and 2 on that, and read back the chart, the verdicts and the totals. They also reload it, interrupt a round by Escape, the title and hiding the tab, work a round's controls by pointer and by key, and play in two tabs at once, and in a duplicated one.
 - **Blind taps.** A test tries the best moments in each paired piece against every hole that can be dealt, and a sample of real deals has to match the chances that it supposes.
 - **That every round of a night can be dealt, and that the deal is even.**

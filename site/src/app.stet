@@ -5,6 +5,7 @@ import ./keys
 import ./player
 import ./rules/cues
 import ./rules/night { Night }
+import ./rules/pose
 import ./rules/practice { Settings }
 import ./rules/secret { Secret }
 import ./saved
@@ -28,7 +29,10 @@ claim before Speaker.play(list, from_ms) {
   }
 }
 
-claim never uses Speaker.play except [player.play]
+claim never uses Speaker.play except [player.play_showing]
+
+// No screen can have the drummers act out a passage of its own.
+claim never uses pose.pose_at except [player.pose_of]
 
 // A round is dealt as it starts, and then stays shut until it's answered. No view, live value or
 // task can look inside it by any other route.

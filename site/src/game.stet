@@ -6,7 +6,7 @@ import ./rules/listening { Listening }
 import ./rules/night { Level, Night }
 import ./rules/outcome { Outcome }
 import ./rules/practice { Settings }
-import ./rules/round { Round }
+import ./rules/round { Round, before_any_gap }
 import ./rules/secret { Secret }
 import ./rules/weave { Passage }
 import ./saved
@@ -103,10 +103,13 @@ spec fn is_all_of(passage: Passage, round: Round) -> Bool {
 
 pub fn start_round() {
   // What's played is the round that was dealt, from its first beat to its last.
-  claim before player.play(passage) {
+  claim before player.play_showing(passage, _) {
     any Night.deal(_, _) returned some(dealt) { is_all_of(passage, dealt) }
       or any Settings.deal(_, _, _) returned some(dealt) { is_all_of(passage, dealt) }
   }
+
+  // The picture follows only a part that doesn't depend on the gap.
+  claim before player.play_showing(passage, visible) { visible == before_any_gap(passage.piece) }
 
   occasion: Occasion = match @phase {
     :ready(_, _) => :night(saved.night.outcomes.size + 1)
@@ -122,7 +125,7 @@ pub fn start_round() {
 
   // A replay leads straight to another practice round, and its drums may have been muted.
   player.reset()
-  player.play(round.piece.whole(gap: round.gap))
+  player.play_showing(round.piece.whole(gap: round.gap), before_any_gap(round.piece))
   @phase = :playing(Listening(round.piece, player.now_ms else return), occasion)
   @secret = Secret(round)
 }

@@ -1,7 +1,8 @@
-// Plays a passage, and keeps the page's clock in step with it. It doesn't keep the passage, which
-// may hold a secret gap.
+// Plays a passage, and keeps the picture in step with it. It only keeps the part that's shown,
+// since the rest may hold a secret gap.
 import ./rules/cues { Sound, cues, start_ms }
 import ./rules/drums { Drum }
+import ./rules/pose { Pose, pose_at, sounding_at }
 import ./rules/weave { Passage, Piece }
 import ./sound/speaker { Speaker }
 
@@ -16,9 +17,17 @@ pub var has_no_sound = false
 
 var end_ms = 0
 
+// The strokes that the drummers and the chart act out.
+var shown: Passage? = none
+
 pub live is_playing = @now_ms is not none
 
-pub fn play(passage: Passage) {
+pub fn play(passage: Passage) { play_showing(passage, passage) }
+
+pub fn play_showing(passage: Passage, visible: Passage) {
+  // A stroke is only shown being struck if it's part of what's being played.
+  proved require visible.is_within(passage)
+  claim @shown == some(visible)
   claim before cues(asked) { asked == passage }
   claim Speaker.play called
 
@@ -26,9 +35,17 @@ pub fn play(passage: Passage) {
   @end_ms = passage.piece.time_of(passage.last) + tail_ms
   @has_no_sound = not Speaker.play(cues(passage), start_ms(passage))
   @now_ms = if @has_no_sound { none } else { Speaker.position_ms() }
+  @shown = visible
 }
 
 pub fn audition(piece: Piece, drum: Drum) { play(piece.first_stroke(drum)) }
+
+pub fn pose_of(drum: Drum) -> Pose {
+  if @shown is some(passage) and @now_ms is some(ms) { pose_at(passage, drum, ms) } else { Pose {} }
+}
+
+// The beat whose dot is lit in this drum's lane.
+pub fn sounding(drum: Drum) -> Int? { sounding_at(try @shown, drum, try @now_ms) }
 
 // Each screen starts in silence, and with no drum muted.
 pub fn reset() {

@@ -1,4 +1,4 @@
-// How a drummer looks at one moment of a passage.
+// How a drummer and their lane of the chart look at one moment of a passage.
 import math { pi }
 import ./drums { Drum }
 import ./weave { Passage }
@@ -17,7 +17,9 @@ pub data Pose {
 pub fn pose_at(passage: Passage, drum: Drum, now_ms: Int) -> Pose {
   piece = passage.piece
   beat = piece.beat_at(now_ms)
-  counted = if beat < passage.first { 0 } else { (beat - 1) % drum.count + 1 }
+
+  // A full count means a stroke, so the counting stops when the passage does.
+  counted = if beat < passage.first { 0 } else { (min(beat, passage.last) - 1) % drum.count + 1 }
   if is_shrugging(passage, drum, now_ms) { return Pose { left: 1.0, right: 1.0, counted } }
 
   part = passage.part(drum)
@@ -30,6 +32,12 @@ pub fn pose_at(passage: Passage, drum: Drum, now_ms: Int) -> Pose {
   } else {
     Pose { left: lift, flash, counted }
   }
+}
+
+// The beat of the stroke that this drum is sounding, if there is one.
+pub fn sounding_at(passage: Passage, drum: Drum, now_ms: Int) -> Int? {
+  beat = passage.piece.beat_at(now_ms)
+  if passage.part(drum).has(beat) { beat } else { none }
 }
 
 fn is_shrugging(passage: Passage, drum: Drum, now_ms: Int) -> Bool {

@@ -9,6 +9,10 @@ test "a drummer counts up to their number, and strikes on it" {
   expect poses.map(pose => pose.flash) == [0.0, 0.0, 0.0, 1.0, 0.0, 0.0, 1.0, 0.0]
 }
 
+test "nobody counts on once a passage is over" {
+  expect pose_at(duo.first_stroke(:bass), :conga, 3000) == Pose { counted: 2 }
+}
+
 test "the hands take turns" {
   (first, second) = (pose_at(duo.whole(), :conga, 2870), pose_at(duo.whole(), :conga, 5870))
   expect first.right > 0.9 and first.left == 0.0

@@ -7,6 +7,9 @@ import ./weave { Passage, Piece }
 // How long after the gap a tap still catches it.
 pub const catch_ms = 2000
 
+// After the opening, the listener gets this many beats to settle.
+const settling_beats = 2
+
 pub table Exposure | title: Str {
   exposed          | "Exposed"
   buried           | "Buried"
@@ -22,10 +25,15 @@ pub fn opening(piece: Piece) -> Int {
   4 * (piece.circle.map(drum => drum.count).max() else 0)
 }
 
+// The start of a piece, which is the same whichever gap is dealt.
+pub fn before_any_gap(piece: Piece) -> Passage {
+  Passage { ..piece.whole(), last: opening(piece) + settling_beats }
+}
+
 fn may_skip(piece: Piece, stroke: Stroke) -> Bool {
   piece.circle.has(stroke.drum)
     and stroke.beat % stroke.drum.count == 0
-    and stroke.beat > opening(piece) + 2  // The listener gets two beats to settle.
+    and stroke.beat > opening(piece) + settling_beats
     and stroke.beat - 4 * stroke.drum.count >= piece.first_beat  // Four strokes have been played.
     and stroke.beat <= piece.beats - catch_ms.ceil_div(piece.beat_ms)
 }

@@ -50,8 +50,20 @@ pub fn Piece.first_stroke(self, drum: Drum) -> Passage {
   Passage { piece: self, gap: none, first: drum.count, last: drum.count }
 }
 
-// A drum is tried on its first stroke, so the stage needs the opening then, even if it's skipped.
-pub fn Passage.with_opening(self) -> Passage { Passage { ..self, first: 1 } }
+// Whether this is a stretch of the other passage, that doesn't put back its gap.
+pub spec fn Passage.is_within(self, other: Passage) -> Bool {
+  @piece == other.piece
+    and other.first <= @first
+    and @last <= other.last
+    and (@gap == other.gap or (other.gap is some(gap) and gap.beat > @last))
+}
+
+// So each of its strokes is one of the other's, at the same time.
+pub proof fn within_adds_no_stroke(inner: Passage, outer: Passage, drum: Drum, beat: Int) {
+  require inner.is_within(outer)
+  claim inner.piece.beat_ms == outer.piece.beat_ms
+  claim if outer.part(drum) returns _ and inner.part(drum).has(beat) { outer.part(drum).has(beat) }
+}
 
 // The beats on which a drum is struck.
 pub fn Passage.part(self, drum: Drum) -> List<Int> {

@@ -29,8 +29,6 @@ pub view Chart(
   center: Int = 0,
   children: view() = view() {},
 ) {
-  live sounding = now_ms.map(ms => passage.piece.beat_at(ms))
-
   task follow_playhead {
     run while is_spread
     restart on now_ms, center
@@ -54,7 +52,7 @@ pub view Chart(
     >
       <div id="lanes">
         for drum in passage.piece.circle {
-          <Lane passage={passage} drum={drum} sounding={@sounding}/>
+          <Lane passage={passage} drum={drum} is_playing={now_ms is not none}/>
         }
         children()
         if now_ms is some(ms) {
@@ -96,8 +94,9 @@ view Label(drum: Drum, can_mute: Bool) {
   </button>
 }
 
-view Lane(passage: Passage, drum: Drum, sounding: Int?) {
+view Lane(passage: Passage, drum: Drum, is_playing: Bool) {
   live part = passage.part(drum)
+  live sounding = if is_playing { player.sounding(drum) } else { none }
 
   piece = passage.piece
 
@@ -120,7 +119,7 @@ view Lane(passage: Passage, drum: Drum, sounding: Int?) {
     for beat in @part {
       <span
         class="stroke"
-        class.sounding={sounding == beat}
+        class.sounding={@sounding == beat}
         style.left="{across(piece, piece.time_of(beat))}%"
       >
         "{beat}"

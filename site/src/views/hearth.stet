@@ -1,5 +1,4 @@
 // The stage, and beside it the words and buttons for this moment of the game.
-import ../player
 import ../rules/drums { Drum }
 import ../rules/weave { Passage }
 import ./stage { Stage }
@@ -15,7 +14,7 @@ pub view Hearth(
   children: view(),
 ) {
   <div class="hearth" class.words-first={words_first}>
-    <Stage passage={passage} now_ms={player.now_ms} is_dark={is_dark} on.pick={on.pick(value)}/>
+    <Stage passage={passage} is_dark={is_dark} on.pick={on.pick(value)}/>
     <div class="panel">children()</div>
     aside()
   </div>

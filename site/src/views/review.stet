@@ -14,9 +14,6 @@ import ./marks { CatchWindow, TapMark }
 pub view Review(occasion: Occasion, outcome: Outcome) {
   // Whether the latest replay has the stroke put back.
   var is_mended = false
-
-  // Whether it's from before the round's first beat, as a drum that's tried can be.
-  var is_early = false
   live shown = outcome.round.piece.whole(
     gap: if @is_mended and player.is_playing { none } else { outcome.round.gap }
   )
@@ -29,14 +26,13 @@ pub view Review(occasion: Occasion, outcome: Outcome) {
 
   fn replay(passage: Passage) {
     @is_mended = passage.gap is none
-    @is_early = passage.first < passage.piece.first_beat
     player.play(passage)
   }
 
   round = outcome.round
 
   <Hearth
-    passage={if @is_early { @shown.with_opening() } else { @shown }}
+    passage={@shown}
     words_first
     on.pick={replay(Passage { ..round.piece.first_stroke(value), gap: round.gap })}
   >

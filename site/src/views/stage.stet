@@ -1,16 +1,13 @@
 // The drummers round their fire.
+import ../player
 import ../rules/drums { Drum }
-import ../rules/pose { Pose, pose_at }
+import ../rules/pose { Pose }
 import ../rules/weave { Passage }
 import ./drummer { Drummer }
 import ./scenery { Clearing, Fire }
 
 // In the dark, nobody is seen to move. If the passage has a gap, everyone looks at who left it.
-pub view Stage(passage: Passage, now_ms: Int?, is_dark: Bool, on.pick: Drum) {
-  fn pose_of(drum: Drum) -> Pose {
-    if now_ms is some(ms) and not is_dark { pose_at(passage, drum, ms) } else { Pose {} }
-  }
-
+pub view Stage(passage: Passage, is_dark: Bool, on.pick: Drum) {
   fn glance_of(drum: Drum) -> Int {
     culprit = passage.gap?.drum else return 0
     (culprit.count - drum.count).clamp(-1, 1)
@@ -33,7 +30,7 @@ pub view Stage(passage: Passage, now_ms: Int?, is_dark: Bool, on.pick: Drum) {
       >
         <Drummer
           drum={drum}
-          pose={pose_of(drum)}
+          pose={if is_dark { Pose {} } else { player.pose_of(drum) }}
           glance={glance_of(drum)}
           is_culprit={passage.gap?.drum == drum}
         />

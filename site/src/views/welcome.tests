@@ -1,0 +1,45 @@
+import test_tabs { BrowserTab, css }
+import ../helpers { FakeSpeaker, listen_until, open_after, start_drums }
+import ../rules/night { levels }
+import ../sound/speaker { Speaker }
+
+with test_tabs, Speaker = FakeSpeaker {}
+
+fn open_after_three_wins() -> BrowserTab {
+  tab = open_after(0)
+  tab.set_frame_rate(1)
+  for level in levels[..3] {
+    tab.click(css("button.primary"))
+    gap = start_drums(tab, level.piece)
+    listen_until(level.piece.time_of(gap.beat) + 300)
+    for key in ["space", "{gap.drum.count}"] { tab.press(key) }
+  }
+
+  tab.click(css("h1 button"))
+  tab
+}
+
+test "starting over asks first, and only a yes drops the night" {
+  set_time_limit(3m)
+  tab = open_after_three_wins()
+  tab.store(:local, "evidence", `{"exposed":{"caught":9,"missed":4}}`)
+  kept = (tab.stored(:local, "evidence"), tab.stored(:local, "record"))
+  tab.click("Start over")
+  expect tab.has_text(css("dialog"), "Tonight's score, 3 rounds and their replays will be lost")
+  tab.press("escape")
+  tab.reload()
+  tab.click("Carry on")
+  expect tab.is_visible("Round 4 of 11 · Exposed or buried?")
+    and tab.is_visible("3 caught · 3 named")
+
+  tab.click(css("h1 button"))
+  night = tab.stored(:session, "night")
+  tab.double_click("Start over")
+  expect tab.stored(:session, "night") == night
+  tab.click("Keep my night")
+  expect tab.stored(:session, "night") == night
+
+  for control in ["Start over", "Drop my night"] { tab.click(control) }
+  expect tab.is_visible("Round 1 of 11 · Warm-up") and tab.is_visible("0 caught · 0 named")
+  expect (tab.stored(:local, "evidence"), tab.stored(:local, "record")) == kept
+}

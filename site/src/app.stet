@@ -56,6 +56,9 @@ claim never uses saved.forget_night except [game.new_night]
 
 claim never uses saved.set_settings except [game.choose]
 
+// A night is only dropped after a yes, or from its findings, when it's over.
+claim before saved.forget_night() { dialog.confirm returned true or game.phase is :findings }
+
 // The record is only cleared after a yes.
 claim before saved.clear_record() { dialog.confirm returned true }
 

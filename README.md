@@ -42,6 +42,7 @@ The brief left these open:
 - A round is dealt afresh if you stop it, press the title or hide the tab while it's playing and you haven't tapped. After a tap or the last beat, those only stop the drums. The round waits for your answer, and is judged as it stood.
 - Sound that the browser suspends in a round, as for a phone call, is treated just as hiding the tab is. No more of that round plays when it comes back. Sound that's still waking as a round starts doesn't stop it.
 - A reload deals any unanswered round afresh, since keeping it would mean saving its gap before it's told.
+- "Start over" asks first, and says how many rounds will be lost. Declining, or Escape, keeps the night. "Play another night", on the findings, doesn't ask.
 - Each tab keeps its own night through a reload. The browser keeps the totals of rounds and pairs from night to night. Totals that were saved without pairs stay in the bars.
 - A pair counts once, when both its rounds count. If a tab is duplicated between the two, the totals take the pair from whichever copy answers first.
 - The bars count rounds, and luck goes by pairs. It's the chance that a fair coin, tossed once for each pair in which only one hole was missed, falls at least as unevenly, either way. Halves round up, less than 1% is "under 1%", and an even split gets no figure.
@@ -138,6 +139,7 @@ The proofs cover a night's rounds and practice alike. A *piece* is a round's dru
 - The step that adds to the record is only taken by an answer, with the round that it has judged.
 - The step that adds to the night and its totals is only taken by an answer in a night's round. That a round started in practice is never taken for a night's is only tested.
 - The step that saves the settings isn't taken during that tab's round.
+- The step that drops the night only follows a yes, unless the findings are showing.
 - The step that clears the record only follows a yes.
 
 ## What's only tested

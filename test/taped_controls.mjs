@@ -65,7 +65,7 @@ async function mutedDrumsAreBackForTheFirstStrokeOfARound(studio) {
   const round = await studio.listen(secondsFor(duo))
   await studio.press("I can't tell who")
   const gap = await studio.toldGap()
-  await studio.press("The Drummer Who Skipped", "Start over")
+  await studio.press("The Drummer Who Skipped", "Start over", "Drop my night")
   const tries = await tryDrums(studio, duo)
 
   const tape = await studio.finish()

@@ -80,6 +80,11 @@ pub fn new_night() {
   go_on()
 }
 
+// Only a night whose findings are showing may go without a question.
+pub fn play_another_night() {
+  if @phase is :findings { new_night() }
+}
+
 pub fn practise() { enter(:practice_room(was_stopped: false)) }
 
 pub fn practise_circle_of(round: Round) {

@@ -135,7 +135,8 @@ pub fn start_until(tab: BrowserTab, piece: Piece, gap: Stroke) {
 // Starts a night afresh, from any screen that isn't waiting for an answer.
 pub fn start_first_round(tab: BrowserTab) -> Stroke {
   tab.click(css("h1 button"))
-  tab.click(if tab.is_visible("Play") { "Play" } else { "Start over" })
+  way: List<Text> = if tab.is_visible("Play") { ["Play"] } else { ["Start over", "Drop my night"] }
+  for control in way { tab.click(control) }
   start_drums(tab, levels[0].piece)
 }
 

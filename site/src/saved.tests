@@ -27,7 +27,7 @@ test "the title leads back to the first screen, where a night can be started ove
   tab = open_after(5)
   tab.click("Carry on")
   tab.click(css("h1 button"))
-  tab.click("Start over")
+  for control in ["Start over", "Drop my night"] { tab.click(control) }
   expect tab.is_visible("Round 1 of 11 · Warm-up")
 }
 

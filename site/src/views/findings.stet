@@ -27,7 +27,7 @@ pub view Findings() {
     if saved.evidence != @tonight {
       <Comparison title="All your nights" evidence={saved.evidence}/>
     }
-    <button class="primary" on.click={game.new_night()}>"Play another night"</button>
+    <button class="primary" on.click={game.play_another_night()}>"Play another night"</button>
     <button on.click={game.practise()}>"Practise"</button>
   </Hearth>
   <RoundsTable night={saved.night} on.replay={game.review(value)}/>

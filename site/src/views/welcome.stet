@@ -1,5 +1,6 @@
 // The first screen, where the whole circle plays with nothing left out.
 import icons { Icon }
+import widgets/dialog
 import ../game
 import ../player
 import ../rules/drums { Drum }
@@ -25,7 +26,7 @@ pub view Welcome() {
     } else {
       <div class="resume">
         <button class="primary" on.click={game.go_on()}>"Carry on"</button>
-        <button on.click={game.new_night()}>"Start over"</button>
+        <button on.click={ask_to_start_over()}>"Start over"</button>
       </div>
     }
     <button on.click={game.practise()}>"Practise"</button>
@@ -35,4 +36,18 @@ pub view Welcome() {
     </button>
   </Hearth>
   <Loom title="The weave"><Chart passage={jam} now_ms={player.now_ms} is_spread/></Loom>
+}
+
+action ask_to_start_over() {
+  skip if running
+
+  rounds = saved.night.outcomes.size.with_noun("round and its replay", "rounds and their replays")
+  is_sure = await dialog.confirm(
+    "Start the night over?",
+    detail: "Tonight's score, {rounds} will be lost. Your totals and your record are kept.",
+    accept: "Drop my night",
+    decline: "Keep my night",
+    is_destructive: true,
+  )
+  if is_sure { game.new_night() }
 }

@@ -43,3 +43,12 @@ test "starting over asks first, and only a yes drops the night" {
   expect tab.is_visible("Round 1 of 11 · Warm-up") and tab.is_visible("0 caught · 0 named")
   expect (tab.stored(:local, "evidence"), tab.stored(:local, "record")) == kept
 }
+
+test "a second press of Enter keeps the night, even one that's over" {
+  tab = open_after(each(1, 11))
+  night = tab.stored(:session, "night")
+  tab.press_in("Start over", "enter")
+  expect tab.is_focused("Keep my night")
+  tab.press("enter")
+  expect tab.stored(:session, "night") == night and tab.is_focused("Start over")
+}

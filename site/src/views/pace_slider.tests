@@ -1,0 +1,65 @@
+// These work the pace with a real pointer, since the browser moves a slider by itself.
+import test_tabs { BoundingBox, BrowserTab, css, wait }
+import ../helpers { FakeSpeaker, listen_until, open_page, shown_settings, start_drums }
+import ../rules/night { levels }
+import ../rules/weave { Piece }
+import ../sound/speaker { Speaker }
+
+with test_tabs, Speaker = FakeSpeaker {}
+
+type Pointer = mouse | finger
+
+fn middle(box: BoundingBox) -> (F64, F64) { (box.x + box.width / 2.0, box.y + box.height / 2.0) }
+
+// Presses a point of the window twice, whatever the first press puts there.
+fn press_twice(tab: BrowserTab, pointer: Pointer, button: Str, point: (F64, F64)) {
+  (x, y) = point
+  wait(1s)
+  if pointer == :mouse {
+    box = tab.bounding_box(button)
+    tab.point_at(button, x - box.x, y - box.y)
+    tab.double_click(button)
+  } else {
+    for _ in 0..2 {
+      page = tab.bounding_box(css("html"))
+      tab.finger_down(css("html"), x - page.x, y - page.y)
+      tab.finger_up()
+    }
+  }
+}
+
+fn answer(tab: BrowserTab, piece: Piece) {
+  gap = start_drums(tab, piece)
+  listen_until(piece.time_of(gap.beat) + 300)
+  for key in ["space", "2"] { tab.press(key) }
+}
+
+test "a double press into the room leaves the pace alone" {
+  set_time_limit(4m)
+  (width, height, pointer): (Int, Int, Pointer) =
+    each((1280, 800, :mouse), (1920, 1000, :mouse), (768, 1024, :mouse), (768, 1024, :finger))
+  tab = open_page()
+  tab.resize(width, height)
+  tab.set_frame_rate(1)
+  tab.click("Play")
+  answer(tab, levels[0].piece)
+  press_twice(
+    tab,
+    pointer,
+    "Practise this circle",
+    middle(tab.bounding_box("Practise this circle")),
+  )
+  expect shown_settings(tab) == "Bass Conga, 320 ms a beat, or 188 beats a minute, Exposed"
+
+  tab.type("Pace", "300")
+  answer(tab, Piece { circle: [:bass, :conga], beats: 90, beat_ms: 300 })
+  press_twice(tab, pointer, "Settings", middle(tab.bounding_box("Settings")))
+  expect shown_settings(tab) == "Bass Conga, 300 ms a beat, or 200 beats a minute, Exposed"
+
+  tab.type("Pace", "340")
+  for _ in 0..2 {
+    tab.reload()
+    press_twice(tab, pointer, "Practise", middle(tab.bounding_box("Practise")))
+    expect shown_settings(tab) == "Bass Conga, 340 ms a beat, or 176 beats a minute, Exposed"
+  }
+}

@@ -1,6 +1,7 @@
 // These work the pace with a real pointer, since the browser moves a slider by itself.
+import random
 import test_tabs { BoundingBox, BrowserTab, css, wait }
-import ../helpers { FakeSpeaker, listen_until, open_page, shown_settings, start_drums }
+import ../helpers { FakeSpeaker, listen_until, open_after, open_page, shown_settings, start_drums }
 import ../rules/night { levels }
 import ../rules/weave { Piece }
 import ../sound/speaker { Speaker }
@@ -61,5 +62,64 @@ test "a double press into the room leaves the pace alone" {
     tab.reload()
     press_twice(tab, pointer, "Practise", middle(tab.bounding_box("Practise")))
     expect shown_settings(tab) == "Bass Conga, 340 ms a beat, or 176 beats a minute, Exposed"
+  }
+}
+
+// Each way into the room, as the buttons that lead there from the welcome.
+const ways: List<List<Text>> = [
+  ["Practise"],
+  ["Carry on", "Practise"],
+  ["Carry on", "Replay round 1", "Practise this circle"],
+  ["Practise", "Start the drums", "Stop this round"],
+  ["Practise", "Start the drums", "I heard a hole", "Name Bass", "Settings"],
+  ["Practise", "Clear the record", "Keep it"],
+]
+
+// Goes as far as a way's last button, with the settings as they are at first, and returns it.
+fn approach(tab: BrowserTab, way: [Text]) -> Text {
+  tab.store(:local, "settings", none)
+  tab.reload()
+  tab.set_frame_rate(1)
+  for control in way[..way.size - 1] {
+    if control == "I heard a hole" { listen_until(21 * 320) }
+    tab.click(control)
+  }
+
+  button = way[way.size - 1]
+  tab.hover(button)
+  button
+}
+
+fn overlap(one: BoundingBox, other: BoundingBox) -> BoundingBox {
+  (x, y) = (max(one.x, other.x), max(one.y, other.y))
+  BoundingBox {
+    x,
+    y,
+    width: min(one.x + one.width, other.x + other.width) - x,
+    height: min(one.y + one.height, other.y + other.height) - y,
+  }
+}
+
+test "by any way in and in any window, a double press leaves each setting as a single one does" {
+  set_time_limit(6m)
+  at = each(0..ways.size)
+  var rng = random.new(at)
+  tab = open_after(11)
+  tab.store(:local, "record", `{"scores":[[["bass","exposed"],{"rounds":1}]]}`)
+  for (width, height) in [(1280, 800), (768, 1024), (320 + rng.below(1600), 320 + rng.below(800))] {
+    tab.resize(width, height)
+    button = approach(tab, ways[at])
+    box = tab.bounding_box(button)
+    tab.click(button)
+    once = (shown_settings(tab), tab.stored(:local, "settings"))
+
+    // The second press is aimed at each setting that comes up under the button.
+    shared = tab.bounding_boxes(css(".room input")).map(control => overlap(box, control))
+    for spot in shared.filter(it => it.width >= 4.0 and it.height >= 4.0) {
+      for pointer in Pointer.all {
+        press_twice(tab, pointer, approach(tab, ways[at]), middle(spot))
+        expect (shown_settings(tab), tab.stored(:local, "settings")) == once
+      }
+    }
   }
 }

@@ -123,3 +123,40 @@ test "by any way in and in any window, a double press leaves each setting as a s
     }
   }
 }
+
+const first_shown = "Bass Conga Block, 320 ms a beat, or 188 beats a minute, Either"
+
+fn open_on_phone() -> BrowserTab {
+  tab = open_page()
+  tab.resize(390, 750)
+  tab.click("Practise")
+  wait(1s)
+  tab
+}
+
+// Puts a finger on the slider, this far along it, and moves it. Returns whether the room scrolled.
+fn swipe(tab: BrowserTab, x: F64, right: F64, down: F64) -> Bool {
+  box = tab.bounding_box("Pace")
+  tab.finger_down("Pace", x, box.height / 2.0)
+  tab.finger_move("Pace", x + right, box.height / 2.0 + down)
+  tab.finger_up()
+  tab.bounding_box("Pace").y != box.y
+}
+
+test "a swipe up from the slider only scrolls, and a drag or an arrow key sets the pace" {
+  set_time_limit(2m)
+  tab = open_on_phone()
+  expect swipe(tab, 70.0, 0.0, -200.0) and shown_settings(tab) == first_shown
+  tab.reload()
+  tab.click("Practise")
+  expect shown_settings(tab) == first_shown
+
+  // The knob is two thirds of the way along.
+  width = tab.bounding_box("Pace").width
+  expect not swipe(tab, width * 2.0 / 3.0, width / 3.0, 0.0)
+  expect shown_settings(tab).contains("400 ms")
+  tab.press_in("Pace", "left")
+  tab.reload()
+  tab.click("Practise")
+  expect shown_settings(tab).contains("390 ms")
+}

@@ -160,3 +160,48 @@ test "a swipe up from the slider only scrolls, and a drag or an arrow key sets t
   tab.click("Practise")
   expect shown_settings(tab).contains("390 ms")
 }
+
+test "no touch that the browser takes over changes the pace, wherever it starts and goes" {
+  set_time_limit(3m)
+  tab = open_on_phone()
+  var rng = random.new(1)
+  for _ in 0..20 {
+    x = 2.0 + rng.float() * (tab.bounding_box("Pace").width - 4.0)
+    if rng.chance(0.25) {
+      tab.finger_down("Pace", x, 12.0)
+      if rng.chance(0.5) { tab.finger_move("Pace", 340.0 - x, 12.0) }
+      tab.cancel_touch()
+    } else {
+      // It slants by up to 42 degrees, and goes whichever way the room can scroll.
+      far = 40.0 + 100.0 * rng.float()
+      down = if tab.bounding_box(css("h1")).y < 0.0 { far } else { -far }
+      expect swipe(tab, x, far * (1.8 * rng.float() - 0.9), down)
+    }
+
+    expect shown_settings(tab) == first_shown and tab.stored(:local, "settings") is none
+  }
+}
+
+test "a click, a tap or a drag sets the pace, which is shown on the way" {
+  set_time_limit(2m)
+  tab = open_on_phone()
+  pointer = each(Pointer.all)
+  width = tab.bounding_box("Pace").width
+
+  // The second of these presses follows at once, and in the same place as the first.
+  for (from, to, pace) in [(0.5, 0.5, 280), (0.5, 0.0, 160), (0.99, 0.99, 400)] {
+    if pointer == :mouse {
+      tab.point_at("Pace", from * width, 12.0)
+      tab.pointer_down()
+      tab.point_at("Pace", to * width, 12.0)
+    } else {
+      tab.finger_down("Pace", from * width, 12.0)
+      tab.finger_move("Pace", to * width, 12.0)
+    }
+
+    expect shown_settings(tab).contains("{pace} ms")
+    if pointer == :mouse { tab.pointer_up() } else { tab.finger_up() }
+    expect shown_settings(tab).contains("{pace} ms")
+    expect (tab.stored(:local, "settings") else "").contains(`"beat_ms":` + "{pace}")
+  }
+}

@@ -53,6 +53,7 @@ The brief left these open:
 - The welcome and the findings offer "Practise". A night's replay offers "Practise this circle", which sets that round's drums, pace and kind of hole, and leaves both switches as they were. "Back to the night" leads to the night's next round, or to its findings.
 - The circle is any two to five drums, seated in order of count, and all five can be tried. The pace is 160 to 400 ms a beat, in steps of 10, and is also shown in beats a minute, with halves rounded up. The hole is exposed, buried or either, for which a coin decides each round.
 - The settings start as bass, conga and block, 320 ms, either, and both switches off. If any saved setting makes no sense, they all go back to those.
+- A finger on the pace slider only sets the pace as it lifts. If the browser takes the touch over first, as it does to scroll, the pace stays as it was.
 - The browser keeps one set of settings for all its tabs. A round keeps those that it was dealt with, and its tab can't reach the settings or the night until it's answered or thrown away.
 - A round's last beat is 18 times the slowest drum's count, and at least 90. In all else it follows a night's rules, and the three rules above. One that's thrown away leads back to the settings, or by the title to the welcome.
 - The kind is settled first, then the drummer, then the beat, evenly among those allowed. Every choice of settings can be dealt, with any drummer of the circle as the skipper.

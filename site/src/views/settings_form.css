@@ -1,6 +1,5 @@
 fieldset { display: grid; gap: 0.1rem; min-width: 0; margin: 0; padding: 0; border: 0 }
-legend, .pace { padding: 0; color: var(--soft-ink); font-size: 0.9rem; font-weight: 400 }
-legend { margin-bottom: 0.3rem }
+legend { margin-bottom: 0.3rem; padding: 0; color: var(--soft-ink); font-size: 0.9rem; font-weight: 400 }
 
 .choices { display: grid; grid-auto-columns: minmax(0, 1fr); grid-auto-flow: column; gap: 0.4rem }
 .choices label { align-items: center; min-height: 2.2rem }

@@ -2,12 +2,11 @@
 import ../game
 import ../player
 import ../rules/drums { Drum }
-import ../rules/practice { Hole, Settings, fastest_ms, pace_step_ms, slowest_ms }
+import ../rules/practice { Hole, Settings }
+import ./pace_slider { PaceSlider }
 import ./round_screens { DrumButtons }
 
 pub view SettingsForm(settings: Settings) {
-  live pace = "{settings.beat_ms} ms a beat, or {settings.beats_a_minute()} beats a minute"
-
   <fieldset>
     <legend>"Try any drum, and tick two or more"</legend>
     <DrumButtons
@@ -29,19 +28,7 @@ pub view SettingsForm(settings: Settings) {
       }
     </div>
   </fieldset>
-  <label>
-    <span class="pace">{@pace}</span>
-    <input
-      type="range"
-      aria-label="Pace"
-      aria-valuetext={@pace}
-      min={fastest_ms}
-      max={slowest_ms}
-      step={pace_step_ms}
-      value={settings.beat_ms}
-      on.input={game.choose(Settings { ..settings, beat_ms: value })}
-    />
-  </label>
+  <PaceSlider settings={settings}/>
   <fieldset>
     <legend>"The hole"</legend>
     <div class="choices">

@@ -1,0 +1,49 @@
+// The slider for the pace. A browser moves its knob under any press, even one that isn't a choice.
+import ../game
+import ../rules/practice { Pace, Settings, fastest_ms, pace_step_ms, slowest_ms }
+
+pub view PaceSlider(settings: Settings) {
+  // The pace under a finger. It's only chosen as the finger lifts, since it may yet scroll.
+  var held: Pace? = none
+
+  // Each touch that's dropped gets a fresh slider, which that finger can't go on moving.
+  var dropped = 0
+  live shown = Settings { ..settings, beat_ms: @held else settings.beat_ms }
+  live words = "{@shown.beat_ms} ms a beat, or {@shown.beats_a_minute()} beats a minute"
+
+  fn slide(beat_ms: Pace) {
+    if @held is none { game.choose(Settings { ..settings, beat_ms }) } else { @held = beat_ms }
+  }
+
+  fn land(event: PointerEvent) {
+    if event.touch or event.pen { @held = @shown.beat_ms }
+  }
+
+  fn lift() {
+    beat_ms = @held.take() else return
+    slide(beat_ms)
+  }
+
+  fn drop_touch() {
+    @held = none
+    @dropped += 1
+  }
+
+  <label>
+    <span class="pace">{@words}</span>
+    <input
+      key={@dropped}
+      type="range"
+      aria-label="Pace"
+      aria-valuetext={@words}
+      min={fastest_ms}
+      max={slowest_ms}
+      step={pace_step_ms}
+      value={@shown.beat_ms}
+      on.input={slide(value)}
+      on.pointerdown={land(event)}
+      on.pointerup={lift()}
+      on.pointercancel={drop_touch()}
+    />
+  </label>
+}

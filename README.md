@@ -54,6 +54,7 @@ The brief left these open:
 - The circle is any two to five drums, seated in order of count, and all five can be tried. The pace is 160 to 400 ms a beat, in steps of 10, and is also shown in beats a minute, with halves rounded up. The hole is exposed, buried or either, for which a coin decides each round.
 - The settings start as bass, conga and block, 320 ms, either, and both switches off. If any saved setting makes no sense, they all go back to those.
 - A finger on the pace slider only sets the pace as it lifts. If the browser takes the touch over first, as it does to scroll, the pace stays as it was.
+- A double click or a double tap that starts on something else, such as a button that leads into the room, changes no setting. On the slider, a second tap is one within half a second and 40 pixels of the first, that isn't dragged away.
 - The browser keeps one set of settings for all its tabs. A round keeps those that it was dealt with, and its tab can't reach the settings or the night until it's answered or thrown away.
 - A round's last beat is 18 times the slowest drum's count, and at least 90. In all else it follows a night's rules, and the three rules above. One that's thrown away leads back to the settings, or by the title to the welcome.
 - The kind is settled first, then the drummer, then the beat, evenly among those allowed. Every choice of settings can be dealt, with any drummer of the circle as the skipper.
@@ -158,6 +159,7 @@ The scripts in test/ run the built page in Chromium. All but real_sound.mjs and 
 - **That every round of a night can be dealt, and that the deal is even.**
 - **That every choice of settings can be dealt.** A test tries all 26 circles at all 25 paces, with each drummer and each kind, with and without the opening. Samples of real deals have to match the chances of leaning, and of not leaning.
 - **The practice room and the record.** Page tests read back the settings and the record, interrupt practice rounds, practise between a pair's rounds and in two tabs at once, and open a night and totals that were saved before there was a record.
+- **That the settings only change when they're chosen.** Page tests aim double clicks and double taps at each setting that comes up under a way into the room, in several windows. They also scroll from the slider, interrupt touches on it, and click, tap and drag it. The finger is Chromium's stand-in, and no pen has been tried.
 - **Skipping the opening.** Page tests read back the clicks, the fire, the taps on each side of the first beat, the charts and the drummers' poses, and open settings that were saved before there was a switch.
 - **The phone.** Page tests measure the replay in Chromium at 390 by 750, with its wordiest verdicts, and the practice room, with and without the notice of a stop. No real phone has been tried.
 
@@ -165,6 +167,6 @@ At run time, a saved night is checked as it's read, and is ignored if a round ha
 
 ## The code
 
-In site/src, rules/ has the rules, with no vars or views. sound/ has the voices and the speaker. game.stet, player.stet, keys.stet and saved.stet have the state, and views/ draws it.
+In site/src, rules/ has the rules, with no vars or views. sound/ has the voices and the speaker. game.stet, player.stet, keys.stet, taps.stet and saved.stet have the state, and views/ draws it.
 
-It uses Stet's look, icons, shortcuts, dialog and data_table. The beat chart doesn't use zoomable, since it moves along one axis to follow the playhead, and its labels stay put. Notices aren't toasts, since they should stay until the next round starts.
+It uses Stet's look, icons, shortcuts, dialog and data_table. The beat chart doesn't use zoomable, since it moves along one axis to follow the playhead, and its labels stay put. The pace doesn't use range_slider, which has two thumbs. Notices aren't toasts, since they should stay until the next round starts.

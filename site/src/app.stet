@@ -11,6 +11,7 @@ import ./rules/secret { Secret }
 import ./saved
 import ./sound/speaker { Speaker }
 import ./sound/web_audio { WebAudio }
+import ./taps
 import ./views/findings { Findings }
 import ./views/practice_room { PracticeRoom }
 import ./views/review { Review }
@@ -63,7 +64,7 @@ claim before saved.forget_night() { dialog.confirm returned true or game.phase i
 claim before saved.clear_record() { dialog.confirm returned true }
 
 view Page() {
-  <main class="dark" on.keydown={keys.press(event)}>
+  <main class="dark" on.keydown={keys.press(event)} on.pointerup={taps.remember(event)}>
     <header>
       <h1>
         <button class="plain" on.click={game.go_home()}>

@@ -230,3 +230,40 @@ test "on a phone that's on its side, an answer shows who skipped" {
   heading = tab.bounding_box(css(".panel h2"))
   expect heading.y >= 0.0 and heading.y + heading.height <= 390.0
 }
+
+// Checks that who skipped, both verdicts and all five lanes are in a window of this size, and that
+// the hole is in the part of its lane that shows.
+fn expect_verdicts_in_view(tab: BrowserTab, width: Int, height: Int) {
+  expect not tab.overflows_horizontally(css("html"))
+  boxes = tab.bounding_boxes(css(".panel h2, .panel li, .label, #chart-window"))
+  expect boxes.size == 9
+  for at, box in boxes {
+    expect box.x >= 0.0 and box.x + box.width <= F64(width)
+    expect box.y >= 0.0 and box.y + box.height <= F64(height)
+    expect not boxes[..at].any(other => other.overlaps(box))
+  }
+
+  (chart, gap) = (tab.bounding_box(css("#chart-window")), tab.bounding_box(css(".gap")))
+  expect chart.x <= gap.x and gap.x + gap.width <= chart.x + chart.width
+}
+
+test "on a phone that's on its side, both verdicts and all five lanes are in view" {
+  set_time_limit(3m)
+  (tab, piece) = (open_page(), levels[10].piece)
+  tab.resize(750, 340)
+  tab.set_frame_rate(2)
+  for control in ["Practise", "Seat Bell", "Seat Cymbal"] { tab.click(control) }
+  tab.type("Pace", "210")
+  gap = start_drums(tab, piece)
+  listen_until(piece.time_of(45))
+  tab.click("I heard a hole")
+  tab.click(if gap.drum == :conga { "Name Cymbal" } else { "Name Conga" })
+  expect tab.count(css(".panel .won")) == 0
+  expect_verdicts_in_view(tab, 750, 340)
+
+  for control in ["Mended", "From the top", "The hole", "Stop", "Another round"] {
+    tab.click(control)
+  }
+
+  expect tab.is_visible("Learn the weave")
+}

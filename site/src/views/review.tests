@@ -165,16 +165,15 @@ fn expect_in_view(tab: BrowserTab) {
   }
 }
 
-test "on a phone, the wordiest of a night's answers are in view with all five lanes" {
-  set_time_limit(3m)
-  var night = night_of(11)
+// Each has a tap and an answer, from the cymbal's hole. Two are too hasty for the record.
+const wordiest: List<(Exposure, Int, Int)> = [
+  (:exposed, -12_000, -1), (:buried, -1000, -1), (:buried, 12_000, 12_000),
+]
 
-  // Each is a tap and an answer, from the cymbal's hole. Two are too hasty for the record.
-  (kind, tap_ms, answered_ms) = each(
-    (Exposure.exposed, -12_000, -1),
-    (Exposure.buried, -1000, -1),
-    (Exposure.buried, 12_000, 12_000),
-  )
+// Opens the findings of a night whose last round has one of those answers.
+fn open_wordy_night(answer: (Exposure, Int, Int)) -> (BrowserTab, Stroke) {
+  (kind, tap_ms, answered_ms) = answer
+  var night = night_of(11)
   round = choices(levels[10].piece, :cymbal, kind).max_by(it => it.piece.cover(it.gap).size)
     else panic("the cymbal can skip")
   night.outcomes[10] = Outcome {
@@ -185,10 +184,16 @@ test "on a phone, the wordiest of a night's answers are in view with all five la
   }
 
   tab = open_with(night)
-  tab.resize(390, 750)
   tab.click("Carry on")
+  (tab, round.gap)
+}
+
+test "on a phone, the wordiest of a night's answers are in view with all five lanes" {
+  set_time_limit(3m)
+  (tab, gap) = open_wordy_night(each(wordiest))
+  tab.resize(390, 750)
   tab.click("Replay round 11")
-  expect tab.is_visible("The cymbal skipped beat {round.gap.beat}")
+  expect tab.is_visible("The cymbal skipped beat {gap.beat}")
   expect_in_view(tab)
 }
 
@@ -266,4 +271,19 @@ test "on a phone that's on its side, both verdicts and all five lanes are in vie
   }
 
   expect tab.is_visible("Learn the weave")
+}
+
+test "on any phone that's on its side, the wordiest answers are in view with all five lanes" {
+  set_time_limit(4m)
+  (tab, _) = open_wordy_night(each(wordiest))
+
+  // These are on each side of the widths at which the page's layout changes.
+  for width in [568, 640, 641, 750, 831, 832, 956] {
+    for height in [320, 440] {
+      tab.resize(width, height)
+      tab.click("Replay round 11")
+      expect_verdicts_in_view(tab, width, height)
+      tab.click("See the findings")
+    }
+  }
 }

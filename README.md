@@ -80,7 +80,8 @@ The brief left these open:
 ### On a phone
 
 - At 390 by 750, a replay shows who skipped, both verdicts and every lane without scrolling. The drummers move below the chart to make room.
-- At that size, the practice room shows both switches and "Start the drums" without scrolling.
+- At 390 by 750, the practice room shows both switches and "Start the drums" without scrolling.
+- On its side, as at 750 by 340, a replay opens with who skipped, both verdicts, every lane and the hole in view. The buttons and the drummers are below them.
 
 ## What's proved
 
@@ -161,7 +162,7 @@ The scripts in test/ run the built page in Chromium. All but real_sound.mjs and 
 - **The practice room and the record.** Page tests read back the settings and the record, interrupt practice rounds, practise between a pair's rounds and in two tabs at once, and open a night and totals that were saved before there was a record.
 - **That the settings only change when they're chosen.** Page tests aim double clicks and double taps at each setting that comes up under a way into the room, in several windows. They also scroll from the slider, interrupt touches on it, and click, tap and drag it. The finger is Chromium's stand-in, and no pen has been tried.
 - **Skipping the opening.** Page tests read back the clicks, the fire, the taps on each side of the first beat, the charts and the drummers' poses, and open settings that were saved before there was a switch.
-- **The phone.** Page tests measure the replay in Chromium at 390 by 750, with its wordiest verdicts, and the practice room, with and without the notice of a stop. No real phone has been tried.
+- **The phone.** Page tests measure the replay in Chromium at 390 by 750, with its wordiest verdicts, and the practice room, with and without the notice of a stop. They measure the replay on its side too, from 568 by 320 to 956 by 440. No real phone has been tried.
 
 At run time, a saved night is checked as it's read, and is ignored if a round has the wrong piece, or its gap or its tap breaks the rules. The saved settings and the record are checked as they're read too.
 

@@ -31,59 +31,61 @@ pub view Review(occasion: Occasion, outcome: Outcome) {
 
   round = outcome.round
 
-  <Hearth
-    passage={@shown}
-    words_first
-    on.pick={replay(Passage { ..round.piece.first_stroke(value), gap: round.gap })}
-  >
-    <p class="eyebrow">
-      if occasion is :night(number) { "Round {number}" } else { "Practice" }
-      " · {round.exposure().title} stroke"
-    </p>
-    // The focus goes here, so that a late press of Space doesn't skip the answer.
-    <h2 id="who-skipped" tabindex="-1" autofocus>
-      "The {round.gap.drum.name} skipped beat {round.gap.beat}"
-    </h2>
-    <p>{verdict.about_cover(round)}</p>
-    <ul>
-      <Point is_won={outcome.is_caught()} text={verdict.about_tap(outcome)}/>
-      <Point is_won={outcome.is_named()} text={verdict.about_name(outcome)}/>
-    </ul>
-    if not outcome.is_conclusive() {
-      <p class="hint unrecorded">
-        "This round isn't in your record, since you didn't have two seconds to catch the hole."
+  <div class="review">
+    <Hearth
+      passage={@shown}
+      words_first
+      on.pick={replay(Passage { ..round.piece.first_stroke(value), gap: round.gap })}
+    >
+      <p class="eyebrow">
+        if occasion is :night(number) { "Round {number}" } else { "Practice" }
+        " · {round.exposure().title} stroke"
       </p>
-    }
-    <div class="onward">
-      if occasion == :practice {
-        <button class="primary" on.click={game.start_round()}>"Another round"</button>
-        <button on.click={game.practise()}>"Settings"</button>
-      } else {
-        <button class="primary" on.click={game.go_on()}>
-          if saved.night.level() is none { "See the findings" } else { "Next round" }
-        </button>
-        <button on.click={game.practise_circle_of(round)}>"Practise this circle"</button>
+      // The focus goes here, so that a late press of Space doesn't skip the answer.
+      <h2 id="who-skipped" tabindex="-1" autofocus>
+        "The {round.gap.drum.name} skipped beat {round.gap.beat}"
+      </h2>
+      <p class="cover">{verdict.about_cover(round)}</p>
+      <ul>
+        <Point is_won={outcome.is_caught()} text={verdict.about_tap(outcome)}/>
+        <Point is_won={outcome.is_named()} text={verdict.about_name(outcome)}/>
+      </ul>
+      if not outcome.is_conclusive() {
+        <p class="hint unrecorded">
+          "This round isn't in your record, since you didn't have two seconds to catch the hole."
+        </p>
       }
-    </div>
-  </Hearth>
-  <Loom title="Replay">
-    view controls() {
-      <button on.click={replay(round.close_up())}><Icon name={icons.play}/>"The hole"</button>
-      <button on.click={replay(Passage { ..round.close_up(), gap: none })}>
-        <Icon name={icons.play}/>"Mended"
-      </button>
-      <button on.click={replay(round.piece.whole(gap: round.gap))}>
-        <Icon name={icons.play}/>"From the top"
-      </button>
-      <button disabled={not player.is_playing} on.click={player.stop()}>
-        <Icon name={icons.square}/>"Stop"
-      </button>
-    }
-    <Chart passage={@shown} now_ms={player.now_ms} is_spread center={round.gap.beat}>
-      <CatchWindow round={round}/>
-      if outcome.tap_ms is some(ms) { <TapMark piece={round.piece} ms={ms}/> }
-    </Chart>
-  </Loom>
+      <div class="onward">
+        if occasion == :practice {
+          <button class="primary" on.click={game.start_round()}>"Another round"</button>
+          <button on.click={game.practise()}>"Settings"</button>
+        } else {
+          <button class="primary" on.click={game.go_on()}>
+            if saved.night.level() is none { "See the findings" } else { "Next round" }
+          </button>
+          <button on.click={game.practise_circle_of(round)}>"Practise this circle"</button>
+        }
+      </div>
+    </Hearth>
+    <Loom title="Replay">
+      view controls() {
+        <button on.click={replay(round.close_up())}><Icon name={icons.play}/>"The hole"</button>
+        <button on.click={replay(Passage { ..round.close_up(), gap: none })}>
+          <Icon name={icons.play}/>"Mended"
+        </button>
+        <button on.click={replay(round.piece.whole(gap: round.gap))}>
+          <Icon name={icons.play}/>"From the top"
+        </button>
+        <button disabled={not player.is_playing} on.click={player.stop()}>
+          <Icon name={icons.square}/>"Stop"
+        </button>
+      }
+      <Chart passage={@shown} now_ms={player.now_ms} is_spread center={round.gap.beat}>
+        <CatchWindow round={round}/>
+        if outcome.tap_ms is some(ms) { <TapMark piece={round.piece} ms={ms}/> }
+      </Chart>
+    </Loom>
+  </div>
 }
 
 view Point(is_won: Bool, text: Str) {

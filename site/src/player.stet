@@ -22,7 +22,13 @@ var shown: Passage? = none
 
 pub live is_playing = @now_ms is not none
 
-pub fn play(passage: Passage) { play_showing(passage, passage) }
+pub fn play(passage: Passage) {
+  claim before cues(asked) { asked == passage }
+  claim Speaker.play called
+  claim @shown == some(passage)
+
+  play_showing(passage, passage)
+}
 
 pub fn play_showing(passage: Passage, visible: Passage) {
   // A stroke is only shown being struck if it's part of what's being played.

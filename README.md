@@ -80,8 +80,8 @@ The brief left these open:
 ### On a phone
 
 - At 390 by 750, a replay shows who skipped, both verdicts and every lane without scrolling. The drummers move below the chart to make room.
-- At 390 by 750, the practice room shows both switches and "Start the drums" without scrolling.
-- On its side, as at 750 by 340, a replay opens with who skipped, both verdicts, every lane and the hole in view. The buttons and the drummers are below them.
+- At that size, the practice room shows both switches and "Start the drums" without scrolling.
+- On a phone that's on its side, as at 750 by 340, a replay opens with who skipped, both verdicts, every lane and the hole in view. The buttons and the drummers are below them.
 
 ## What's proved
 

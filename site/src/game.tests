@@ -1,11 +1,10 @@
-import json
 import test_tabs { css }
 import ./helpers {
   FakeSpeaker, Interruption, charted, interrupt, listen, listen_until, open_after, open_page,
-  silenced, start_drums, start_first_round,
+  saved_night, saved_totals, silenced, start_drums, start_first_round,
 }
 import ./rules/experiment { Evidence }
-import ./rules/night { Night, levels }
+import ./rules/night { levels }
 
 with test_tabs, Speaker = FakeSpeaker {}
 
@@ -111,8 +110,7 @@ test "a hole that would have come while the tab was hidden isn't counted as miss
   listen(1m)
   tab.show()
   tab.press("{gap.drum.count}")
-  totals = json.decode<Evidence>(tab.stored(:local, "evidence") else panic("nothing was saved"))
-  expect totals == Evidence {}
+  expect saved_totals(tab) == Evidence {}
   expect tab.is_visible("You blamed the {gap.drum.name} before anyone had skipped.")
 }
 
@@ -126,8 +124,7 @@ test "a hole isn't counted as missed when a false alarm is answered just after i
   tab.press("space")
   listen_until(trio.time_of(gap.beat) + 1)
   tab.press("{gap.drum.count}")
-  totals = json.decode<Evidence>(tab.stored(:local, "evidence") else panic("nothing was saved"))
-  expect totals == Evidence {}
+  expect saved_totals(tab) == Evidence {}
   expect tab.is_visible("0 caught · 1 named")
 }
 
@@ -179,7 +176,7 @@ test "an interruption stops the drums, and the round is judged as it stood then"
     listen(2s)
     tab.press("space")
     tab.press("2")
-    night = json.decode<Night>(tab.stored(:session, "night") else panic("nothing was saved"))
+    night = saved_night(tab)
     expect night.outcomes[0].tap_ms == tap_ms and night.outcomes[0].answered_ms == stop_ms
   }
 }

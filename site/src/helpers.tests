@@ -4,11 +4,12 @@ import random
 import test_tabs { BrowserTab, css, open_tab, wait }
 import ./rules/cues { Cue, Sound }
 import ./rules/drums { Drum, Stroke }
+import ./rules/experiment { Evidence, evidence_of }
 import ./rules/night { Night, levels }
 import ./rules/outcome { Outcome }
 import ./rules/practice { Hole }
 import ./rules/record { Record }
-import ./rules/round { Exposure }
+import ./rules/round { Exposure, choices }
 import ./rules/weave { Piece }
 import ./sound/speaker { Speaker }
 
@@ -50,14 +51,19 @@ pub fn open_page() -> BrowserTab {
 }
 
 // A night of this many rounds, in which every hole was missed.
-pub fn night_of(rounds: Int) -> Night {
-  var rng = random.new(1), played = Night {}
+pub fn night_of(rounds: Int, seed: Int = 1) -> Night {
+  var rng = random.new(seed), played = Night {}
   for _ in 0..rounds {
     round = played.deal(edit rng) else panic("the night is over")
     played.outcomes.push(Outcome { round, tap_ms: none, named: none, answered_ms: 60_000 })
   }
 
   played
+}
+
+// The beats on which the rules let this drum leave a hole of this kind.
+pub fn beats_for(piece: Piece, drum: Drum, exposure: Exposure) -> List<Int> {
+  choices(piece, drum, exposure).map(round => round.gap.beat)
 }
 
 pub fn open_after(rounds: Int) -> BrowserTab { open_with(night_of(rounds)) }
@@ -70,6 +76,31 @@ pub fn open_with(played: Night) -> BrowserTab {
   tab
 }
 
+// Goes to the practice room, with this many of the night's rounds played.
+pub fn open_room(played: Int = 0) -> BrowserTab {
+  tab = open_after(played)
+  tab.set_frame_rate(1)
+  tab.click("Practise")
+  tab
+}
+
+// Shows the findings of a player's first night, with this text saved as their record.
+pub fn open_findings(night: Night, record: Str? = none) -> BrowserTab {
+  tab = open_with(night)
+  tab.store(:local, "evidence", json.encode(evidence_of(night)))
+  tab.store(:local, "record", record)
+  tab.click("Carry on")
+  tab
+}
+
+pub fn saved_night(tab: BrowserTab) -> Night {
+  json.decode<Night>(tab.stored(:session, "night") else panic("no night was saved"))
+}
+
+pub fn saved_totals(tab: BrowserTab) -> Evidence {
+  json.decode<Evidence>(tab.stored(:local, "evidence") else panic("no totals were saved"))
+}
+
 pub fn saved_record(tab: BrowserTab) -> Record {
   json.decode<Record>(tab.stored(:local, "record") else return Record {})
 }
@@ -78,6 +109,8 @@ pub fn saved_record(tab: BrowserTab) -> Record {
 pub fn shown_record(tab: BrowserTab, exposure: Exposure) -> List<Text> {
   tab.texts(css("[aria-label='{exposure.title} holes'] tbody tr"))
 }
+
+pub const first_shown = "Bass Conga Block, 320 ms a beat, or 188 beats a minute, Either"
 
 // The practice room's settings, as its controls show them.
 pub fn shown_settings(tab: BrowserTab) -> Text {
@@ -88,6 +121,16 @@ pub fn shown_settings(tab: BrowserTab) -> Text {
   leaning = if tab.is_checked("Lean on my weak drums") { ", leaning" } else { "" }
   skipping = if tab.is_checked("Skip the opening") { ", skipping" } else { "" }
   "{seated.join(" ")}, {pace}, {holes.join(" ")}{leaning}{skipping}"
+}
+
+// Checks that each target is between the top and the foot of a window that's this high, and that
+// the page is no wider than the window.
+pub fn expect_in_view(tab: BrowserTab, targets: [Text], height: Int) {
+  expect not tab.overflows_horizontally(css("html"))
+  for target in targets {
+    box = tab.bounding_box(target)
+    expect box.height > 0.0 and box.y >= 0.0 and box.y + box.height <= F64(height)
+  }
 }
 
 // The fake's clock only catches up at the end of a wait. So the last frame gets a wait of its
@@ -125,6 +168,13 @@ pub fn start_drums(tab: BrowserTab, piece: Piece, button: Str = "Start the drums
 
   expect missing.size == 1
   missing[0]
+}
+
+// Plays a round, catches its hole and names the drum, which leads to its replay.
+pub fn win_round(tab: BrowserTab, piece: Piece) {
+  gap = start_drums(tab, piece)
+  listen_until(piece.time_of(gap.beat) + 300)
+  for key in ["space", "{gap.drum.count % 10}"] { tab.press(key) }
 }
 
 // Throws rounds away until one has this gap.

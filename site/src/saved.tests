@@ -1,23 +1,18 @@
 import json
-import test_tabs { BrowserTab, css }
-import ./helpers { FakeSpeaker, listen_until, open_after, open_page, open_with, start_drums }
+import test_tabs { css }
+import ./helpers {
+  FakeSpeaker, listen_until, open_after, open_page, open_with, saved_night, saved_totals,
+  start_drums, win_round,
+}
 import ./rules/night { levels }
 import ./sound/speaker { Speaker }
 
 with test_tabs, Speaker = FakeSpeaker {}
 
-fn win_round(tab: BrowserTab, number: Int) {
-  piece = levels[number - 1].piece
-  gap = start_drums(tab, piece)
-  listen_until(piece.time_of(gap.beat) + 300)
-  tab.click("I heard a hole")
-  tab.click("Name {gap.drum.title}")
-}
-
 test "a reload keeps the rounds that were answered" {
   tab = open_page()
   tab.click("Play")
-  win_round(tab, 1)
+  win_round(tab, levels[0].piece)
   tab.reload()
   tab.click("Carry on")
   expect tab.is_visible("Round 2 of 11 · Warm-up") and tab.is_visible("1 caught · 1 named")
@@ -36,7 +31,7 @@ test "the evidence of earlier nights is added to, and shown beside tonight's" {
   earlier = `{"exposed":{"caught":9,"missed":4},"buried":{"caught":2,"missed":10}}`
   tab.store(:local, "evidence", earlier)
   tab.click("Carry on")
-  win_round(tab, 11)
+  win_round(tab, levels[10].piece)
   was_exposed = tab.is_visible("Round 11 · Exposed stroke")
   tab.click("See the findings")
   expected: List<Text> = if was_exposed {
@@ -60,7 +55,7 @@ test "two tabs that play at once keep their own nights, and both add to the evid
   listen_until(trio.end_ms() + 1000)
   for tab in [one, other] { tab.click("I can't tell who") }
   expect one.count(css(".played")) == 4 and other.count(css(".played")) == 5
-  totals = json.decode<Evidence>(one.stored(:local, "evidence") else panic("nothing was saved"))
+  totals = saved_totals(one)
   expect totals.exposed.missed + totals.buried.missed == 2
 }
 
@@ -68,9 +63,8 @@ test "a pair counts once, though its tab is reloaded or duplicated between its r
   set_time_limit(2m)
   one = open_after(3)
   one.click("Carry on")
-  win_round(one, 4)
-  other =
-    open_with(json.decode<Night>(one.stored(:session, "night") else panic("nothing was saved")))
+  win_round(one, levels[3].piece)
+  other = open_with(saved_night(one))
   one.reload()
   trio = levels[4].piece
   for tab in [one, other] {
@@ -82,7 +76,7 @@ test "a pair counts once, though its tab is reloaded or duplicated between its r
   listen_until(trio.end_ms() + 1000)
   for tab in [one, other] {
     tab.click("I can't tell who")
-    totals = json.decode<Evidence>(tab.stored(:local, "evidence") else panic("nothing was saved"))
+    totals = saved_totals(tab)
     expect totals.pairs.total() == 1 and totals.pairs.alike == 0
   }
 }
@@ -97,7 +91,7 @@ test "a saved night that breaks the rules is ignored" {
 
 test "a saved night with an impossible tap or pace is ignored" {
   tab = open_after(11)
-  var edited = json.decode<Night>(tab.stored(:session, "night") else panic("nothing was saved"))
+  var edited = saved_night(tab)
   edited.outcomes[0].tap_ms = 5000
   (right, wrong) = each(
     (`"tap_ms":5000`, `"tap_ms":-9223372036854775808`),
@@ -123,7 +117,7 @@ test "the night goes on when nothing can be saved" {
   tab = open_page()
   tab.set_storage_full(true)
   tab.click("Play")
-  win_round(tab, 1)
+  win_round(tab, levels[0].piece)
   tab.click("Next round")
   expect tab.is_visible("Round 2 of 11 · Warm-up")
 }

@@ -1,13 +1,5 @@
+import ../helpers { beats_for, night_of }
 import ./drums { Drum }
-
-fn whole_night(seed: Int) -> Night {
-  var rng = random.new(seed), night = Night {}
-  while night.deal(edit rng) is some(round) {
-    night.outcomes.push(Outcome { round, tap_ms: none, named: none, answered_ms: 0 })
-  }
-
-  night
-}
 
 test "in every level, any drummer can skip either kind of stroke" {
   for level in levels {
@@ -18,8 +10,11 @@ test "in every level, any drummer can skip either kind of stroke" {
 }
 
 test "a night is three lessons, and four pairs with one gap of each kind" (seed: u32) {
-  rounds = whole_night(seed).outcomes.map(outcome => outcome.round)
-  expect rounds.size == 11
+  night = night_of(11, seed: seed)
+  var rng = random.new(seed)
+  expect night.deal(edit rng) is none
+
+  rounds = night.outcomes.map(outcome => outcome.round)
   expect rounds.map(round => round.piece) == levels.map(level => level.piece)
   expect rounds[..3].map(round => round.exposure()) == [:exposed, :exposed, :buried]
   for first in [3, 5, 7, 9] {
@@ -29,7 +24,7 @@ test "a night is three lessons, and four pairs with one gap of each kind" (seed:
 }
 
 test "each drummer skips about as often, and either kind of gap may open a pair" {
-  rounds = List.filled_by(200, seed => whole_night(seed).outcomes[9].round)
+  rounds = List.filled_by(200, seed => night_of(11, seed: seed).outcomes[9].round)
   for drum in Drum.all {
     expect 25 <= rounds.count(round => round.gap.drum == drum) <= 55
   }
@@ -37,13 +32,9 @@ test "each drummer skips about as often, and either kind of gap may open a pair"
   expect 80 <= rounds.count(round => round.exposure() == :exposed) <= 120
 }
 
-fn exposed_beats(piece: Piece, drum: Drum) -> List<Int> {
-  choices(piece, drum, :exposed).map(round => round.gap.beat)
-}
-
 test "the slowest drum's exposed hole can't be learned by heart" {
-  expect exposed_beats(levels[5].piece, :bell) == [49, 56, 77, 91, 98, 112]
-  expect exposed_beats(levels[9].piece, :cymbal) == [121, 143, 187]
+  expect beats_for(levels[5].piece, :bell, :exposed) == [49, 56, 77, 91, 98, 112]
+  expect beats_for(levels[9].piece, :cymbal, :exposed) == [121, 143, 187]
 }
 
 // Each round that can be dealt with this kind of gap, and its chance. A drummer is drawn, and then
@@ -82,7 +73,7 @@ test "in a paired piece, no blind tap catches more than a quarter of either kind
 test "the deal gives each hole the chance that the test of blind taps supposes" {
   set_time_limit(2m)
   at = each(3, 5, 7, 9)
-  night = Night { outcomes: whole_night(1).outcomes[..at] }
+  night = night_of(at)
   var rng = random.new(2), counts = Map<Round, Int>()
   for _ in 0..4000 {
     counts.get_or_insert(night.deal(edit rng) else panic("the night is over"), 0) += 1
@@ -109,7 +100,7 @@ test "a saved round is only read with its level's piece, and a tap in its dark" 
   other: Piece,
   any_ms: Int,
 ) {
-  var night = whole_night(1)
+  var night = night_of(11)
   at = each(0, 10)
   piece = levels[at].piece
   (dusk, end) = (dusk_ms(piece), piece.end_ms())

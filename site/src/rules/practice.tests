@@ -1,17 +1,12 @@
-import ./night { Night, levels }
-import ./outcome { Outcome }
+import ../helpers { beats_for, night_of }
+import ./night { levels }
 import ./record { Score }
-
-fn beats_for(settings: Settings, drum: Drum, exposure: Exposure) -> List<Int> {
-  choices(settings.piece(), drum, exposure).map(round => round.gap.beat)
-}
 
 test "the first settings give 90 beats, with a hole from beat 24 to beat 82" {
   piece = first_settings.piece()
   expect (piece.beats, opening(piece), first_settings.beats_a_minute()) == (90, 20, 188)
-  holes = piece.circle.flat_map(drum => {
-    Exposure.all.flat_map(kind => beats_for(first_settings, drum, kind))
-  })
+  holes =
+    piece.circle.flat_map(drum => { Exposure.all.flat_map(kind => beats_for(piece, drum, kind)) })
 
   expect holes.min() == 24 and holes.max() == 82
 
@@ -22,23 +17,24 @@ test "the first settings give 90 beats, with a hole from beat 24 to beat 82" {
 test "the slow drums have few holes, and the pace decides the last of them" {
   metal = Settings { ..first_settings, circle: [:bell, :cymbal] }
   expect metal.piece().beats == 198
-  for drum in metal.circle { expect beats_for(metal, drum, :buried) == [77, 154] }
+  for drum in metal.circle { expect beats_for(metal.piece(), drum, :buried) == [77, 154] }
 
   everyone = Settings { ..first_settings, circle: Drum.all }
-  expect beats_for(Settings { ..everyone, beat_ms: 180 }, :cymbal, :exposed) == [121, 143]
-  expect beats_for(Settings { ..everyone, beat_ms: 190 }, :cymbal, :exposed) == [121, 143, 187]
+  expect beats_for(Settings { ..everyone, beat_ms: 180 }.piece(), :cymbal, :exposed) == [121, 143]
+  expect beats_for(Settings { ..everyone, beat_ms: 190 }.piece(), :cymbal, :exposed)
+    == [121, 143, 187]
 }
 
 test "without its opening, a round keeps its last beat, and its hole waits for four strokes" {
   trio = Settings { ..first_settings, beat_ms: 300, skips_opening: true }
   expect trio.piece() == Piece { circle: trio.circle, beats: 90, beat_ms: 300, first_beat: 21 }
-  expect beats_for(trio, :block, :exposed) == [55, 65]
-  expect beats_for(trio, :block, :buried) == [45, 50, 60, 70, 75, 80]
+  expect beats_for(trio.piece(), :block, :exposed) == [55, 65]
+  expect beats_for(trio.piece(), :block, :buried) == [45, 50, 60, 70, 75, 80]
 
   // The bell strikes 49, 56, 63 and 70, but the cymbal has only struck 55 and 66.
   metal = Settings { ..trio, circle: [:bell, :cymbal] }
-  expect beats_for(metal, :bell, :buried) == [77, 154]
-  expect beats_for(metal, :cymbal, :buried) == [154]
+  expect beats_for(metal.piece(), :bell, :buried) == [77, 154]
+  expect beats_for(metal.piece(), :cymbal, :buried) == [154]
 }
 
 test "with every circle at every pace, any drummer can skip either kind of stroke" {
@@ -50,7 +46,9 @@ test "with every circle at every pace, any drummer can skip either kind of strok
     for tens in 16..=40 {
       settings = Settings { ..first_settings, circle, beat_ms: 10 * tens, skips_opening }
       for drum in circle {
-        for kind in Exposure.all { expect not beats_for(settings, drum, kind).is_empty() }
+        for kind in Exposure.all {
+          expect not beats_for(settings.piece(), drum, kind).is_empty()
+        }
       }
 
       tried += 1
@@ -141,12 +139,8 @@ test "leaning goes by the holes that weren't caught, of the kind that was settle
 
 test "a night's trio gives each drummer a third of its holes" {
   set_time_limit(2m)
-  var rng = random.new(1), night = Night {}, dealt = List<Round>()
-  for _ in 0..3 {
-    round = night.deal(edit rng) else panic("the night is over")
-    night.outcomes.push(Outcome { round, tap_ms: none, named: none, answered_ms: 60_000 })
-  }
-
+  night = night_of(3)
+  var rng = random.new(1), dealt = List<Round>()
   for _ in 0..12_000 {
     dealt.push(night.deal(edit rng) else panic("the night is over"))
   }

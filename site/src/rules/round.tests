@@ -1,8 +1,6 @@
-const trio = Piece { circle: [:bass, :conga, :block], beats: 60, beat_ms: 400 }
+import ../helpers { beats_for }
 
-fn beats_for(piece: Piece, drum: Drum, exposure: Exposure) -> List<Int> {
-  choices(piece, drum, exposure).map(round => round.gap.beat)
-}
+const trio = Piece { circle: [:bass, :conga, :block], beats: 60, beat_ms: 400 }
 
 test "the opening lasts for four strokes of the slowest drum, in whatever order they sit" {
   expect opening(trio) == 20

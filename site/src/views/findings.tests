@@ -1,8 +1,6 @@
-import json
 import test_tabs { BrowserTab, css }
-import ../helpers { FakeSpeaker, listen_until, night_of, open_page, open_with, start_drums }
+import ../helpers { FakeSpeaker, listen_until, night_of, open_findings, open_page, start_drums }
 import ../rules/drums { Stroke }
-import ../rules/night { Night }
 import ../sound/speaker { Speaker }
 
 with test_tabs, Speaker = FakeSpeaker {}
@@ -111,14 +109,6 @@ test "totals that were saved without pairs stay in the bars, and add no pairs" {
   all_nights = `[aria-label="All your nights"]`
   expect tab.texts(css("{all_nights} .tally")) == ["5 of 16 missed", "12 of 16 missed"]
   expect tab.texts(css("{all_nights} p")) == [about_pairs("4 pairs", 0, 4), about_luck("13%")]
-}
-
-// Shows the findings of a player's first night.
-fn open_findings(night: Night) -> BrowserTab {
-  tab = open_with(night)
-  tab.store(:local, "evidence", json.encode(evidence_of(night)))
-  tab.click("Carry on")
-  tab
 }
 
 test "an even split has no figure for luck, and with no pair there's nothing to compare" {

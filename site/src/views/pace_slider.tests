@@ -1,7 +1,9 @@
 // These work the pace with a real pointer, since the browser moves a slider by itself.
 import random
 import test_tabs { BoundingBox, BrowserTab, css, wait }
-import ../helpers { FakeSpeaker, listen_until, open_after, open_page, shown_settings, start_drums }
+import ../helpers {
+  FakeSpeaker, first_shown, listen_until, open_after, open_page, shown_settings, win_round,
+}
 import ../rules/night { levels }
 import ../rules/weave { Piece }
 import ../sound/speaker { Speaker }
@@ -29,12 +31,6 @@ fn press_twice(tab: BrowserTab, pointer: Pointer, button: Str, point: (F64, F64)
   }
 }
 
-fn answer(tab: BrowserTab, piece: Piece) {
-  gap = start_drums(tab, piece)
-  listen_until(piece.time_of(gap.beat) + 300)
-  for key in ["space", "2"] { tab.press(key) }
-}
-
 test "a double press into the room leaves the pace alone" {
   set_time_limit(4m)
   (width, height, pointer): (Int, Int, Pointer) =
@@ -43,7 +39,7 @@ test "a double press into the room leaves the pace alone" {
   tab.resize(width, height)
   tab.set_frame_rate(1)
   tab.click("Play")
-  answer(tab, levels[0].piece)
+  win_round(tab, levels[0].piece)
   press_twice(
     tab,
     pointer,
@@ -53,7 +49,7 @@ test "a double press into the room leaves the pace alone" {
   expect shown_settings(tab) == "Bass Conga, 320 ms a beat, or 188 beats a minute, Exposed"
 
   tab.type("Pace", "300")
-  answer(tab, Piece { circle: [:bass, :conga], beats: 90, beat_ms: 300 })
+  win_round(tab, Piece { circle: [:bass, :conga], beats: 90, beat_ms: 300 })
   press_twice(tab, pointer, "Settings", middle(tab.bounding_box("Settings")))
   expect shown_settings(tab) == "Bass Conga, 300 ms a beat, or 200 beats a minute, Exposed"
 
@@ -123,8 +119,6 @@ test "by any way in and in any window, a double press leaves each setting as a s
     }
   }
 }
-
-const first_shown = "Bass Conga Block, 320 ms a beat, or 188 beats a minute, Either"
 
 fn open_on_phone() -> BrowserTab {
   tab = open_page()

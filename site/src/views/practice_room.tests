@@ -1,8 +1,8 @@
-import json
 import test_tabs { BrowserTab, css }
 import ../helpers {
-  FakeSpeaker, Interruption, interrupt, kind_of, listen, listen_until, open_after, saved_record,
-  shown_record, shown_settings, silenced, start_drums, charted, clicked, heard, start_until,
+  FakeSpeaker, Interruption, charted, clicked, heard, interrupt, kind_of, listen, listen_until,
+  open_after, open_room, saved_record, saved_totals, shown_record, shown_settings, silenced,
+  start_drums, start_until,
 }
 import ../rules/drums { Drum, Stroke }
 import ../rules/experiment { Evidence, Pairs, Tally }
@@ -14,14 +14,6 @@ import ../sound/speaker { Speaker }
 with test_tabs, Speaker = FakeSpeaker {}
 
 const trio = Piece { circle: [:bass, :conga, :block], beats: 90, beat_ms: 320 }
-
-// Goes to the practice room, with this many of the night's rounds played.
-fn open_room(played: Int = 0) -> BrowserTab {
-  tab = open_after(played)
-  tab.set_frame_rate(1)
-  tab.click("Practise")
-  tab
-}
 
 fn rounds_recorded(tab: BrowserTab) -> Int {
   saved_record(tab).scores.values().sum(score => Int(score.rounds))
@@ -195,12 +187,11 @@ test "practising a circle between a pair's rounds leaves the pair and the score 
 
   miss(tab, piece)
   expect tab.is_visible("Round 5 · Buried stroke") and rounds_recorded(tab) == 5
-  expect json.decode<Evidence>(tab.stored(:local, "evidence") else panic("nothing was saved"))
-    == Evidence {
-      exposed: Tally { caught: 1 },
-      buried: Tally { missed: 1 },
-      pairs: Pairs { only_buried: 1 },
-    }
+  expect saved_totals(tab) == Evidence {
+    exposed: Tally { caught: 1 },
+    buried: Tally { missed: 1 },
+    pairs: Pairs { only_buried: 1 },
+  }
 }
 
 test "a round that's replayed from the findings can be practised too" {

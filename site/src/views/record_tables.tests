@@ -1,8 +1,8 @@
 import json
-import test_tabs { BrowserTab, css }
+import test_tabs { css }
 import ../helpers {
-  FakeSpeaker, kind_of, listen_until, night_of, open_page, open_with, saved_record, shown_record,
-  start_drums,
+  FakeSpeaker, kind_of, listen_until, night_of, open_findings, open_page, saved_record,
+  shown_record, start_drums,
 }
 import ../rules/night { levels }
 import ../sound/speaker { Speaker }
@@ -13,15 +13,8 @@ const some_record = `{"scores":[[["bell","buried"],{"rounds":9,"caught":2,"named
   + `[["bass","exposed"],{"rounds":8,"caught":7,"named":6}],`
   + `[["bell","exposed"],{"rounds":3,"caught":1,"named":0}]]}`
 
-fn open_findings() -> BrowserTab {
-  tab = open_with(night_of(11))
-  tab.store(:local, "record", some_record)
-  tab.click("Carry on")
-  tab
-}
-
 test "the findings show each drum's rounds, catches and names, for each kind of hole" {
-  tab = open_findings()
+  tab = open_findings(night_of(11), record: some_record)
   expect shown_record(tab, :exposed)
     == ["Bass 8 7 6", "Conga 0 0 0", "Block 0 0 0", "Bell 3 1 0", "Cymbal 0 0 0"]
   expect shown_record(tab, :buried)
@@ -31,7 +24,7 @@ test "the findings show each drum's rounds, catches and names, for each kind of 
 }
 
 test "the record outlasts a refusal to clear it, a replay, a reload and a new night" {
-  tab = open_findings()
+  tab = open_findings(night_of(11), record: some_record)
   tab.click("Clear the record")
   if each(true, false) { tab.click("Keep it") } else { tab.press("escape") }
   tab.click("Replay round 3")
@@ -42,7 +35,7 @@ test "the record outlasts a refusal to clear it, a replay, a reload and a new ni
 }
 
 test "a saved record that makes no sense is read as empty" {
-  tab = open_findings()
+  tab = open_findings(night_of(11), record: some_record)
   tab.store(:local, "record", each("[", some_record.replace(`"caught":7`, `"caught":9`)))
 
   // A page that's open goes on with the last record that it could read.

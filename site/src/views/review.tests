@@ -1,7 +1,7 @@
 import test_tabs { BrowserTab, css }
 import ../helpers {
-  FakeSpeaker, charted, clicked, start_until, heard, listen, listen_until, night_of, open_after,
-  open_page, open_with, saved_record, start_drums,
+  FakeSpeaker, charted, clicked, expect_in_view, heard, listen, listen_until, night_of, open_after,
+  open_findings, open_page, saved_record, start_drums, start_until,
 }
 import ../rules/drums { Drum, Stroke }
 import ../rules/night { levels }
@@ -156,13 +156,11 @@ test "on a phone, the chart scrolls to put the gap in the middle" {
 }
 
 // Checks that the answer, its buttons and all five lanes are on a screen of 390 by 750.
-fn expect_in_view(tab: BrowserTab) {
-  expect tab.count(css(".panel li")) == 2 and not tab.overflows_horizontally(css("html"))
+fn expect_upright_replay(tab: BrowserTab) {
+  expect tab.count(css(".panel li")) == 2
   parts: List<Text> = [".panel h2", ".panel ul", ".onward", ".gap", ".playhead"]
-  for part in parts + Drum.all.map(drum => ".lane.drum-{drum.name}") {
-    box = tab.bounding_box(css(part))
-    expect box.height > 0.0 and box.y >= 0.0 and box.y + box.height <= 750.0
-  }
+  lanes = Drum.all.map(drum => ".lane.drum-{drum.name}")
+  expect_in_view(tab, (parts + lanes).map(part => css(part)), 750)
 }
 
 // Each has a tap and an answer, from the cymbal's hole. Two are too hasty for the record.
@@ -183,9 +181,7 @@ fn open_wordy_night(answer: (Exposure, Int, Int)) -> (BrowserTab, Stroke) {
     answered_ms: round.gap_ms() + answered_ms,
   }
 
-  tab = open_with(night)
-  tab.click("Carry on")
-  (tab, round.gap)
+  (open_findings(night), round.gap)
 }
 
 test "on a phone, the wordiest of a night's answers are in view with all five lanes" {
@@ -194,7 +190,7 @@ test "on a phone, the wordiest of a night's answers are in view with all five la
   tab.resize(390, 750)
   tab.click("Replay round 11")
   expect tab.is_visible("The cymbal skipped beat {gap.beat}")
-  expect_in_view(tab)
+  expect_upright_replay(tab)
 }
 
 test "on a phone, an answer brings its replay into view, however the round was scrolled" {
@@ -221,7 +217,7 @@ test "on a phone, an answer brings its replay into view, however the round was s
   expect tab.bounding_box(css("h1")).y < 0.0
   tab.press("1")
   for _ in 0..3 {
-    expect_in_view(tab)
+    expect_upright_replay(tab)
     listen(2s)
   }
 }

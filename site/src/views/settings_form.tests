@@ -1,20 +1,12 @@
 import test_tabs { BrowserTab, css, open_blank_tab }
 import ../helpers {
-  FakeSpeaker, heard, kind_of, listen_until, open_page, shown_record, shown_settings, start_drums,
+  FakeSpeaker, expect_in_view, first_shown, heard, kind_of, listen_until, open_page, open_room,
+  shown_record, shown_settings, start_drums,
 }
 import ../rules/weave { Piece }
 import ../sound/speaker { Speaker }
 
 with test_tabs, Speaker = FakeSpeaker {}
-
-const first_shown = "Bass Conga Block, 320 ms a beat, or 188 beats a minute, Either"
-
-fn open_room() -> BrowserTab {
-  tab = open_page()
-  tab.set_frame_rate(1)
-  tab.click("Practise")
-  tab
-}
 
 test "the settings start as a trio, and can't go down to one drum" {
   tab = open_room()
@@ -72,22 +64,15 @@ test "settings that were saved before the opening could be skipped are kept, and
   tab.reload()
   tab.click("Practise")
   expect shown_settings(tab) == "Bell Cymbal, 160 ms a beat, or 375 beats a minute, Buried, leaning"
-  expect_in_view(tab)
+
+  // The title is only in view while the page is unscrolled.
+  parts: List<Text> = [css("h1"), "Lean on my weak drums", "Skip the opening", "Start the drums"]
+  expect_in_view(tab, parts, 750)
 
   // The notice of a stopped round makes the room longer.
   for control in ["Skip the opening", "Start the drums", "Stop this round"] { tab.click(control) }
   expect tab.has_text(css(".panel"), "That round was stopped")
-  expect_in_view(tab)
-}
-
-// Checks that both switches and the way to start are on a screen of 390 by 750, unscrolled.
-fn expect_in_view(tab: BrowserTab) {
-  expect tab.bounding_box(css("h1")).y >= 0.0
-  expect not tab.overflows_horizontally(css("html"))
-  for control in ["Lean on my weak drums", "Skip the opening", "Start the drums"] {
-    box = tab.bounding_box(control)
-    expect box.height > 0.0 and box.y >= 0.0 and box.y + box.height <= 750.0
-  }
+  expect_in_view(tab, parts, 750)
 }
 
 test "every drum can be tried by its button or its key, in the circle or out of it" {

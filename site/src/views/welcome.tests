@@ -1,27 +1,20 @@
-import test_tabs { BrowserTab, css }
-import ../helpers { FakeSpeaker, listen_until, open_after, start_drums }
+import test_tabs { css }
+import ../helpers { FakeSpeaker, open_after, win_round }
 import ../rules/night { levels }
 import ../sound/speaker { Speaker }
 
 with test_tabs, Speaker = FakeSpeaker {}
 
-fn open_after_three_wins() -> BrowserTab {
+test "starting over asks first, and only a yes drops the night" {
+  set_time_limit(3m)
   tab = open_after(0)
   tab.set_frame_rate(1)
   for level in levels[..3] {
     tab.click(css("button.primary"))
-    gap = start_drums(tab, level.piece)
-    listen_until(level.piece.time_of(gap.beat) + 300)
-    for key in ["space", "{gap.drum.count}"] { tab.press(key) }
+    win_round(tab, level.piece)
   }
 
   tab.click(css("h1 button"))
-  tab
-}
-
-test "starting over asks first, and only a yes drops the night" {
-  set_time_limit(3m)
-  tab = open_after_three_wins()
   tab.store(:local, "evidence", `{"exposed":{"caught":9,"missed":4}}`)
   kept = (tab.stored(:local, "evidence"), tab.stored(:local, "record"))
   tab.click("Start over")

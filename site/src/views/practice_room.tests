@@ -1,8 +1,8 @@
 import test_tabs { BrowserTab, css }
 import ../helpers {
-  FakeSpeaker, Interruption, charted, clicked, heard, interrupt, kind_of, listen, listen_until,
-  open_after, open_room, saved_record, saved_totals, shown_record, shown_settings, silenced,
-  start_drums, start_until,
+  FakeSpeaker, Interruption, clicked, heard, interrupt, kind_of, listen, listen_until, open_after,
+  open_room, saved_record, saved_totals, shown_record, shown_settings, silenced, start_drums,
+  start_until,
 }
 import ../rules/drums { Drum, Stroke }
 import ../rules/experiment { Evidence, Pairs, Tally }
@@ -237,34 +237,4 @@ test "a night's round keeps its opening, and practising its circle leaves the sw
   for key in ["space", "2"] { tab.press(key) }
   tab.click("Practise this circle")
   expect tab.is_checked("Skip the opening") and tab.is_visible("Practice · beats 21 to 90")
-}
-
-fn is_striking(tab: BrowserTab, drum: Drum) -> Bool {
-  opacity = tab.attribute(css(".drum-{drum.name} .ripple"), "opacity")?.to_float()
-  (opacity else panic("the ripple has no opacity")) > 0.0
-}
-
-test "without an opening, a drum that's tried is seen to strike, and none is in the clicks" {
-  set_time_limit(2m)
-  tab = open_room()
-  tab.set_frame_rate(10)
-  for control in ["Skip the opening", "Hear Block"] { tab.click(control) }
-  listen(200ms)
-  expect heard(:block, 320) == [5] and is_striking(tab, :block)
-
-  _ = start_drums(tab, Piece { ..trio, first_beat: 21 })
-  listen_until(trio.time_of(21))
-  for key in ["space", "2"] { tab.press(key) }
-  tab.click(css(".drummer.drum-block"))
-  listen(200ms)
-  expect heard(:block, 320) == [5] and is_striking(tab, :block)
-  expect charted(tab, :block)[0] == 25
-
-  // The bass and the block would have struck beat 20.
-  tab.click("From the top")
-  listen_until(trio.time_of(20) + 200)
-  expect not trio.circle.any(drum => is_striking(tab, drum)) and tab.count(css(".counted")) == 0
-  listen_until(trio.time_of(21) + 200)
-  expect trio.circle.filter(drum => is_striking(tab, drum)) == [:conga]
-  expect trio.circle.map(drum => tab.count(css(".drum-{drum.name} .counted"))) == [1, 3, 1]
 }

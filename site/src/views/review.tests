@@ -222,22 +222,12 @@ test "on a phone, an answer brings its replay into view, however the round was s
   }
 }
 
-test "on a phone that's on its side, an answer shows who skipped" {
-  set_time_limit(2m)
-  (tab, _) = tap_after(300)
-  tab.resize(750, 390)
-  tab.click("Name Bass")
-  listen(1s)
-  heading = tab.bounding_box(css(".panel h2"))
-  expect heading.y >= 0.0 and heading.y + heading.height <= 390.0
-}
-
-// Checks that who skipped, both verdicts and all five lanes are in a window of this size, and that
+// Checks that who skipped, both verdicts and this many lanes are in a window of this size, and that
 // the hole is in the part of its lane that shows.
-fn expect_verdicts_in_view(tab: BrowserTab, width: Int, height: Int) {
+fn expect_sideways_replay(tab: BrowserTab, lanes: Int, width: Int, height: Int) {
   expect not tab.overflows_horizontally(css("html"))
   boxes = tab.bounding_boxes(css(".panel h2, .panel li, .label, #chart-window"))
-  expect boxes.size == 9
+  expect boxes.size == 4 + lanes
   for at, box in boxes {
     expect box.x >= 0.0 and box.x + box.width <= F64(width)
     expect box.y >= 0.0 and box.y + box.height <= F64(height)
@@ -246,6 +236,15 @@ fn expect_verdicts_in_view(tab: BrowserTab, width: Int, height: Int) {
 
   (chart, gap) = (tab.bounding_box(css("#chart-window")), tab.bounding_box(css(".gap")))
   expect chart.x <= gap.x and gap.x + gap.width <= chart.x + chart.width
+}
+
+test "on a phone that's turned on its side in a round, the answer is in view as it replays" {
+  set_time_limit(2m)
+  (tab, _) = tap_after(300)
+  tab.resize(750, 390)
+  tab.click("Name Bass")
+  listen(1s)
+  expect_sideways_replay(tab, 2, 750, 390)
 }
 
 test "on a phone that's on its side, both verdicts and all five lanes are in view" {
@@ -260,7 +259,7 @@ test "on a phone that's on its side, both verdicts and all five lanes are in vie
   tab.click("I heard a hole")
   tab.click(if gap.drum == :conga { "Name Cymbal" } else { "Name Conga" })
   expect tab.count(css(".panel .won")) == 0
-  expect_verdicts_in_view(tab, 750, 340)
+  expect_sideways_replay(tab, 5, 750, 340)
 
   for control in ["Mended", "From the top", "The hole", "Stop", "Another round"] {
     tab.click(control)
@@ -278,7 +277,7 @@ test "on any phone that's on its side, the wordiest answers are in view with all
     for height in [320, 440] {
       tab.resize(width, height)
       tab.click("Replay round 11")
-      expect_verdicts_in_view(tab, width, height)
+      expect_sideways_replay(tab, 5, width, height)
       tab.click("See the findings")
     }
   }

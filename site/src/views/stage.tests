@@ -3,8 +3,8 @@ import json
 import random { Rng }
 import test_tabs { BrowserTab, css, wait }
 import ../helpers {
-  FakeSpeaker, heard, listen_until, night_of, open_after, open_page, open_with, silenced,
-  start_until,
+  FakeSpeaker, charted, heard, listen, listen_until, night_of, open_after, open_page, open_room,
+  open_with, silenced, start_drums, start_until,
 }
 import ../rules/drums { Stroke }
 import ../rules/listening { dusk_ms }
@@ -24,6 +24,10 @@ fn is_raised(tab: BrowserTab, drum: Drum, arm: Str) -> Bool {
   tab.count(css(".drum-{drum.name} .lit > {arm} .skin:not([cy^='-58'])")) > 0
 }
 
+fn is_rippling(tab: BrowserTab, drum: Drum) -> Bool {
+  tab.count(css(".drum-{drum.name} .ripple:not([opacity='0'])")) > 0
+}
+
 // Adds what this frame shows of a drummer. Two hands in the air are a shrug, and not a swing.
 fn Seen.look(edit self, tab: BrowserTab, drum: Drum, beat: Int) {
   last = beat.floor_div(drum.count) * drum.count
@@ -31,10 +35,7 @@ fn Seen.look(edit self, tab: BrowserTab, drum: Drum, beat: Int) {
     note(edit @swung, last + drum.count)
   }
 
-  if tab.count(css(".drum-{drum.name} .ripple:not([opacity='0'])")) > 0 {
-    note(edit @rippled, last)
-  }
-
+  if is_rippling(tab, drum) { note(edit @rippled, last) }
   for dot in tab.texts(css(".drum-{drum.name} .sounding")) {
     note(edit @lit, dot.to_int() else panic("a dot has its beat's number"))
   }
@@ -133,6 +134,31 @@ test "at the fastest pace, nobody swings for a hole that comes just after dusk" 
   start_until(tab, duo, Stroke { drum: :conga, beat: 15 })
   listen_until(9 * 160)
   expect watch(tab, 160, 17 * 160).map(seen => seen.swung) == [[10, 12, 14], [12], [], [], []]
+}
+
+test "without an opening, a drum that's tried is seen to strike, and none is in the clicks" {
+  set_time_limit(2m)
+  (tab, trio) = (open_room(), Piece { circle: [:bass, :conga, :block], beats: 90, beat_ms: 320 })
+  tab.set_frame_rate(10)
+  for control in ["Skip the opening", "Hear Block"] { tab.click(control) }
+  listen(200ms)
+  expect heard(:block, 320) == [5] and is_rippling(tab, :block)
+
+  _ = start_drums(tab, Piece { ..trio, first_beat: 21 })
+  listen_until(trio.time_of(21))
+  for key in ["space", "2"] { tab.press(key) }
+  tab.click(css(".drummer.drum-block"))
+  listen(200ms)
+  expect heard(:block, 320) == [5] and is_rippling(tab, :block)
+  expect charted(tab, :block)[0] == 25
+
+  // The bass and the block would have struck beat 20.
+  tab.click("From the top")
+  listen_until(trio.time_of(20) + 200)
+  expect not trio.circle.any(drum => is_rippling(tab, drum)) and tab.count(css(".counted")) == 0
+  listen_until(trio.time_of(21) + 200)
+  expect trio.circle.filter(drum => is_rippling(tab, drum)) == [:conga]
+  expect trio.circle.map(drum => tab.count(css(".drum-{drum.name} .counted"))) == [1, 3, 1]
 }
 
 type Screen = welcome | ready | room | round | replay | findings

@@ -3,32 +3,18 @@
 // is told to play, and taps by the audio clock, so it covers what the page tests' fake leaves out.
 import assert from "node:assert/strict"
 import { withChromium } from "./support/chromium.mjs"
+import { playLive } from "./support/live.mjs"
 
 // This runs in the page.
 async function playFirstRound() {
   const beatSeconds = 0.32
-  const until = async find => {
-    while (!find()) await new Promise(done => setTimeout(done, 20))
-    return find()
-  }
-  const buttons = () => [...document.querySelectorAll("button:enabled")]
-  const press = async label =>
-    (await until(() => buttons().find(it => (it.ariaLabel ?? it.textContent) === label))).click()
+  const { until, press, recentPeak, context } = window.live
 
   const sounds = []
   const start = AudioBufferSourceNode.prototype.start
   AudioBufferSourceNode.prototype.start = function (time) {
     sounds.push({ node: this, time })
     start.call(this, time)
-  }
-
-  // A meter hears whatever is sent to the speakers.
-  let meter
-  const connect = AudioNode.prototype.connect
-  AudioNode.prototype.connect = function (target) {
-    meter ??= new AnalyserNode(this.context, { fftSize: 32768 })
-    if (target === this.context.destination) connect.call(this, meter)
-    return connect.call(this, target)
   }
 
   await press("Play")
@@ -50,15 +36,14 @@ async function playFirstRound() {
   const everything = { subtree: true, childList: true, attributes: true, characterData: true }
   watcher.observe(document, everything)
 
-  await until(() => meter.context.currentTime > beatZero + gap * beatSeconds + 0.8)
+  await until(() => context().currentTime > beatZero + gap * beatSeconds + 0.8)
   watcher.disconnect()
-  const wave = new Float32Array(meter.fftSize)
-  meter.getFloatTimeDomainData(wave)
+  const peak = recentPeak()
   await press("I heard a hole")
   await press(`Name ${name}`)
   await until(() => document.querySelector(".gap"))
   const verdict = document.querySelector(".panel").textContent
-  return { bass, conga, name, gap, verdict, peak: Math.max(...wave), changed: [...changed] }
+  return { bass, conga, name, gap, verdict, peak, changed: [...changed] }
 }
 
 function check({ bass, conga, name, gap, verdict, peak, changed }) {
@@ -73,7 +58,4 @@ function check({ bass, conga, name, gap, verdict, peak, changed }) {
   console.log(verdict)
 }
 
-await withChromium(async openTab => {
-  const tab = await openTab()
-  check(await tab.run(playFirstRound))
-})
+await withChromium(async openTab => check(await playLive(await openTab(), playFirstRound)))

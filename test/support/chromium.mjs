@@ -41,6 +41,18 @@ export async function withChromium(use) {
   }
 }
 
+// Plays each scene in a tab of its own. A scene is a function, and the arguments that follow its tab.
+export function playScenes(scenes) {
+  return withChromium(async openTab => {
+    for (const [scene, ...args] of scenes) {
+      console.log(scene.name, ...args.map(it => JSON.stringify(it)))
+      const tab = await openTab()
+      await scene(tab, ...args)
+      await tab.close()
+    }
+  })
+}
+
 async function openTab(send, url) {
   const { targetId } = await send("Target.createTarget", { url: "about:blank" })
   const { sessionId } = await send("Target.attachToTarget", { targetId, flatten: true })

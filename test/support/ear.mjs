@@ -7,9 +7,15 @@ export const ringSeconds = 0.75
 
 const samples = seconds => Math.round(seconds * sampleRate)
 
-export const peak = wave => wave.reduce((most, sample) => Math.max(most, Math.abs(sample)), 0)
+const peak = wave => wave.reduce((most, sample) => Math.max(most, Math.abs(sample)), 0)
 
 export const cut = (sound, { from, to }) => sound.map(ear => ear.slice(samples(from), samples(to)))
+
+export const loudness = (tape, stretch) => Math.max(...cut(tape, stretch).map(peak))
+
+export function assertSilent(tape, stretch) {
+  assert.equal(loudness(tape, stretch), 0, "the stopped round plays on")
+}
 
 // When a sound begins, in seconds.
 export function onset(sound) {
@@ -75,4 +81,12 @@ export function assertPlayed(sound, piece, voices, strokes) {
     assert.equal(stray, -1, `the sound is wrong at beat ${beat.toFixed(2)} of ${piece.circle}`)
     assert.ok(peak(sound[ear]) < 1, "the sound clips")
   }
+}
+
+// Rules 1 and 2: checks that a round which was heard has every stroke but its gap, and four of that
+// drum's before it.
+export function assertFair(tape, piece, tries, { stretch, gap }) {
+  const strokes = strokesDue(piece, gap)
+  assertPlayed(cut(tape, stretch), piece, learnVoices(tape, tries), strokes)
+  assert.ok(strokes.filter(it => it.drum === gap.drum && it.beat < gap.beat).length >= 4)
 }

@@ -122,6 +122,7 @@ export async function openStudio(tab, { seed = 1, latency, isSlowToWake, tapeSec
     now: () => call("now"),
     draw: () => call("draw"),
     reseed: seed => call("reseed", seed),
+    panel: () => tab.run(() => document.querySelector(".panel").innerText),
 
     // This draws no frame, so the picture falls behind as it does on a busy page.
     rollTo: seconds => call("rollTo", seconds),
@@ -149,6 +150,14 @@ export async function openStudio(tab, { seed = 1, latency, isSlowToWake, tapeSec
       const heading = await tab.run(() => document.querySelector(".panel h2").textContent)
       const [, name, beat] = heading.match(/^The (\w+) skipped beat (\d+)$/)
       return { drum: Object.keys(counts).find(it => it.toLowerCase() === name), beat: Number(beat) }
+    },
+
+    // Hears a round to its end and gives up, and returns its stretch of tape and its gap.
+    async hearRound(piece, button = "Start the drums") {
+      await this.press(button)
+      const stretch = await this.listen(secondsFor(piece))
+      await this.press("I can't tell who")
+      return { stretch, gap: await this.toldGap() }
     },
 
     // Ends the recording, and returns the samples for each ear.

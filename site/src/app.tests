@@ -1,6 +1,7 @@
 import test_tabs { css }
-import ./helpers { FakeSpeaker, charted, heard, listen, open_page, silenced }
+import ./helpers { FakeSpeaker, charted, heard, listen, open_page, silenced, win_round }
 import ./rules/drums { Drum }
+import ./rules/night { levels }
 
 with test_tabs, Speaker = FakeSpeaker {}
 
@@ -42,4 +43,20 @@ test "drums can be muted, and the tick turned on" {
   tab.click("Mute Bell")
   tab.click("Tick every beat")
   expect silenced() == [:stroke(:bass)]
+}
+
+test "the tick stays on from screen to screen, apart from the room's switches, until a reload" {
+  set_time_limit(2m)
+  tab = open_page()
+  tab.click("Play")
+  win_round(tab, levels[0].piece)
+  tab.press_in("Tick every beat", "enter")
+  expect tab.is_checked("Tick every beat")
+  tab.click("Practise this circle")
+  expect tab.is_checked("Tick every beat")
+  expect not tab.is_checked("Lean on my weak drums") and not tab.is_checked("Skip the opening")
+  tab.click("Back to the night")
+  expect tab.is_checked("Tick every beat") and silenced().is_empty()
+  tab.reload()
+  expect not tab.is_checked("Tick every beat")
 }

@@ -48,6 +48,18 @@ test "a number tries a drum, Enter starts the round, and Escape stops it" {
   expect tab.is_focused("Start the drums")
 }
 
+test "on the welcome a number plays nothing, and Escape stops the circle" {
+  tab = open_page()
+  tab.click("Hear the circle")
+  listen(1s)
+  (plays, stops) = (Speaker.play.calls.size, Speaker.stop.calls.size)
+  tab.press("2")
+  expect Speaker.play.calls.size == plays and Speaker.stop.calls.size == stops
+  expect tab.is_visible("Stop") and not tab.is_visible("Hear the circle")
+  tab.press("escape")
+  expect Speaker.stop.calls.size == stops + 1 and tab.is_visible("Hear the circle")
+}
+
 test "Space on a drum's button names it, and leaves the tap where it was" {
   tab = open_page()
   tab.click("Play")

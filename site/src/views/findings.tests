@@ -154,3 +154,15 @@ test "one missed hole is no finding" {
   expect tab.texts(css(".panel h2")) == ["No clear difference yet"]
   expect tab.is_visible("Luck alone gives a split this wide 100% of the time.")
 }
+
+test "the rounds can be sorted from last to first, and each button still replays its own" {
+  set_time_limit(2m)
+  night = night_of(11)
+  tab = open_findings(night)
+  tab.click(css("th button", text: "Round"))
+  expect tab.texts(css("{rounds_rows} button")) == List.filled_by(11, at => "{11 - at}")
+  tab.click(css("{rounds_rows}:first-child button"))
+  gap = night.outcomes[10].round.gap
+  expect tab.has_text(css(".eyebrow"), "Round 11 ·")
+  expect tab.texts(css(".panel h2")) == ["The {gap.drum.name} skipped beat {gap.beat}"]
+}

@@ -61,6 +61,22 @@ test "a double press into the room leaves the pace alone" {
   }
 }
 
+test "a double click that begins on the slider sets the pace, and so do Home and End" {
+  set_time_limit(2m)
+  tab = open_page()
+  tab.resize(1280, 800)
+  tab.click("Practise")
+  press_twice(tab, :mouse, "Pace", middle(tab.bounding_box("Pace")))
+  expect tab.texts(css(".pace")) == ["280 ms a beat, or 214 beats a minute"]
+  tab.press("home")
+  expect tab.texts(css(".pace")) == ["160 ms a beat, or 375 beats a minute"]
+  tab.press("end")
+  expect tab.texts(css(".pace")) == ["400 ms a beat, or 150 beats a minute"]
+  tab.reload()
+  tab.click("Practise")
+  expect tab.value("Pace") == "400"
+}
+
 // Each way into the room, as the buttons that lead there from the welcome.
 const ways: List<List<Text>> = [
   ["Practise"],

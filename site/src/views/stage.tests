@@ -3,8 +3,8 @@ import json
 import random { Rng }
 import test_tabs { BrowserTab, css, wait }
 import ../helpers {
-  FakeSpeaker, charted, heard, listen, listen_until, night_of, open_after, open_page, open_room,
-  open_with, silenced, start_drums, start_until,
+  FakeSpeaker, charted, heard, listen, listen_until, night_of, open_after, open_findings, open_page,
+  open_room, silenced, start_drums, start_until,
 }
 import ../rules/drums { Stroke }
 import ../rules/listening { dusk_ms }
@@ -94,8 +94,8 @@ fn open_replay() -> BrowserTab {
   round = choices(levels[1].piece, :conga, :exposed).first_where(it => it.gap.beat == 33)
     else panic("the conga can skip 33")
   night.outcomes[1] = Outcome { ..night.outcomes[1], round }
-  tab = open_with(night)
-  for control in ["Carry on", "Replay round 2"] { tab.click(control) }
+  tab = open_findings(night)
+  tab.click("Replay round 2")
   tab
 }
 
@@ -122,6 +122,61 @@ test "in a replay, only the drummer who is pressed strikes" {
   tab = open_replay()
   tab.click(css(".drummer.drum-block"))
   expect_alone(tab, :block, 320, Seen { rippled: [5], lit: [5] })
+}
+
+// The dashed rings and the bubbles, and the way that each drummer of round 2 is looking.
+fn blame(tab: BrowserTab) -> (List<Text>, List<Text>, List<Text>) {
+  looks = levels[1].piece.circle.map(drum => {
+    // A right eye that looks straight ahead is at 9.
+    x = tab.attribute(css(".drum-{drum.name} .eyes circle:last-child"), "cx")?.to_int()
+      else panic("the drummer has no eye")
+    Text(if x < 9 { "left" } else if x > 9 { "right" } else { "ahead" })
+  })
+
+  expect tab.count(css(".gap, .bubble")) == tab.count(css(".drum-conga :is(.gap, .bubble)"))
+  (tab.texts(css(".gap")), tab.texts(css(".bubble")), looks)
+}
+
+const conga_blamed: (List<Text>, List<Text>, List<Text>) =
+  (["33"], ["Oops."], ["right", "ahead", "left"])
+
+test "nobody is blamed while the mended hole plays, and Escape brings the blame back" {
+  set_time_limit(2m)
+  tab = open_replay()
+  expect blame(tab) == conga_blamed
+  tab.click("Mended")
+  listen(1s)
+  expect blame(tab) == ([], [], ["ahead", "ahead", "ahead"]) and tab.count(css(".playhead")) == 1
+  tab.press("escape")
+  expect blame(tab) == conga_blamed and tab.count(css(".playhead")) == 0
+  expect tab.texts(css(".panel h2")) == ["The conga skipped beat 33"]
+}
+
+test "a drummer who is pressed while the mended hole plays is heard alone, with the blame back" {
+  set_time_limit(2m)
+  tab = open_replay()
+  tab.click("Mended")
+  listen(1s)
+  tab.click(css(".drummer.drum-conga"))
+  expect blame(tab) == conga_blamed and tab.texts(css(".sounding")) == ["3"]
+  expect_alone(tab, :conga, 320, Seen { rippled: [3], lit: [3] })
+}
+
+test "a tried drum has a playhead and a lit dot on the welcome, and neither before a round" {
+  set_time_limit(2m)
+  tab = open_page()
+  tab.click(css(".drummer.drum-block"))
+  expect tab.count(css(".playhead")) == 1
+  expect_alone(tab, :block, 240, Seen { rippled: [5], lit: [5] })
+
+  for control in ["Play", "Hear Bass"] { tab.click(control) }
+  expect is_rippling(tab, :bass) and tab.count(css(".playhead")) == 0
+  expect_alone(tab, :bass, 320, Seen { rippled: [2] })
+
+  tab.click("Start the drums")
+  listen_until(4 * 320 + 200)
+  expect tab.count(css(".playhead")) == 1 and tab.texts(css(".sounding")) == ["4"]
+  expect tab.count(css(".drum-bass .sounding")) == 1
 }
 
 test "at the fastest pace, nobody swings for a hole that comes just after dusk" {

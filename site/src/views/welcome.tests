@@ -45,3 +45,11 @@ test "a second press of Enter keeps the night, even one that's over" {
   tab.press("enter")
   expect tab.stored(:session, "night") == night and tab.is_focused("Start over")
 }
+
+test "starting over after one round speaks of one replay" {
+  tab = open_after(1)
+  tab.click("Start over")
+  expect tab.is_visible(
+    "Tonight's score, 1 round and its replay will be lost. Your totals and your record are kept."
+  )
+}

@@ -10,7 +10,7 @@ const everyone = { circle: Object.keys(counts), beats: 198, beatSeconds: 0.16 }
 await withChromium(async openTab => {
   const tab = await openTab()
   for (const [piece, timesOf, isLeaning] of [[duo, fullFilm, false], [everyone, shortFilm, true]]) {
-    await saveSettings(tab, piece, { hole: "either", isLeaning })
+    await saveSettings(tab, piece, { isLeaning })
     const deal = await bookmark(tab, "Practise")
     await compareGaps(tab, deal, piece, [...piece.circle, "exposed", "buried"], timesOf)
   }

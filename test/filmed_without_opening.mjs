@@ -10,7 +10,7 @@ const everyone = { circle: Object.keys(counts), firstBeat: 45, beats: 198, beatS
 await withChromium(async openTab => {
   const tab = await openTab()
   for (const [piece, timesOf] of [[trio, fullFilm], [everyone, shortFilm]]) {
-    await saveSettings(tab, piece, { hole: "either" })
+    await saveSettings(tab, piece)
     const deal = await bookmark(tab, "Practise")
     await compareGaps(tab, deal, piece, [...piece.circle, "exposed", "buried"], timesOf)
   }

@@ -12,7 +12,7 @@ const shortest = { circle: ["Conga", "Block"], beats: 90, beatSeconds: 0.16 }
 const saved = tab => tab.run(() => ({ ...localStorage }))
 
 async function openRoom(tab, piece, tapeSeconds) {
-  await saveSettings(tab, piece, { hole: "either" })
+  await saveSettings(tab, piece)
   const studio = await openStudio(tab, { tapeSeconds })
   await studio.press("Practise")
   return studio

@@ -7,9 +7,8 @@ import ./rules/drums { Drum, Stroke }
 import ./rules/experiment { Evidence, evidence_of }
 import ./rules/night { Night, levels }
 import ./rules/outcome { Outcome }
-import ./rules/practice { Hole }
 import ./rules/record { Record }
-import ./rules/round { Exposure, choices }
+import ./rules/round { Kind, choices }
 import ./rules/weave { Piece }
 import ./sound/speaker { Speaker }
 
@@ -62,8 +61,8 @@ pub fn night_of(rounds: Int, seed: Int = 1) -> Night {
 }
 
 // The beats on which the rules let this drum leave a hole of this kind.
-pub fn beats_for(piece: Piece, drum: Drum, exposure: Exposure) -> List<Int> {
-  choices(piece, drum, exposure).map(round => round.gap.beat)
+pub fn beats_for(piece: Piece, drum: Drum, kind: Kind) -> List<Int> {
+  choices(piece, drum, kind).map(round => round.gap.beat)
 }
 
 pub fn open_after(rounds: Int) -> BrowserTab { open_with(night_of(rounds)) }
@@ -106,8 +105,8 @@ pub fn saved_record(tab: BrowserTab) -> Record {
 }
 
 // Each drum's rounds, catches and names, as the page shows them for this kind of hole.
-pub fn shown_record(tab: BrowserTab, exposure: Exposure) -> List<Text> {
-  tab.texts(css("[aria-label='{exposure.title} holes'] tbody tr"))
+pub fn shown_record(tab: BrowserTab, kind: Kind) -> List<Text> {
+  tab.texts(css("[aria-label='{kind.title} holes'] tbody tr"))
 }
 
 pub const first_shown = "Bass Conga Block, 320 ms a beat, or 188 beats a minute, Either"
@@ -115,12 +114,12 @@ pub const first_shown = "Bass Conga Block, 320 ms a beat, or 188 beats a minute,
 // The practice room's settings, as its controls show them.
 pub fn shown_settings(tab: BrowserTab) -> Text {
   seated = Drum.all.map(drum => drum.title).filter(title => tab.is_checked("Seat {title}"))
-  holes = Hole.all.map(hole => hole.title).filter(title => tab.is_checked(title))
+  kinds = ["Exposed", "Buried", "Either"].filter(title => tab.is_checked(title))
   pace = tab.texts(css(".pace"))[0]
   expect pace.starts_with("{tab.value("Pace")} ms")
   leaning = if tab.is_checked("Lean on my weak drums") { ", leaning" } else { "" }
   skipping = if tab.is_checked("Skip the opening") { ", skipping" } else { "" }
-  "{seated.join(" ")}, {pace}, {holes.join(" ")}{leaning}{skipping}"
+  "{seated.join(" ")}, {pace}, {kinds.join(" ")}{leaning}{skipping}"
 }
 
 // Checks that each target is between the top and the foot of a window that's this high, and that
@@ -204,6 +203,6 @@ pub fn interrupt(tab: BrowserTab, interruption: Interruption) {
 }
 
 // The kind of a gap, as a listener would tell it.
-pub fn kind_of(gap: Stroke, piece: Piece) -> Exposure {
+pub fn kind_of(gap: Stroke, piece: Piece) -> Kind {
   if piece.circle.count(drum => gap.beat % drum.count == 0) == 1 { :exposed } else { :buried }
 }

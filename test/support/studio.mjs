@@ -176,12 +176,12 @@ export function secondsFor(piece) {
   return (piece.beats - firstBeat(piece) + 5) * piece.beatSeconds + 1
 }
 
-// Saves the practice room's settings, for the next load.
-export function saveSettings(tab, piece, { hole, isLeaning = false }) {
+// Saves the practice room's settings, with either kind of hole, for the next load.
+export function saveSettings(tab, piece, { isLeaning = false } = {}) {
   const settings = {
     circle: piece.circle.map(drum => drum.toLowerCase()),
     beat_ms: Math.round(1000 * piece.beatSeconds),
-    hole,
+    hole: "either",
     is_leaning: isLeaning,
     skips_opening: firstBeat(piece) > 1,
   }

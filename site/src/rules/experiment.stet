@@ -4,7 +4,7 @@ import json { Json }
 import ./luck { Luck, falls }
 import ./night { Level, Night, levels }
 import ./outcome { Outcome }
-import ./round { Exposure }
+import ./round { Kind }
 
 pub data Tally { caught: u32 = 0, missed: u32 = 0 }
 pub Tally is Json
@@ -21,7 +21,7 @@ fn Pairs.add(edit self, first: Outcome, second: Outcome) {
   missed = if first.is_caught() { second } else { first }
   if first.is_caught() == second.is_caught() {
     @alike += 1
-  } else if missed.round.exposure() == :exposed {
+  } else if missed.round.kind() == :exposed {
     @only_exposed += 1
   } else {
     @only_buried += 1
@@ -40,14 +40,14 @@ pub data Evidence {
 
 pub Evidence is Json
 
-pub fn Evidence.tally(self, exposure: Exposure) -> Tally {
-  if exposure == :exposed { @exposed } else { @buried }
+pub fn Evidence.tally(self, kind: Kind) -> Tally {
+  if kind == :exposed { @exposed } else { @buried }
 }
 
 // This is 1 if the only hole of the two that was missed is of this kind, and otherwise 0.
-spec fn only_missed(kind: Exposure, one: Outcome, other: Outcome) -> Int {
-  is_one = not one.is_caught() and other.is_caught() and one.round.exposure() == kind
-  is_other = one.is_caught() and not other.is_caught() and other.round.exposure() == kind
+spec fn only_missed(kind: Kind, one: Outcome, other: Outcome) -> Int {
+  is_one = not one.is_caught() and other.is_caught() and one.round.kind() == kind
+  is_other = one.is_caught() and not other.is_caught() and other.round.kind() == kind
   if is_one or is_other { 1 } else { 0 }
 }
 
@@ -69,9 +69,9 @@ pub fn Evidence.add(edit self, level: Level, outcome: Outcome, previous: read Ou
 
   // A round adds one catch or one miss to its own kind, and nothing to the other.
   spec counts = level.plan is not :lesson(_) and outcome.is_conclusive()
-  claim every kind: Exposure {
+  claim every kind: Kind {
     earlier = (old self).tally(kind)
-    if counts and kind == outcome.round.exposure() {
+    if counts and kind == outcome.round.kind() {
       @tally(kind).total() == earlier.total() + 1
         and @tally(kind).caught == earlier.caught + (if outcome.is_caught() { 1 } else { 0 })
     } else {
@@ -104,7 +104,7 @@ pub fn Evidence.add(edit self, level: Level, outcome: Outcome, previous: read Ou
 
   if level.plan is :lesson(_) { return }
   if outcome.is_conclusive() {
-    edit tally = if outcome.round.exposure() == :exposed { @exposed } else { @buried }
+    edit tally = if outcome.round.kind() == :exposed { @exposed } else { @buried }
     if outcome.is_caught() { tally.caught += 1 } else { tally.missed += 1 }
     if level.plan is :first_of_pair { @unpaired.push(outcome) }
   }
@@ -139,7 +139,7 @@ pub fn left_out(night: Night) -> List<Int> {
 // The coin is tossed once for each pair in which only one hole was missed.
 pub fn Pairs.luck(self) -> Luck { Luck(@only_exposed, @only_buried) }
 
-pub type Finding = too_few | unclear | easier_to_miss(Exposure)
+pub type Finding = too_few | unclear | easier_to_miss(Kind)
 
 pub fn Pairs.finding(self) -> Finding {
   // A kind is named exactly when a fair coin falls this unevenly one time in twenty, or less.

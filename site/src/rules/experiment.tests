@@ -15,15 +15,15 @@ test "a kind is named only when luck, unrounded, is 5% or less" {
 
 type Hearing = caught | missed | cut_short
 
-data Pair { opens_with: Exposure, first: Hearing, second: Hearing }
+data Pair { opens_with: Kind, first: Hearing, second: Hearing }
 
 // A round of each kind, for each level.
 const rounds = levels.map(level => {
-  Exposure.all.map(exposure => choices(level.piece, level.piece.circle[0], exposure)[0])
+  Kind.all.map(kind => choices(level.piece, level.piece.circle[0], kind)[0])
 })
 
-fn played(at: Int, exposure: Exposure, hearing: Hearing) -> Outcome {
-  round = rounds[at][Int(exposure)]
+fn played(at: Int, kind: Kind, hearing: Hearing) -> Outcome {
+  round = rounds[at][Int(kind)]
   (tap_ms, answered_ms) = match hearing {
     :caught => (0, 0)
     :missed => (-1, 2000)
@@ -39,7 +39,7 @@ fn after_pairs(pairs: [Pair]) -> Evidence {
   var found = Evidence {}
   for number, pair in pairs {
     at = 3 + 2 * (number % 4)
-    other: Exposure = if pair.opens_with == :exposed { :buried } else { :exposed }
+    other: Kind = if pair.opens_with == :exposed { :buried } else { :exposed }
     first = played(at, pair.opens_with, pair.first)
     found.add(levels[at], first, none)
     found.add(levels[at + 1], played(at + 1, other, pair.second), first)
@@ -77,7 +77,7 @@ test "ears that can't tell the kinds apart are told that they can on at most 5% 
     deals = 1 << hearings.size
     findings = List.filled_by(deals, coins => {
       after_pairs(List.filled_by(hearings.size, at => Pair {
-        opens_with: Exposure.all[(coins >> at) & 1],
+        opens_with: Kind.all[(coins >> at) & 1],
         first: hearings[at].0,
         second: hearings[at].1,
       })).pairs.finding()

@@ -4,10 +4,10 @@ import json { Json }
 import random { Rng }
 import ./listening { dusk_ms }
 import ./outcome { Outcome }
-import ./round { Exposure, Round, choices }
+import ./round { Kind, Round, choices }
 import ./weave { Piece }
 
-pub type Plan = lesson(Exposure) | first_of_pair | second_of_pair
+pub type Plan = lesson(Kind) | first_of_pair | second_of_pair
 
 pub data Level { title: Text, intro: Text, piece: Piece, plan: Plan }
 
@@ -99,24 +99,24 @@ pub fn Night.deal(self, edit rng: Rng) -> Round? {
   // A lesson has the kind of gap that it teaches, and a pair has one of each.
   claim if result is some(round) {
     match levels[@outcomes.size].plan {
-      :lesson(taught) => round.exposure() == taught
+      :lesson(taught) => round.kind() == taught
       :first_of_pair => true
-      :second_of_pair => round.exposure() != @outcomes[@outcomes.size - 1].round.exposure()
+      :second_of_pair => round.kind() != @outcomes[@outcomes.size - 1].round.kind()
     }
   }
 
   level = try @level()
-  exposure: Exposure = match level.plan {
+  kind: Kind = match level.plan {
     :lesson(taught) => taught
     :first_of_pair => if rng.chance(0.5) { :exposed } else { :buried }
-    :second_of_pair => opposite((try @outcomes.last()).round.exposure())
+    :second_of_pair => opposite((try @outcomes.last()).round.kind())
   }
 
   drum = try rng.choice(level.piece.circle)
-  rng.choice(choices(level.piece, drum, exposure))
+  rng.choice(choices(level.piece, drum, kind))
 }
 
-table opposite(exposure: Exposure) -> Exposure {
+table opposite(kind: Kind) -> Kind {
   :exposed => :buried
   :buried  => :exposed
 }

@@ -4,7 +4,7 @@ import ./drums { Drum }
 test "in every level, any drummer can skip either kind of stroke" {
   for level in levels {
     for drum in level.piece.circle {
-      for exposure in Exposure.all { expect not choices(level.piece, drum, exposure).is_empty() }
+      for kind in Kind.all { expect not choices(level.piece, drum, kind).is_empty() }
     }
   }
 }
@@ -16,10 +16,10 @@ test "a night is three lessons, and four pairs with one gap of each kind" (seed:
 
   rounds = night.outcomes.map(outcome => outcome.round)
   expect rounds.map(round => round.piece) == levels.map(level => level.piece)
-  expect rounds[..3].map(round => round.exposure()) == [:exposed, :exposed, :buried]
+  expect rounds[..3].map(round => round.kind()) == [:exposed, :exposed, :buried]
   for first in [3, 5, 7, 9] {
     expect rounds[first].piece == rounds[first + 1].piece
-    expect rounds[first].exposure() != rounds[first + 1].exposure()
+    expect rounds[first].kind() != rounds[first + 1].kind()
   }
 }
 
@@ -29,7 +29,7 @@ test "each drummer skips about as often, and either kind of gap may open a pair"
     expect 25 <= rounds.count(round => round.gap.drum == drum) <= 55
   }
 
-  expect 80 <= rounds.count(round => round.exposure() == :exposed) <= 120
+  expect 80 <= rounds.count(round => round.kind() == :exposed) <= 120
 }
 
 test "the slowest drum's exposed hole can't be learned by heart" {
@@ -39,9 +39,9 @@ test "the slowest drum's exposed hole can't be learned by heart" {
 
 // Each round that can be dealt with this kind of gap, and its chance. A drummer is drawn, and then
 // one of their beats.
-fn chances(piece: Piece, exposure: Exposure) -> List<(Round, F64)> {
+fn chances(piece: Piece, kind: Kind) -> List<(Round, F64)> {
   piece.circle.flat_map(drum => {
-    rounds = choices(piece, drum, exposure)
+    rounds = choices(piece, drum, kind)
     rounds.map(round => (round, 1.0 / F64(piece.circle.size * rounds.size)))
   })
 }
@@ -61,12 +61,10 @@ fn best_blind_tap(dealt: [(Round, F64)]) -> F64 {
 
 test "in a paired piece, no blind tap catches more than a quarter of either kind of hole" {
   for level in levels.filter(level => level.plan is not :lesson(_)) {
-    for exposure in Exposure.all {
-      expect best_blind_tap(chances(level.piece, exposure)) <= 0.25
-    }
+    for kind in Kind.all { expect best_blind_tap(chances(level.piece, kind)) <= 0.25 }
   }
 
-  best = Exposure.all.map(exposure => best_blind_tap(chances(levels[9].piece, exposure)))
+  best = Kind.all.map(kind => best_blind_tap(chances(levels[9].piece, kind)))
   expect best.map(share => share.to_fixed(2)) == ["0.18", "0.11"]
 }
 
@@ -80,8 +78,8 @@ test "the deal gives each hole the chance that the test of blind taps supposes" 
   }
 
   // Half of the deals are of each kind, and a count may stray by four standard deviations.
-  for exposure in Exposure.all {
-    for (round, chance) in chances(levels[at].piece, exposure) {
+  for kind in Kind.all {
+    for (round, chance) in chances(levels[at].piece, kind) {
       expected = 2000.0 * chance
       expect F64(counts.get(round) else 0).is_near(expected, 4.0 * expected.sqrt())
     }

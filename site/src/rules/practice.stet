@@ -3,7 +3,7 @@ import json { Json }
 import random { Rng }
 import ./drums { Drum }
 import ./record { Record }
-import ./round { Exposure, Round, choices, opening }
+import ./round { Kind, Round, choices, opening }
 import ./weave { Piece }
 
 const fewest_drums = 2
@@ -13,28 +13,40 @@ pub const pace_step_ms = 10
 
 pub type Pace = Int where fastest_ms <= it <= slowest_ms and it % pace_step_ms == 0
 
-pub table Hole | title: Str {
-  exposed      | "Exposed"
-  buried       | "Buried"
-  either       | "Either"
+// The kind of hole to deal. With `either`, a coin decides for each round.
+pub type KindChoice = only(Kind) | either
+
+pub const kind_choices: List<KindChoice> = Kind.all.map(kind => KindChoice.only(kind)) + [:either]
+
+pub fn KindChoice.title(self) -> Text {
+  if self is :only(kind) { kind.title } else { "Either" }
 }
 
-pub Hole is Json
+// It's saved as one word, which is a kind's name or "either".
+pub KindChoice is Shown {
+  fn text(self) -> Text {
+    if self is :only(kind) { kind.name } else { "either" }
+  }
+}
+
+pub KindChoice is FromText {
+  fn read(text: Str) -> KindChoice? { kind_choices.first_where(choice => choice.text() == text) }
+}
 
 pub data Settings {
   circle: List<Drum>,
   beat_ms: Pace,
-  hole: Hole,
+  kind_choice: KindChoice,
   is_leaning: Bool,
   skips_opening: Bool = false,
 } where circle.size >= fewest_drums and is_in_order(circle)
 
-pub Settings is Json
+pub Settings is Json { kind_choice as "hole" }
 
 pub const first_settings = Settings {
   circle: [:bass, :conga, :block],
   beat_ms: 320,
-  hole: :either,
+  kind_choice: :either,
   is_leaning: false,
 }
 
@@ -66,7 +78,7 @@ pub fn Settings.matching(self, round: Round) -> Settings {
     ..self,
     circle: round.piece.circle,
     beat_ms: round.piece.beat_ms,
-    hole: if round.exposure() == :exposed { :exposed } else { :buried },
+    kind_choice: :only(round.kind()),
   }
 }
 
@@ -103,9 +115,9 @@ pub fn Settings.beats_a_minute(self) -> Int {
 }
 
 // A drummer's chance of skipping this kind of stroke is in proportion to this.
-fn Settings.weight(self, record: Record, drum: Drum, exposure: Exposure) -> F64 {
+fn Settings.weight(self, record: Record, drum: Drum, kind: Kind) -> F64 {
   if not @is_leaning { return 1.0 }
-  score = record.score(drum, exposure)
+  score = record.score(drum, kind)
   (F64(score.rounds - score.caught) + 1.0) / (F64(score.rounds) + 2.0)
 }
 
@@ -113,15 +125,13 @@ fn Settings.weight(self, record: Record, drum: Drum, exposure: Exposure) -> F64 
 pub fn Settings.deal(self, record: Record, edit rng: Rng) -> Round? {
   // The piece is the same whatever is drawn, so its length and its opening give nothing away.
   claim if result is some(round) { round.piece == @piece() }
-  claim if result is some(round) and @hole == :exposed { round.exposure() == :exposed }
-  claim if result is some(round) and @hole == :buried { round.exposure() == :buried }
+  claim if result is some(round) and @kind_choice is :only(chosen) { round.kind() == chosen }
 
-  exposure: Exposure = match @hole {
-    :exposed => :exposed
-    :buried => :buried
+  kind: Kind = match @kind_choice {
+    :only(chosen) => chosen
     :either => if rng.chance(0.5) { :exposed } else { :buried }
   }
 
-  seat = try rng.weighted(@circle.map(drum => @weight(record, drum, exposure)))
-  rng.choice(choices(@piece(), @circle[seat], exposure))
+  seat = try rng.weighted(@circle.map(drum => @weight(record, drum, kind)))
+  rng.choice(choices(@piece(), @circle[seat], kind))
 }

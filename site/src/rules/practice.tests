@@ -5,8 +5,7 @@ import ./record { Score }
 test "the first settings give 90 beats, with a hole from beat 24 to beat 82" {
   piece = first_settings.piece()
   expect (piece.beats, opening(piece), first_settings.beats_a_minute()) == (90, 20, 188)
-  holes =
-    piece.circle.flat_map(drum => { Exposure.all.flat_map(kind => beats_for(piece, drum, kind)) })
+  holes = piece.circle.flat_map(drum => { Kind.all.flat_map(kind => beats_for(piece, drum, kind)) })
 
   expect holes.min() == 24 and holes.max() == 82
 
@@ -46,7 +45,7 @@ test "with every circle at every pace, any drummer can skip either kind of strok
     for tens in 16..=40 {
       settings = Settings { ..first_settings, circle, beat_ms: 10 * tens, skips_opening }
       for drum in circle {
-        for kind in Exposure.all {
+        for kind in Kind.all {
           expect not beats_for(settings.piece(), drum, kind).is_empty()
         }
       }
@@ -71,10 +70,10 @@ test "any of a night's rounds can be practised, with both switches as they were"
 ) {
   for level in levels {
     (circle, beat_ms) = (level.piece.circle, level.piece.beat_ms)
-    for (kind, hole) in [(Exposure.exposed, Hole.exposed), (:buried, :buried)] {
+    for kind in Kind.all {
       round = choices(level.piece, circle[0], kind)[0]
       expect Settings { ..first_settings, is_leaning, skips_opening }.matching(round)
-        == Settings { circle, beat_ms, hole, is_leaning, skips_opening }
+        == Settings { circle, beat_ms, kind_choice: :only(kind), is_leaning, skips_opening }
     }
   }
 }
@@ -86,7 +85,7 @@ test "no record rules a drummer out, or stops a deal" (rounds: u32, caught: u32,
     Score { rounds: u32.max_value(), caught: u32.max_value() },
     Score { rounds: u32.max_value() },
   ] {
-    record = Record { scores: Map.of(Drum.all, drum => ((drum, Exposure.buried), score)) }
+    record = Record { scores: Map.of(Drum.all, drum => ((drum, Kind.buried), score)) }
     var rng = random.new(seed)
     expect settings.weight(record, :bass, :buried) > 0.0
     expect settings.deal(record, edit rng) is not none
@@ -105,7 +104,7 @@ fn lopsided() -> Record {
 // Half of the deals are of each kind, and a count may stray by four standard deviations.
 fn expect_twelfths(dealt: [Round], exposed: [Int], buried: [Int]) {
   piece = dealt[0].piece
-  for kind in Exposure.all {
+  for kind in Kind.all {
     for seat, drum in piece.circle {
       twelfths = if kind == :exposed { exposed[seat] } else { buried[seat] }
       expected = F64(dealt.size * twelfths) / 24.0
@@ -146,6 +145,16 @@ test "a night's trio gives each drummer a third of its holes" {
   }
 
   expect_twelfths(dealt, [4, 4, 4], [4, 4, 4])
+}
+
+test "each choice of kind is saved as one word, and read back" {
+  (kind_choice, word): (KindChoice, Str) =
+    each((:only(:exposed), "exposed"), (:only(:buried), "buried"), (:either, "either"))
+  settings = Settings { ..first_settings, kind_choice }
+  text = `{"circle":["bass","conga","block"],"beat_ms":320,"hole":"`
+    + word
+    + `","is_leaning":false,"skips_opening":false}`
+  expect json.encode(settings) == text and json.try_decode<Settings>(text) == settings
 }
 
 test "saved settings are only read if they could have been chosen" {

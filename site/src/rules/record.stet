@@ -2,7 +2,7 @@
 import json { Json }
 import ./drums { Drum }
 import ./outcome { Outcome }
-import ./round { Exposure }
+import ./round { Kind }
 
 // The rounds in which a drum skipped, and how many of those were caught, and how many named.
 pub data Score { rounds: u32 = 0, caught: u32 = 0, named: u32 = 0 }
@@ -10,11 +10,11 @@ pub data Score { rounds: u32 = 0, caught: u32 = 0, named: u32 = 0 }
 
 pub Score is Json
 
-pub data Record { scores: Map<(Drum, Exposure), Score> = Map() }
+pub data Record { scores: Map<(Drum, Kind), Score> = Map() }
 pub Record is Json
 
-pub fn Record.score(self, drum: Drum, exposure: Exposure) -> Score {
-  @scores.get((drum, exposure)) else Score {}
+pub fn Record.score(self, drum: Drum, kind: Kind) -> Score {
+  @scores.get((drum, kind)) else Score {}
 }
 
 pub fn Record.add(edit self, outcome: Outcome) {
@@ -22,9 +22,9 @@ pub fn Record.add(edit self, outcome: Outcome) {
   spec round = outcome.round
   spec had_time = outcome.answered_ms >= round.gap.beat * round.piece.beat_ms + 2000
   claim every drum: Drum {
-    every kind: Exposure {
+    every kind: Kind {
       (was, now) = ((old self).score(drum, kind), @score(drum, kind))
-      if (outcome.is_caught() or had_time) and drum == round.gap.drum and kind == round.exposure() {
+      if (outcome.is_caught() or had_time) and drum == round.gap.drum and kind == round.kind() {
         now.rounds == was.rounds + 1
           and now.caught == was.caught + (if outcome.is_caught() { 1 } else { 0 })
           and now.named == was.named + (if outcome.is_named() { 1 } else { 0 })
@@ -38,9 +38,9 @@ pub fn Record.add(edit self, outcome: Outcome) {
   claim if not outcome.is_caught() and not had_time { identical(self, old self) }
 
   if not outcome.is_conclusive() { return }
-  (drum, exposure) = (outcome.round.gap.drum, outcome.round.exposure())
-  earlier = @score(drum, exposure)
-  @scores[(drum, exposure)] = Score {
+  (drum, kind) = (outcome.round.gap.drum, outcome.round.kind())
+  earlier = @score(drum, kind)
+  @scores[(drum, kind)] = Score {
     rounds: earlier.rounds + 1,
     caught: earlier.caught + if outcome.is_caught() { 1 } else { 0 },
     named: earlier.named + if outcome.is_named() { 1 } else { 0 },

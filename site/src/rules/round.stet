@@ -10,12 +10,13 @@ pub const catch_ms = 2000
 // After the opening, the listener gets this many beats to settle.
 const settling_beats = 2
 
-pub table Exposure | title: Str {
-  exposed          | "Exposed"
-  buried           | "Buried"
+// A hole is exposed if no other drum strikes on its beat, and otherwise buried.
+pub table Kind | title: Str {
+  exposed      | "Exposed"
+  buried       | "Buried"
 }
 
-pub Exposure is Json
+pub Kind is Json
 
 // The last beat of the clean opening. It goes by the slowest drum in the circle, and not by the
 // one that will skip, so its length says nothing about who that is.
@@ -38,7 +39,7 @@ fn may_skip(piece: Piece, stroke: Stroke) -> Bool {
     and stroke.beat <= piece.beats - catch_ms.ceil_div(piece.beat_ms)
 }
 
-fn exposure_of(piece: Piece, stroke: Stroke) -> Exposure {
+fn kind_of(piece: Piece, stroke: Stroke) -> Kind {
   if piece.cover(stroke).is_empty() { :exposed } else { :buried }
 }
 
@@ -47,7 +48,7 @@ pub type Round { pub readonly piece: Piece, pub readonly gap: Stroke }
 
 pub Round is Json
 
-pub fn Round.exposure(self) -> Exposure { exposure_of(@piece, @gap) }
+pub fn Round.kind(self) -> Kind { kind_of(@piece, @gap) }
 
 pub fn Round.gap_ms(self) -> Int { @piece.time_of(@gap.beat) }
 
@@ -65,17 +66,15 @@ pub fn Round.close_up(self) -> Passage {
 }
 
 // Every round in which this drum skips a stroke of this kind.
-pub fn choices(piece: Piece, drum: Drum, exposure: Exposure) -> List<Round> {
+pub fn choices(piece: Piece, drum: Drum, kind: Kind) -> List<Round> {
   claim every round in result {
-    round.piece == piece and round.gap.drum == drum and round.exposure() == exposure
+    round.piece == piece and round.gap.drum == drum and round.kind() == kind
   }
 
   var rounds = List<Round>()
   for beat in 1..=piece.beats {
     gap = Stroke { drum, beat }
-    if may_skip(piece, gap) and exposure_of(piece, gap) == exposure {
-      rounds.push(Round { piece, gap })
-    }
+    if may_skip(piece, gap) and kind_of(piece, gap) == kind { rounds.push(Round { piece, gap }) }
   }
 
   rounds
@@ -107,7 +106,7 @@ pub proof fn no_drum_is_early(round: Round) {
 pub proof fn exposed_means_silent(round: Round) {
   spec played = round.piece.whole(gap: round.gap)
   claim if every drum: Drum { played.part(drum) returns _ } {
-    (round.exposure() == :buried) == any drum: Drum { played.part(drum).has(round.gap.beat) }
+    (round.kind() == :buried) == any drum: Drum { played.part(drum).has(round.gap.beat) }
   }
 }
 

@@ -3,7 +3,7 @@ import ../game
 import ../player
 import ../rules/experiment { Evidence, Finding, evidence_of, left_out }
 import ../rules/night { levels }
-import ../rules/round { Exposure }
+import ../rules/round { Kind }
 import ../saved
 import ./hearth { Hearth }
 import ./record_tables { RecordTables }
@@ -52,12 +52,12 @@ view LeftOut(numbers: [Int]) {
 view Comparison(title: Str, evidence: Evidence) {
   <div class="comparison" role="group" aria-label={title}>
     <h3>{title}</h3>
-    for exposure in Exposure.all {
-      tally = evidence.tally(exposure)
-      <span>{exposure.title}</span>
+    for kind in Kind.all {
+      tally = evidence.tally(kind)
+      <span>{kind.title}</span>
       <div class="bar" class.has-rounds={tally.total() > 0}>
         <div
-          class={exposure.name}
+          class={kind.name}
           style.width="{100 * Int(tally.missed) / max(tally.total(), 1)}%"
         ></div>
       </div>

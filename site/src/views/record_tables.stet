@@ -4,7 +4,7 @@ import extra/data_table { column }
 import widgets/dialog
 import ../rules/drums { Drum }
 import ../rules/record { Record }
-import ../rules/round { Exposure }
+import ../rules/round { Kind }
 import ../saved
 
 pub view RecordTables() {
@@ -21,7 +21,7 @@ pub view RecordTables() {
     if @is_empty {
       <p>"No rounds yet. As you play, this will show whose holes you catch, and whose you miss."</p>
     } else {
-      for exposure in Exposure.all { <KindTable record={saved.record} exposure={exposure}/> }
+      for kind in Kind.all { <KindTable record={saved.record} kind={kind}/> }
     }
   </section>
 }
@@ -43,21 +43,21 @@ data Line { drum: Drum, rounds: Int, caught: Int, named: Int }
 
 Line is fields.Fields
 
-view KindTable(record: Record, exposure: Exposure) {
+view KindTable(record: Record, kind: Kind) {
   live lines = Drum.all.map(drum => {
-    score = record.score(drum, exposure)
+    score = record.score(drum, kind)
     Line { drum, rounds: score.rounds, caught: score.caught, named: score.named }
   })
 
   live columns = [
-    column("drum", exposure.title, sortable: false),
+    column("drum", kind.title, sortable: false),
     column("rounds", "Rounds", sortable: false, numeric: true),
     column("caught", "Caught", sortable: false, numeric: true),
     column("named", "Named", sortable: false, numeric: true),
   ]
   live table = data_table.table(@lines, line => line.drum.name, @columns)
 
-  <data_table.Table table={@table} label="{exposure.title} holes" cards={false}>
+  <data_table.Table table={@table} label="{kind.title} holes" cards={false}>
     view cell(line, field) {
       if field == "drum" {
         <span class="skipper drum-{line.drum.name}">{line.drum.title}</span>

@@ -70,7 +70,7 @@ test "an older night and its totals carry on, and clearing the record leaves the
   tab.click("Carry on")
   expect tab.is_visible("Round 7 of 11 · Exposed or buried?") and saved_record(tab) == Record {}
 
-  var skipped = List<(Drum, Exposure)>()
+  var skipped = List<(Drum, Kind)>()
   for level in levels[6..] {
     gap = start_drums(tab, level.piece)
     skipped.push((gap.drum, kind_of(gap, level.piece)))
@@ -79,7 +79,7 @@ test "an older night and its totals carry on, and clearing the record leaves the
     tab.click(css("button.primary"))
   }
 
-  for kind in Exposure.all {
+  for kind in Kind.all {
     expect shown_record(tab, kind)
       == Drum.all.map(drum => "{drum.title} {skipped.count(it => it == (drum, kind))} 0 0")
   }

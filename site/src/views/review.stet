@@ -39,7 +39,7 @@ pub view Review(occasion: Occasion, outcome: Outcome) {
     >
       <p class="eyebrow">
         if occasion is :night(number) { "Round {number}" } else { "Practice" }
-        " · {round.exposure().title} stroke"
+        " · {round.kind().title} stroke"
       </p>
       // The focus goes here, so that a late press of Space doesn't skip the answer.
       <h2 id="who-skipped" tabindex="-1" autofocus>

@@ -6,7 +6,7 @@ import ../helpers {
 import ../rules/drums { Drum, Stroke }
 import ../rules/night { levels }
 import ../rules/record { Record, Score }
-import ../rules/round { Exposure, choices }
+import ../rules/round { Kind, choices }
 import ../rules/weave { Piece }
 import ../sound/speaker { Speaker }
 
@@ -164,12 +164,12 @@ fn expect_upright_replay(tab: BrowserTab) {
 }
 
 // Each has a tap and an answer, from the cymbal's hole. Two are too hasty for the record.
-const wordiest: List<(Exposure, Int, Int)> = [
+const wordiest: List<(Kind, Int, Int)> = [
   (:exposed, -12_000, -1), (:buried, -1000, -1), (:buried, 12_000, 12_000),
 ]
 
 // Opens the findings of a night whose last round has one of those answers.
-fn open_wordy_night(answer: (Exposure, Int, Int)) -> (BrowserTab, Stroke) {
+fn open_wordy_night(answer: (Kind, Int, Int)) -> (BrowserTab, Stroke) {
   (kind, tap_ms, answered_ms) = answer
   var night = night_of(11)
   round = choices(levels[10].piece, :cymbal, kind).max_by(it => it.piece.cover(it.gap).size)

@@ -18,7 +18,7 @@ fn line_for(night: Night, number: Int) -> Line {
     number,
     counts: round.piece.circle.map(drum => "{drum.count}").join(" · "),
     skipped: "{round.gap.drum.title}, beat {round.gap.beat}",
-    stroke: round.exposure().title
+    stroke: round.kind().title
       + (if outcome.reached_gap() { "" } else { ", not reached" })
       + (if left_out(night).has(number) { ", left out" } else { "" }),
     tap: match outcome.timing() {

@@ -2,7 +2,7 @@
 import ../game
 import ../player
 import ../rules/drums { Drum }
-import ../rules/practice { Hole, Settings }
+import ../rules/practice { Settings, kind_choices }
 import ./pace_slider { PaceSlider }
 import ./round_screens { DrumButtons }
 
@@ -32,15 +32,15 @@ pub view SettingsForm(settings: Settings) {
   <fieldset>
     <legend>"The hole"</legend>
     <div class="choices">
-      for hole in Hole.all {
+      for i, kind_choice in kind_choices key i {
         <label>
           <input
             type="radio"
-            name="hole"
-            checked={settings.hole == hole}
-            on.change={game.choose(Settings { ..settings, hole })}
+            name="kind"
+            checked={settings.kind_choice == kind_choice}
+            on.change={game.choose(Settings { ..settings, kind_choice })}
           />
-          {hole.title}
+          {kind_choice.title()}
         </label>
       }
     </div>

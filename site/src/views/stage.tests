@@ -224,7 +224,7 @@ fn draw_settings(edit rng: Rng) -> Settings {
   Settings {
     circle,
     beat_ms: 160 + 10 * rng.below(25),
-    hole: :either,
+    kind_choice: :either,
     is_leaning: false,
     skips_opening: rng.chance(0.5),
   }

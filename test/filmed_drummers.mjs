@@ -1,6 +1,6 @@
 #!/usr/bin/env node
 // Rule 3, in a night: short films of the whole circle, with each of the five drums as the skipper.
-import { bookmarkRound, compareGaps, shortFilm } from "./support/camera.mjs"
+import { bookmarkRound, compareHoles, shortFilm } from "./support/camera.mjs"
 import { withChromium } from "./support/chromium.mjs"
 import { pieces } from "./support/studio.mjs"
 
@@ -8,5 +8,5 @@ const everyone = pieces[9]
 
 await withChromium(async openTab => {
   const tab = await openTab()
-  await compareGaps(tab, await bookmarkRound(tab, 10), everyone, everyone.circle, shortFilm)
+  await compareHoles(tab, await bookmarkRound(tab, 10), everyone, everyone.circle, shortFilm)
 })

@@ -1,6 +1,6 @@
 #!/usr/bin/env node
 // Rule 3, with the opening skipped: each drummer and each kind of hole has to give the same film.
-import { bookmark, compareGaps, fullFilm, shortFilm } from "./support/camera.mjs"
+import { bookmark, compareHoles, fullFilm, shortFilm } from "./support/camera.mjs"
 import { withChromium } from "./support/chromium.mjs"
 import { counts, saveSettings } from "./support/studio.mjs"
 
@@ -12,6 +12,6 @@ await withChromium(async openTab => {
   for (const [piece, timesOf] of [[trio, fullFilm], [everyone, shortFilm]]) {
     await saveSettings(tab, piece)
     const deal = await bookmark(tab, "Practise")
-    await compareGaps(tab, deal, piece, [...piece.circle, "exposed", "buried"], timesOf)
+    await compareHoles(tab, deal, piece, [...piece.circle, "exposed", "buried"], timesOf)
   }
 })

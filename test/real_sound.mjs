@@ -1,5 +1,5 @@
 #!/usr/bin/env node
-// Plays a round of the built site in Chromium, in real time. It finds the gap from what Web Audio
+// Plays a round of the built site in Chromium, in real time. It finds the hole from what Web Audio
 // is told to play, and taps by the audio clock, so it covers what the page tests' fake leaves out.
 import assert from "node:assert/strict"
 import { withChromium } from "./support/chromium.mjs"
@@ -25,7 +25,7 @@ async function playFirstRound() {
   const [bass, conga] = [...Map.groupBy(sounds, it => it.node.buffer).values()]
     .map(part => part.map(beatOf))
   const [name, count, part] = bass.length < 21 ? ["Bass", 2, bass] : ["Conga", 3, conga]
-  const gap = part.find((beat, at) => beat !== (at + 1) * count) - count
+  const hole = part.find((beat, at) => beat !== (at + 1) * count) - count
 
   // A film's tape outruns the page's timers, so this watches for a change that a timer makes.
   await until(() => document.querySelector(".dusk"))
@@ -36,25 +36,25 @@ async function playFirstRound() {
   const everything = { subtree: true, childList: true, attributes: true, characterData: true }
   watcher.observe(document, everything)
 
-  await until(() => context().currentTime > beatZero + gap * beatSeconds + 0.8)
+  await until(() => context().currentTime > beatZero + hole * beatSeconds + 0.8)
   watcher.disconnect()
   const peak = recentPeak()
   await press("I heard a hole")
   await press(`Name ${name}`)
-  await until(() => document.querySelector(".gap"))
+  await until(() => document.querySelector(".hole"))
   const verdict = document.querySelector(".panel").textContent
-  return { bass, conga, name, gap, verdict, peak, changed: [...changed] }
+  return { bass, conga, name, hole, verdict, peak, changed: [...changed] }
 }
 
-function check({ bass, conga, name, gap, verdict, peak, changed }) {
+function check({ bass, conga, name, hole, verdict, peak, changed }) {
   const due = (drum, count) =>
     Array.from({ length: 42 / count }, (_, at) => (at + 1) * count)
-      .filter(beat => drum !== name || beat !== gap)
+      .filter(beat => drum !== name || beat !== hole)
   assert.deepEqual(bass, due("Bass", 2))
   assert.deepEqual(conga, due("Conga", 3))
   assert.ok(peak > 0.05 && peak < 1, `the sound peaked at ${peak}`)
   assert.deepEqual(changed, ["playhead"])
-  assert.match(verdict, new RegExp(`skipped beat ${gap}\\D.*You caught it.*That's the one`))
+  assert.match(verdict, new RegExp(`skipped beat ${hole}\\D.*You caught it.*That's the one`))
   console.log(verdict)
 }
 

@@ -40,12 +40,12 @@ async function aReplayIsHeardAlone(tab) {
   await studio.listen(1.2)
   await studio.press("Name Bass", "From the top")
   const replay = await studio.listen(secondsFor(duo))
-  const gap = await studio.toldGap()
+  const hole = await studio.toldHole()
   await studio.press("Mute Bass", "From the top")
   const solo = await studio.listen(secondsFor(duo))
 
   const tape = await studio.finish()
-  const [voices, strokes] = [learnVoices(tape, tries), strokesDue(duo, gap)]
+  const [voices, strokes] = [learnVoices(tape, tries), strokesDue(duo, hole)]
   assertPlayed(cut(tape, replay), duo, voices, strokes)
   assertPlayed(cut(tape, solo), duo, voices, strokes.filter(it => it.drum !== "Bass"))
 }

@@ -11,7 +11,7 @@ await withChromium(async openTab => {
     await studio.press(at === 0 ? "Play" : "Carry on")
     const tries = await tryDrums(studio, piece)
     const round = await studio.hearRound(piece)
-    console.log(`Round ${at + 1}: ${round.gap.drum} skipped beat ${round.gap.beat}`)
+    console.log(`Round ${at + 1}: ${round.hole.drum} skipped beat ${round.hole.beat}`)
     assertFair(await studio.finish(), piece, tries, round)
   }
 })

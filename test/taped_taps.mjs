@@ -9,7 +9,7 @@ import { openStudio, pieces, secondsFor } from "./support/studio.mjs"
 const [duo] = pieces
 
 await withChromium(async openTab => {
-  // Every tab has the same seed, and so the same gap.
+  // Every tab has the same seed, and so the same hole.
   async function playFirstRound(latency, play) {
     const tab = await openTab()
     const studio = await openStudio(tab, { latency })
@@ -22,8 +22,8 @@ await withChromium(async openTab => {
   const holeOnTape = await playFirstRound(0, async studio => {
     await studio.listen(secondsFor(duo))
     await studio.press("I can't tell who")
-    const gap = await studio.toldGap()
-    return onset(await studio.finish()) + (gap.beat + 3) * duo.beatSeconds
+    const hole = await studio.toldHole()
+    return onset(await studio.finish()) + (hole.beat + 3) * duo.beatSeconds
   })
 
   // The tape stops up to 3 ms late, so each tap is in the middle of a hundredth of a second.

@@ -5,7 +5,7 @@ import ./rules/night { levels }
 
 with test_tabs, Speaker = FakeSpeaker {}
 
-test "the whole circle plays without a gap, and stops at the end" {
+test "the whole circle plays without a hole, and stops at the end" {
   set_time_limit(2m)
   tab = open_page()
   tab.click("Hear the circle")

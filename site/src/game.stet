@@ -6,7 +6,7 @@ import ./rules/listening { Listening }
 import ./rules/night { Level, Night }
 import ./rules/outcome { Outcome }
 import ./rules/practice { Settings }
-import ./rules/round { Round, before_any_gap }
+import ./rules/round { Round, before_any_hole }
 import ./rules/secret { Secret }
 import ./rules/weave { Passage }
 import ./saved
@@ -101,7 +101,7 @@ pub fn choose(settings: Settings) {
 
 spec fn is_all_of(passage: Passage, round: Round) -> Bool {
   passage.piece == round.piece
-    and passage.gap == some(round.gap)
+    and passage.hole == some(round.hole)
     and passage.first == round.piece.first_beat
     and passage.last == round.piece.beats
 }
@@ -113,8 +113,8 @@ pub fn start_round() {
       or any Settings.deal(_, _, _) returned some(dealt) { is_all_of(passage, dealt) }
   }
 
-  // The picture follows only a part that doesn't depend on the gap.
-  claim before player.play_showing(passage, visible) { visible == before_any_gap(passage.piece) }
+  // The picture follows only a part that doesn't depend on the hole.
+  claim before player.play_showing(passage, visible) { visible == before_any_hole(passage.piece) }
 
   occasion: Occasion = match @phase {
     :ready(_, _) => :night(saved.night.outcomes.size + 1)
@@ -130,12 +130,12 @@ pub fn start_round() {
 
   // A replay leads straight to another practice round, and its drums may have been muted.
   player.reset()
-  player.play_showing(round.piece.whole(gap: round.gap), before_any_gap(round.piece))
+  player.play_showing(round.piece.whole(hole: round.hole), before_any_hole(round.piece))
   @phase = :playing(Listening(round.piece, player.now_ms else return), occasion)
   @secret = Secret(round)
 }
 
-// A round that can't be answered yet is thrown away, since its gap may have been heard.
+// A round that can't be answered yet is thrown away, since its hole may have been heard.
 pub fn stop_round() {
   :playing(_, occasion) = @phase else return
   if occasion == :practice {

@@ -10,16 +10,16 @@ with test_tabs, Speaker = FakeSpeaker {}
 
 const duo = levels[0].piece
 
-test "a drummer can be named after a tap, and then the gap is told" {
+test "a drummer can be named after a tap, and then the hole is told" {
   tab = open_page()
   tab.click("Play")
-  gap = start_drums(tab, duo)
-  listen_until(duo.time_of(gap.beat) + 400)
+  hole = start_drums(tab, duo)
+  listen_until(duo.time_of(hole.beat) + 400)
   expect tab.is_disabled("Name Bass")
   tab.click("I heard a hole")
-  expect tab.is_visible("Marked at beat {gap.beat + 1}")
+  expect tab.is_visible("Marked at beat {hole.beat + 1}")
   tab.click("Name Bass")
-  expect tab.is_visible("The {gap.drum.name} skipped beat {gap.beat}")
+  expect tab.is_visible("The {hole.drum.name} skipped beat {hole.beat}")
 }
 
 test "a tap in the opening isn't taken, and nor is a click on a drummer" {
@@ -103,15 +103,15 @@ test "a hole that would have come while the tab was hidden isn't counted as miss
   set_time_limit(2m)
   (tab, trio) = (open_after(3), levels[3].piece)
   tab.click("Carry on")
-  gap = start_drums(tab, trio)
-  listen_until(trio.time_of(gap.beat) - 300)
+  hole = start_drums(tab, trio)
+  listen_until(trio.time_of(hole.beat) - 300)
   tab.press("space")
   tab.hide()
   listen(1m)
   tab.show()
-  tab.press("{gap.drum.count}")
+  tab.press("{hole.drum.count}")
   expect saved_totals(tab) == Evidence {}
-  expect tab.is_visible("You blamed the {gap.drum.name} before anyone had skipped.")
+  expect tab.is_visible("You blamed the {hole.drum.name} before anyone had skipped.")
 }
 
 test "a hole isn't counted as missed when a false alarm is answered just after it" {
@@ -119,11 +119,11 @@ test "a hole isn't counted as missed when a false alarm is answered just after i
   (tab, trio) = (open_after(3), levels[3].piece)
   tab.set_frame_rate(1)
   tab.click("Carry on")
-  gap = start_drums(tab, trio)
-  listen_until(trio.time_of(gap.beat) - 320)
+  hole = start_drums(tab, trio)
+  listen_until(trio.time_of(hole.beat) - 320)
   tab.press("space")
-  listen_until(trio.time_of(gap.beat) + 1)
-  tab.press("{gap.drum.count}")
+  listen_until(trio.time_of(hole.beat) + 1)
+  tab.press("{hole.drum.count}")
   expect saved_totals(tab) == Evidence {}
   expect tab.is_visible("0 caught · 1 named")
 }
@@ -132,12 +132,12 @@ test "a hole that was caught isn't lost by pressing Escape or the title" {
   set_time_limit(2m)
   tab = open_page()
   tab.click("Play")
-  gap = start_drums(tab, duo)
-  listen_until(duo.time_of(gap.beat) + 295)
+  hole = start_drums(tab, duo)
+  listen_until(duo.time_of(hole.beat) + 295)
   tab.press("space")
   if each(true, false) { tab.press("escape") } else { tab.click(css("h1 button")) }
   listen(3s)
-  tab.press("{gap.drum.count}")
+  tab.press("{hole.drum.count}")
   expect tab.is_visible("You caught it, in 0.30 s.") and tab.is_visible("1 caught · 1 named")
 }
 

@@ -62,7 +62,7 @@ pub fn night_of(rounds: Int, seed: Int = 1) -> Night {
 
 // The beats on which the rules let this drum leave a hole of this kind.
 pub fn beats_for(piece: Piece, drum: Drum, kind: Kind) -> List<Int> {
-  choices(piece, drum, kind).map(round => round.gap.beat)
+  choices(piece, drum, kind).map(round => round.hole.beat)
 }
 
 pub fn open_after(rounds: Int) -> BrowserTab { open_with(night_of(rounds)) }
@@ -148,7 +148,7 @@ pub fn charted(tab: BrowserTab, drum: Drum) -> List<Int> {
 
 pub fn listen_until(ms: Int) { listen(Duration.from_ms(ms - Speaker.position_ms())) }
 
-// Starts a round and finds its gap by ear, checking the spec's rules on what's played.
+// Starts a round and finds its hole by ear, checking the spec's rules on what's played.
 pub fn start_drums(tab: BrowserTab, piece: Piece, button: Str = "Start the drums") -> Stroke {
   tab.click(button)
   var missing = List<Stroke>()
@@ -171,14 +171,14 @@ pub fn start_drums(tab: BrowserTab, piece: Piece, button: Str = "Start the drums
 
 // Plays a round, catches its hole and names the drum, which leads to its replay.
 pub fn win_round(tab: BrowserTab, piece: Piece) {
-  gap = start_drums(tab, piece)
-  listen_until(piece.time_of(gap.beat) + 300)
-  for key in ["space", "{gap.drum.count % 10}"] { tab.press(key) }
+  hole = start_drums(tab, piece)
+  listen_until(piece.time_of(hole.beat) + 300)
+  for key in ["space", "{hole.drum.count % 10}"] { tab.press(key) }
 }
 
-// Throws rounds away until one has this gap.
-pub fn start_until(tab: BrowserTab, piece: Piece, gap: Stroke) {
-  while start_drums(tab, piece) != gap { tab.press("escape") }
+// Throws rounds away until one has this hole.
+pub fn start_until(tab: BrowserTab, piece: Piece, hole: Stroke) {
+  while start_drums(tab, piece) != hole { tab.press("escape") }
 }
 
 // Starts a night afresh, from any screen that isn't waiting for an answer.
@@ -202,7 +202,7 @@ pub fn interrupt(tab: BrowserTab, interruption: Interruption) {
   }
 }
 
-// The kind of a gap, as a listener would tell it.
-pub fn kind_of(gap: Stroke, piece: Piece) -> Kind {
-  if piece.circle.count(drum => gap.beat % drum.count == 0) == 1 { :exposed } else { :buried }
+// The kind of a hole, as a listener would tell it.
+pub fn kind_of(hole: Stroke, piece: Piece) -> Kind {
+  if piece.circle.count(drum => hole.beat % drum.count == 0) == 1 { :exposed } else { :buried }
 }

@@ -12,13 +12,13 @@ const duo = levels[0].piece
 test "a round is won from the keyboard, though Space is held, and pressed again too late" {
   tab = open_page()
   tab.click("Play")
-  gap = start_drums(tab, duo)
-  listen_until(duo.time_of(gap.beat) + 295)
+  hole = start_drums(tab, duo)
+  listen_until(duo.time_of(hole.beat) + 295)
   tab.key_down("space")
   listen(2s)
   tab.key_repeat("space")
   tab.key_up("space")
-  tab.press("{gap.drum.count}")
+  tab.press("{hole.drum.count}")
   tab.press("space")
   expect tab.is_visible("You caught it, in 0.30 s.") and tab.is_visible("1 caught · 1 named")
 }
@@ -63,8 +63,8 @@ test "on the welcome a number plays nothing, and Escape stops the circle" {
 test "Space on a drum's button names it, and leaves the tap where it was" {
   tab = open_page()
   tab.click("Play")
-  gap = start_drums(tab, duo)
-  listen_until(duo.time_of(gap.beat) + 295)
+  hole = start_drums(tab, duo)
+  listen_until(duo.time_of(hole.beat) + 295)
   tab.press("enter")
   listen(3s)
   tab.press_in("Name Bass", "space")

@@ -1,5 +1,5 @@
 // Plays a passage, and keeps the picture in step with it. It only keeps the part that's shown,
-// since the rest may hold a secret gap.
+// since the rest may hold a secret hole.
 import ./rules/cues { Sound, cues, start_ms }
 import ./rules/drums { Drum }
 import ./rules/pose { Pose, pose_at, sounding_at }

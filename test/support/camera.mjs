@@ -1,5 +1,5 @@
-// Rule 3: films a round with different gaps, and expects the same film each time. A frame is the
-// whole document, so this needn't guess where a gap might show.
+// Rule 3: films a round with different holes, and expects the same film each time. A frame is the
+// whole document, so this needn't guess where a hole might show.
 import assert from "node:assert/strict"
 import { counts, firstBeat, openStudio, pieces, secondsFor } from "./studio.mjs"
 
@@ -42,15 +42,15 @@ function everyFewBeats(piece, beats) {
 }
 
 // The times of a full film's frames. Without taps there's one in every beat. With them there's a
-// tap and a frame every four beats, so that some are early, some catch the gap and some are late.
+// tap and a frame every four beats, so that some are early, some catch the hole and some are late.
 export function fullFilm(piece, isTapping) {
   return everyFewBeats(piece, isTapping ? 4 : 0.8)
 }
 
-// A short film has a frame every sixteen beats, and in the beats at and beside each of the gaps.
+// A short film has a frame every sixteen beats, and in the beats at and beside each of the holes.
 // The first click is four beats early, and comes a tenth of a second after the press.
-export function shortFilm(piece, isTapping, gaps) {
-  const beats = new Set(gaps.flatMap(({ beat }) => [beat - 1, beat, beat + 1]))
+export function shortFilm(piece, isTapping, holes) {
+  const beats = new Set(holes.flatMap(({ beat }) => [beat - 1, beat, beat + 1]))
   const near = [...beats].map(beat => 0.1 + (beat - firstBeat(piece) + 4.2) * piece.beatSeconds)
   return [...near, ...everyFewBeats(piece, 16)].sort((a, b) => a - b)
 }
@@ -74,12 +74,12 @@ function assertSameFilm(film, expected) {
   assert.equal(lines.length, due.length)
 }
 
-// Answers as soon as the opening is over, which is the quickest way to learn a gap.
+// Answers as soon as the opening is over, which is the quickest way to learn a hole.
 async function playUnfilmed(studio, piece) {
   await studio.press("Start the drums")
   await studio.listen((4 * counts[piece.circle.at(-1)] - firstBeat(piece) + 7) * piece.beatSeconds)
   await studio.press("I heard a hole", "I can't tell who")
-  return studio.toldGap()
+  return studio.toldHole()
 }
 
 // This runs in the page.
@@ -91,7 +91,7 @@ function restore(session, local) {
 }
 
 // Returns a function that goes back to what's saved now, and presses the button that leads to a
-// round. It takes a seed, which decides the gap.
+// round. It takes a seed, which decides the hole.
 export async function bookmark(tab, button) {
   const saved = await tab.run(() => [{ ...sessionStorage }, { ...localStorage }])
   return async seed => {
@@ -116,37 +116,37 @@ export async function bookmarkRound(tab, number) {
   return deal
 }
 
-// Finds seeds whose gaps have, between them, each of these drums and kinds.
-async function findGaps(deal, piece, wanted) {
+// Finds seeds whose holes have, between them, each of these drums and kinds.
+async function findHoles(deal, piece, wanted) {
   const unseen = new Set(wanted)
   const found = new Map()
   for (let seed = 100; unseen.size > 0; seed += 100) {
-    assert.ok(seed < 6000, `no gap was dealt for ${[...unseen]}`)
-    const gap = await playUnfilmed(await deal(seed), piece)
-    const due = piece.circle.filter(drum => gap.beat % counts[drum] === 0)
+    assert.ok(seed < 6000, `no hole was dealt for ${[...unseen]}`)
+    const hole = await playUnfilmed(await deal(seed), piece)
+    const due = piece.circle.filter(drum => hole.beat % counts[drum] === 0)
     const kind = due.length > 1 ? "buried" : "exposed"
-    if (!unseen.has(gap.drum) && !unseen.has(kind)) continue
-    unseen.delete(gap.drum)
+    if (!unseen.has(hole.drum) && !unseen.has(kind)) continue
+    unseen.delete(hole.drum)
     unseen.delete(kind)
-    found.set(seed, gap)
-    console.log(`${piece.circle}: ${gap.drum} skips beat ${gap.beat}, ${kind}`)
+    found.set(seed, hole)
+    console.log(`${piece.circle}: ${hole.drum} skips beat ${hole.beat}, ${kind}`)
   }
   return found
 }
 
 // `deal` is a bookmark, `wanted` lists drums and kinds, and `timesOf` is `fullFilm` or `shortFilm`.
-export async function compareGaps(tab, deal, piece, wanted, timesOf) {
-  const gaps = await findGaps(deal, piece, wanted)
+export async function compareHoles(tab, deal, piece, wanted, timesOf) {
+  const holes = await findHoles(deal, piece, wanted)
   for (const isTapping of [false, true]) {
-    const times = timesOf(piece, isTapping, [...gaps.values()])
+    const times = timesOf(piece, isTapping, [...holes.values()])
     let firstFilm
-    for (const [seed, gap] of gaps) {
+    for (const [seed, hole] of holes) {
       const studio = await deal(seed)
       const frames = await film(tab, piece, times, isTapping)
       firstFilm ??= frames
       assertSameFilm(frames, firstFilm)
       await studio.press("I can't tell who")
-      assert.deepEqual(await studio.toldGap(), gap)
+      assert.deepEqual(await studio.toldHole(), hole)
     }
   }
 }

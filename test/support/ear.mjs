@@ -52,12 +52,12 @@ export function learnVoices(tape, tries) {
   return voices
 }
 
-// Rule 1: every multiple of each drummer's count, apart from the gap.
-export function strokesDue(piece, gap) {
+// Rule 1: every multiple of each drummer's count, apart from the hole.
+export function strokesDue(piece, hole) {
   const beats = Array.from({ length: piece.beats }, (_, at) => at + 1).slice(firstBeat(piece) - 1)
   return piece.circle
     .flatMap(drum => beats.filter(beat => beat % counts[drum] === 0).map(beat => ({ drum, beat })))
-    .filter(({ drum, beat }) => drum !== gap.drum || beat !== gap.beat)
+    .filter(({ drum, beat }) => drum !== hole.drum || beat !== hole.beat)
 }
 
 // Checks that a sound is four clicks, and then just these strokes. It subtracts each one's voice,
@@ -83,10 +83,10 @@ export function assertPlayed(sound, piece, voices, strokes) {
   }
 }
 
-// Rules 1 and 2: checks that a round which was heard has every stroke but its gap, and four of that
+// Rules 1 and 2: checks that a round has every stroke but its hole, and that it has four of that
 // drum's before it.
-export function assertFair(tape, piece, tries, { stretch, gap }) {
-  const strokes = strokesDue(piece, gap)
+export function assertFair(tape, piece, tries, { stretch, hole }) {
+  const strokes = strokesDue(piece, hole)
   assertPlayed(cut(tape, stretch), piece, learnVoices(tape, tries), strokes)
-  assert.ok(strokes.filter(it => it.drum === gap.drum && it.beat < gap.beat).length >= 4)
+  assert.ok(strokes.filter(it => it.drum === hole.drum && it.beat < hole.beat).length >= 4)
 }

@@ -111,7 +111,7 @@ function install({ seed, latency, isSlowToWake, tapeSeconds }) {
   window.studio = { draw, press, rollTo, finish, setState, reseed, now }
 }
 
-// Reloads the tab with a fresh tape. The seed decides the gaps. The latency is in seconds, and
+// Reloads the tab with a fresh tape. The seed decides the holes. The latency is in seconds, and
 // without one this is a browser that doesn't report it. Sound that's slow to wake waits for
 // `setSound`.
 export async function openStudio(tab, { seed = 1, latency, isSlowToWake, tapeSeconds = 60 } = {}) {
@@ -145,19 +145,19 @@ export async function openStudio(tab, { seed = 1, latency, isSlowToWake, tapeSec
       return { from, to: await this.now() }
     },
 
-    // The gap that the page owns up to, once the round has been answered.
-    async toldGap() {
+    // The hole that the page owns up to, once the round has been answered.
+    async toldHole() {
       const heading = await tab.run(() => document.querySelector(".panel h2").textContent)
       const [, name, beat] = heading.match(/^The (\w+) skipped beat (\d+)$/)
       return { drum: Object.keys(counts).find(it => it.toLowerCase() === name), beat: Number(beat) }
     },
 
-    // Hears a round to its end and gives up, and returns its stretch of tape and its gap.
+    // Hears a round to its end and gives up, and returns its stretch of tape and its hole.
     async hearRound(piece, button = "Start the drums") {
       await this.press(button)
       const stretch = await this.listen(secondsFor(piece))
       await this.press("I can't tell who")
-      return { stretch, gap: await this.toldGap() }
+      return { stretch, hole: await this.toldHole() }
     },
 
     // Ends the recording, and returns the samples for each ear.

@@ -20,7 +20,7 @@ spec fn is_faithful(cue: Cue, passage: Passage) -> Bool {
   beat = cue.ms / passage.piece.beat_ms
   cue.ms == beat * passage.piece.beat_ms
     and beat % drum.count == 0
-    and passage.gap != some(Stroke { drum, beat })
+    and passage.hole != some(Stroke { drum, beat })
 }
 
 spec fn is_early(cue: Cue, passage: Passage) -> Bool {

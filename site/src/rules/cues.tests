@@ -7,8 +7,8 @@ fn times(passage: Passage, sound: Sound) -> List<Int> {
   cues(passage).filter(cue => cue.sound == sound).map(cue => cue.ms)
 }
 
-test "a piece is counted in, and ticks on every beat, including the gap's" {
-  passage = duo.whole(gap: Stroke { drum: :bass, beat: 4 })
+test "a piece is counted in, and ticks on every beat, including the hole's" {
+  passage = duo.whole(hole: Stroke { drum: :bass, beat: 4 })
   expect start_ms(passage) == -300
   expect times(passage, :count_in) == [-300, -200, -100, 0]
   expect times(passage, :tick) == [100, 200, 300, 400, 500, 600]
@@ -45,7 +45,7 @@ test "every round that can be dealt has all of its strokes but one" {
     piece = level.piece
     for skipper in piece.circle {
       for round in choices(piece, skipper, :exposed) + choices(piece, skipper, :buried) {
-        struck = cues(piece.whole(gap: round.gap)).count(cue => cue.sound is :stroke(_))
+        struck = cues(piece.whole(hole: round.hole)).count(cue => cue.sound is :stroke(_))
         expect struck == piece.circle.sum(drum => piece.beats / drum.count) - 1
       }
     }

@@ -63,7 +63,7 @@ spec fn rounds_to_spare(evidence: Evidence) -> Int {
 // `previous` is the round before this one in its night.
 pub fn Evidence.add(edit self, level: Level, outcome: Outcome, previous: read Outcome?) {
   // Nobody is charged with a miss unless they had the whole two seconds.
-  claim if outcome.answered_ms < outcome.round.gap.beat * outcome.round.piece.beat_ms + 2000 {
+  claim if outcome.answered_ms < outcome.round.hole.beat * outcome.round.piece.beat_ms + 2000 {
     @exposed.missed == old @exposed.missed and @buried.missed == old @buried.missed
   }
 

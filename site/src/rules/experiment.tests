@@ -30,8 +30,8 @@ fn played(at: Int, kind: Kind, hearing: Hearing) -> Outcome {
     :cut_short => (-1, 1999)
   }
 
-  hole = round.gap_ms()
-  Outcome { round, tap_ms: hole + tap_ms, named: none, answered_ms: hole + answered_ms }
+  hole_ms = round.hole_ms()
+  Outcome { round, tap_ms: hole_ms + tap_ms, named: none, answered_ms: hole_ms + answered_ms }
 }
 
 // The totals after these pairs have been played, night after night.
@@ -89,7 +89,7 @@ test "ears that can't tell the kinds apart are told that they can on at most 5% 
 
 // In "The trio" the bass skips beat 44, at 12,320 ms.
 fn bass_skips_44(tap_ms: Int, answered_ms: Int) -> Outcome {
-  round = choices(levels[3].piece, :bass, :exposed).first_where(round => round.gap.beat == 44)
+  round = choices(levels[3].piece, :bass, :exposed).first_where(round => round.hole.beat == 44)
   Outcome { round: round else panic("beat 44 is exposed"), tap_ms, named: :bass, answered_ms }
 }
 

@@ -1,5 +1,5 @@
-// All that the page may show of a round before it's answered. The gap isn't in it, so a picture
-// that's drawn from a Listening can't give the gap away.
+// All that the page may show of a round before it's answered. The hole isn't in it, so a picture
+// that's drawn from a Listening can't give the hole away.
 import ./round { opening }
 import ./weave { Piece }
 

@@ -1,5 +1,5 @@
 // A night is eleven rounds. Three teach the game, and then come four pairs. The two rounds of a
-// pair play the same piece, with one exposed gap and one buried, in an order that a coin decides.
+// pair play the same piece, with one exposed hole and one buried, in an order that a coin decides.
 import json { Json }
 import random { Rng }
 import ./listening { dusk_ms }
@@ -96,7 +96,7 @@ pub fn Night.deal(self, edit rng: Rng) -> Round? {
   // The piece is the level's whatever is drawn, so its length and its opening give nothing away.
   claim if result is some(round) { round.piece == levels[@outcomes.size].piece }
 
-  // A lesson has the kind of gap that it teaches, and a pair has one of each.
+  // A lesson has the kind of hole that it teaches, and a pair has one of each.
   claim if result is some(round) {
     match levels[@outcomes.size].plan {
       :lesson(taught) => round.kind() == taught

@@ -9,7 +9,7 @@ test "in every level, any drummer can skip either kind of stroke" {
   }
 }
 
-test "a night is three lessons, and four pairs with one gap of each kind" (seed: u32) {
+test "a night is three lessons, and four pairs with one hole of each kind" (seed: u32) {
   night = night_of(11, seed: seed)
   var rng = random.new(seed)
   expect night.deal(edit rng) is none
@@ -23,10 +23,10 @@ test "a night is three lessons, and four pairs with one gap of each kind" (seed:
   }
 }
 
-test "each drummer skips about as often, and either kind of gap may open a pair" {
+test "each drummer skips about as often, and either kind of hole may open a pair" {
   rounds = List.filled_by(200, seed => night_of(11, seed: seed).outcomes[9].round)
   for drum in Drum.all {
-    expect 25 <= rounds.count(round => round.gap.drum == drum) <= 55
+    expect 25 <= rounds.count(round => round.hole.drum == drum) <= 55
   }
 
   expect 80 <= rounds.count(round => round.kind() == :exposed) <= 120
@@ -37,7 +37,7 @@ test "the slowest drum's exposed hole can't be learned by heart" {
   expect beats_for(levels[9].piece, :cymbal, :exposed) == [121, 143, 187]
 }
 
-// Each round that can be dealt with this kind of gap, and its chance. A drummer is drawn, and then
+// Each round that can be dealt with this kind of hole, and its chance. A drummer is drawn, and then
 // one of their beats.
 fn chances(piece: Piece, kind: Kind) -> List<(Round, F64)> {
   piece.circle.flat_map(drum => {
@@ -46,11 +46,11 @@ fn chances(piece: Piece, kind: Kind) -> List<(Round, F64)> {
   })
 }
 
-// The largest share of these gaps that a tap at one fixed moment catches. A tap loses none by
-// moving back to the latest gap that it caught, so only those moments need trying.
+// The largest share of these holes that a tap at one fixed moment catches. A tap loses none by
+// moving back to the latest hole that it caught, so only those moments need trying.
 fn best_blind_tap(dealt: [(Round, F64)]) -> F64 {
   shares = dealt.map(((aim, _)) => {
-    (tap_ms, answered_ms) = (aim.gap_ms(), aim.piece.end_ms())
+    (tap_ms, answered_ms) = (aim.hole_ms(), aim.piece.end_ms())
     dealt
       .filter(((round, _)) => Outcome { round, tap_ms, named: none, answered_ms }.is_caught())
       .sum(it => it.1)

@@ -7,7 +7,7 @@ fn answered(tap_ms: Int?, named: Drum? = none, answered_ms: Int = 6000) -> Outco
   Outcome { round: choices(duo, :conga, :exposed)[0], tap_ms, named, answered_ms }
 }
 
-test "a tap catches the gap for two seconds" {
+test "a tap catches the hole for two seconds" {
   expect answered(1499).timing() == :early(1)
   expect answered(1500).timing() == :caught(0)
   expect answered(3500).timing() == :caught(2000)

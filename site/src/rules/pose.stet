@@ -41,8 +41,8 @@ pub fn sounding_at(passage: Passage, drum: Drum, now_ms: Int) -> Int? {
 }
 
 fn is_shrugging(passage: Passage, drum: Drum, now_ms: Int) -> Bool {
-  gap = passage.gap else return false
-  gap.drum == drum and (now_ms - passage.piece.time_of(gap.beat)).abs() < shrug_ms
+  hole = passage.hole else return false
+  hole.drum == drum and (now_ms - passage.piece.time_of(hole.beat)).abs() < shrug_ms
 }
 
 // A hand rises slowly and comes down fast.

@@ -19,8 +19,8 @@ test "the hands take turns" {
   expect second.left > 0.9 and second.right == 0.0
 }
 
-test "at a gap, only the one who skips throws up their hands" {
-  passage = duo.whole(gap: Stroke { drum: :conga, beat: 6 })
+test "at a hole, only the one who skips throws up their hands" {
+  passage = duo.whole(hole: Stroke { drum: :conga, beat: 6 })
   expect pose_at(passage, :conga, 6000) == Pose { left: 1.0, right: 1.0, counted: 3 }
   expect pose_at(passage, :conga, 6350).flash == 0.0
   expect pose_at(passage, :bass, 6000) == Pose { flash: 1.0, counted: 2 }

@@ -108,10 +108,10 @@ fn expect_twelfths(dealt: [Round], exposed: [Int], buried: [Int]) {
     for seat, drum in piece.circle {
       twelfths = if kind == :exposed { exposed[seat] } else { buried[seat] }
       expected = F64(dealt.size * twelfths) / 24.0
-      holes = choices(piece, drum, kind)
-      counts = holes.map(hole => dealt.count(round => round.gap == hole.gap))
+      allowed = choices(piece, drum, kind)
+      counts = allowed.map(one => dealt.count(round => round.hole == one.hole))
       expect F64(counts.sum()).is_near(expected, 4.0 * expected.sqrt())
-      even_share = expected / F64(holes.size)
+      even_share = expected / F64(allowed.size)
       for count in counts {
         expect F64(count).is_near(even_share, 4.0 * even_share.sqrt())
       }

@@ -20,11 +20,11 @@ pub fn Record.score(self, drum: Drum, kind: Kind) -> Score {
 pub fn Record.add(edit self, outcome: Outcome) {
   // A round goes in once, under its own drum and kind, if it was caught or had its two seconds.
   spec round = outcome.round
-  spec had_time = outcome.answered_ms >= round.gap.beat * round.piece.beat_ms + 2000
+  spec had_time = outcome.answered_ms >= round.hole.beat * round.piece.beat_ms + 2000
   claim every drum: Drum {
     every kind: Kind {
       (was, now) = ((old self).score(drum, kind), @score(drum, kind))
-      if (outcome.is_caught() or had_time) and drum == round.gap.drum and kind == round.kind() {
+      if (outcome.is_caught() or had_time) and drum == round.hole.drum and kind == round.kind() {
         now.rounds == was.rounds + 1
           and now.caught == was.caught + (if outcome.is_caught() { 1 } else { 0 })
           and now.named == was.named + (if outcome.is_named() { 1 } else { 0 })
@@ -38,7 +38,7 @@ pub fn Record.add(edit self, outcome: Outcome) {
   claim if not outcome.is_caught() and not had_time { identical(self, old self) }
 
   if not outcome.is_conclusive() { return }
-  (drum, kind) = (outcome.round.gap.drum, outcome.round.kind())
+  (drum, kind) = (outcome.round.hole.drum, outcome.round.kind())
   earlier = @score(drum, kind)
   @scores[(drum, kind)] = Score {
     rounds: earlier.rounds + 1,

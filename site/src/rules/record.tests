@@ -5,7 +5,7 @@ const trio = Piece { circle: [:bass, :conga, :block], beats: 90, beat_ms: 300 }
 
 // The block's exposed hole on beat 35 is at 10,500 ms.
 fn block_skips_35(tap_ms: Int, named: Drum, answered_ms: Int) -> Outcome {
-  round = choices(trio, :block, :exposed).first_where(round => round.gap.beat == 35)
+  round = choices(trio, :block, :exposed).first_where(round => round.hole.beat == 35)
   Outcome { round: round else panic("beat 35 is exposed"), tap_ms, named, answered_ms }
 }
 

@@ -5,7 +5,7 @@ import ./listening { Listening }
 import ./outcome { Outcome, judge }
 import ./round { Round }
 
-// The seal takes away `==`, which would find the gap by trying each round in turn. The round is
+// The seal takes away `==`, which would find the hole by trying each round in turn. The round is
 // beside it and not in it, since a claim can't look into a seal.
 sealed Seal
 
@@ -17,7 +17,7 @@ pub fn Secret.new(round: Round) -> Secret {
   Secret { round, seal: Seal(()) }
 }
 
-// The gap comes out with the verdict, and only after a tap or once the drums have stopped.
+// The hole comes out with the verdict, and only after a tap or once the drums have stopped.
 pub fn Secret.open(self, listening: Listening, named: Drum?) -> Outcome {
   proved require listening.can_answer()
   claim result == judge(@round, listening, named)

@@ -3,7 +3,7 @@ import ./outcome { Outcome }
 import ./round { Round, catch_ms }
 
 pub fn about_cover(round: Round) -> Text {
-  var names = round.piece.cover(round.gap).map(drum => "the {drum.name}")
+  var names = round.piece.cover(round.hole).map(drum => "the {drum.name}")
   last =
     names.pop() else return "No other drum was due on that beat, so the hole was out in the open."
   others = if names.is_empty() { last } else { "{names.join(", ")} and {last}" }
@@ -23,7 +23,7 @@ pub fn about_name(outcome: Outcome) -> Text {
   named = outcome.named else return "You didn't name a drum."
   if outcome.is_named() {
     "You named the {named.name}. That's the one."
-  } else if not outcome.reached_gap() {
+  } else if not outcome.reached_hole() {
     "You blamed the {named.name} before anyone had skipped."
   } else {
     "You blamed the {named.name}, who never missed."

@@ -39,23 +39,23 @@ pub fn Piece.cover(self, stroke: Stroke) -> List<Drum> {
 }
 
 // The beats from `first` to `last` of a piece, with at most one stroke left out.
-pub data Passage { piece: Piece, gap: Stroke?, first: Int, last: Int }
+pub data Passage { piece: Piece, hole: Stroke?, first: Int, last: Int }
 
-pub fn Piece.whole(self, gap: Stroke? = none) -> Passage {
-  Passage { piece: self, gap, first: @first_beat, last: @beats }
+pub fn Piece.whole(self, hole: Stroke? = none) -> Passage {
+  Passage { piece: self, hole, first: @first_beat, last: @beats }
 }
 
 // A drum's first stroke is always alone, since no other prime divides its count.
 pub fn Piece.first_stroke(self, drum: Drum) -> Passage {
-  Passage { piece: self, gap: none, first: drum.count, last: drum.count }
+  Passage { piece: self, hole: none, first: drum.count, last: drum.count }
 }
 
-// Whether this is a stretch of the other passage, that doesn't put back its gap.
+// Whether this is a stretch of the other passage, that doesn't put back its hole.
 pub spec fn Passage.is_within(self, other: Passage) -> Bool {
   @piece == other.piece
     and other.first <= @first
     and @last <= other.last
-    and (@gap == other.gap or (other.gap is some(gap) and gap.beat > @last))
+    and (@hole == other.hole or (other.hole is some(hole) and hole.beat > @last))
 }
 
 // So each of its strokes is one of the other's, at the same time.
@@ -67,13 +67,13 @@ pub proof fn within_adds_no_stroke(inner: Passage, outer: Passage, drum: Drum, b
 
 // The beats on which a drum is struck.
 pub fn Passage.part(self, drum: Drum) -> List<Int> {
-  // Apart from the gap, a drummer in the circle strikes on exactly the multiples of their count.
+  // Apart from the hole, a drummer in the circle strikes on exactly the multiples of their count.
   claim every beat: Int {
     result.has(beat)
       == (@piece.circle.has(drum)
         and @first <= beat <= @last
         and beat % drum.count == 0
-        and @gap != some(Stroke { drum, beat }))
+        and @hole != some(Stroke { drum, beat }))
   }
 
   // No stroke is doubled.
@@ -82,7 +82,7 @@ pub fn Passage.part(self, drum: Drum) -> List<Int> {
   var beats = List<Int>()
   if not @piece.circle.has(drum) { return beats }
   for beat in @first..=@last {
-    if beat % drum.count == 0 and @gap != some(Stroke { drum, beat }) { beats.push(beat) }
+    if beat % drum.count == 0 and @hole != some(Stroke { drum, beat }) { beats.push(beat) }
   }
 
   beats

@@ -8,8 +8,8 @@ test "each drummer strikes on the multiples of their count" {
 
 test "a drummer outside the circle is silent" { expect trio.whole().part(:bell).is_empty() }
 
-test "a gap takes one stroke from one drummer, even on a shared beat" {
-  passage = trio.whole(gap: Stroke { drum: :conga, beat: 12 })
+test "a hole takes one stroke from one drummer, even on a shared beat" {
+  passage = trio.whole(hole: Stroke { drum: :conga, beat: 12 })
   expect passage.part(:conga) == [3, 6, 9, 15]
   expect passage.part(:bass) == [2, 4, 6, 8, 10, 12, 14]
 }

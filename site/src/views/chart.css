@@ -44,7 +44,7 @@
   vector-effect: non-scaling-stroke;
 }
 
-.stroke, .gap {
+.stroke, .hole {
   --size: min(0.9rem, 140cqw / var(--beats));
   position: absolute;
   top: 62%;
@@ -65,7 +65,7 @@
 .spread .stroke { --size: 1.45rem; font-size: 0.68rem }
 .sounding { scale: 1.3; box-shadow: 0 0 1rem var(--drum); transition: none }
 
-.gap {
+.hole {
   --size: 1.75rem;
   outline: 2px dashed var(--drum);
   background: var(--night);

@@ -125,14 +125,14 @@ view Lane(passage: Passage, drum: Drum, is_playing: Bool) {
         "{beat}"
       </span>
     }
-    if passage.gap is some(gap) and gap.drum == drum {
+    if passage.hole is some(hole) and hole.drum == drum {
       <span
-        class="gap"
+        class="hole"
         role="img"
-        aria-label="Beat {gap.beat} was skipped"
-        style.left="{across(piece, piece.time_of(gap.beat))}%"
+        aria-label="Beat {hole.beat} was skipped"
+        style.left="{across(piece, piece.time_of(hole.beat))}%"
       >
-        "{gap.beat}"
+        "{hole.beat}"
       </span>
     }
   </div>

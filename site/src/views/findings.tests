@@ -10,25 +10,25 @@ const rounds_rows = `[aria-label="Tonight's rounds"] tbody tr`
 // Plays a night as someone who catches these holes, and only dares a name in the first round.
 // `catches` is given the round's number, and whether its hole is exposed.
 fn play_night(tab: BrowserTab, catches: fn(Int, Bool) -> Bool) -> List<Stroke> {
-  var gaps = List<Stroke>()
+  var holes = List<Stroke>()
   tab.set_frame_rate(1)
   for at, level in levels {
     piece = level.piece
-    gap = start_drums(tab, piece)
-    if catches(at + 1, piece.circle.count(drum => gap.beat % drum.count == 0) == 1) {
-      listen_until(piece.time_of(gap.beat) + 495)
+    hole = start_drums(tab, piece)
+    if catches(at + 1, piece.circle.count(drum => hole.beat % drum.count == 0) == 1) {
+      listen_until(piece.time_of(hole.beat) + 495)
       tab.click("I heard a hole")
     } else {
       listen_until(piece.end_ms() + 500)
       listen_until(piece.end_ms() + 2000)
     }
 
-    tab.click(if at == 0 { "Name {gap.drum.title}" } else { "I can't tell who" })
+    tab.click(if at == 0 { "Name {hole.drum.title}" } else { "I can't tell who" })
     tab.click(if at < 10 { "Next round" } else { "See the findings" })
-    gaps.push(gap)
+    holes.push(hole)
   }
 
-  gaps
+  holes
 }
 
 fn about_pairs(counted: Str, exposed: Int, buried: Int) -> Text {
@@ -42,7 +42,7 @@ test "a whole night ends with its score, its finding and a table of its rounds" 
   set_time_limit(3m)
   tab = open_page()
   tab.click("Play")
-  gaps = play_night(tab, (_, is_exposed) => is_exposed)
+  holes = play_night(tab, (_, is_exposed) => is_exposed)
   expect tab.texts(css(".scoreboard p")) == ["6 caught · 1 named"]
   expect [".played", ".caught", ".named"].map(it => tab.count(css(it))) == [11, 6, 1]
   expect tab.is_visible("In 11 rounds, you caught 6 holes and named 1 drum")
@@ -53,7 +53,7 @@ test "a whole night ends with its score, its finding and a table of its rounds" 
   expect tab.count(css(".left-out")) == 0
 
   rows = tab.texts(css(rounds_rows))
-  (first, third) = (gaps[0], gaps[2])
+  (first, third) = (holes[0], holes[2])
   expect rows.size == 11
   expect rows[0]
     == "1 2 · 3 {first.drum.title}, beat {first.beat} Exposed Caught in 0.50 s {first.drum.title}"
@@ -129,7 +129,7 @@ test "the findings and the table say which paired rounds were left out" {
   var night = night_of(11)
   for (number, after_ms) in [(1, 1), (4, 1999), (7, -1), (10, 2000)] {
     edit outcome = night.outcomes[number - 1]
-    outcome.answered_ms = outcome.round.gap_ms() + after_ms
+    outcome.answered_ms = outcome.round.hole_ms() + after_ms
   }
 
   tab = open_findings(night)
@@ -147,7 +147,7 @@ test "one missed hole is no finding" {
   set_time_limit(2m)
   var night = night_of(11)
   for at, edit outcome in night.outcomes {
-    if at != 3 { outcome.tap_ms = outcome.round.gap_ms() }
+    if at != 3 { outcome.tap_ms = outcome.round.hole_ms() }
   }
 
   tab = open_findings(night)
@@ -162,7 +162,7 @@ test "the rounds can be sorted from last to first, and each button still replays
   tab.click(css("th button", text: "Round"))
   expect tab.texts(css("{rounds_rows} button")) == List.filled_by(11, at => "{11 - at}")
   tab.click(css("{rounds_rows}:first-child button"))
-  gap = night.outcomes[10].round.gap
+  hole = night.outcomes[10].round.hole
   expect tab.has_text(css(".eyebrow"), "Round 11 ·")
-  expect tab.texts(css(".panel h2")) == ["The {gap.drum.name} skipped beat {gap.beat}"]
+  expect tab.texts(css(".panel h2")) == ["The {hole.drum.name} skipped beat {hole.beat}"]
 }

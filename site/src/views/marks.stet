@@ -16,11 +16,11 @@ pub view TapMark(piece: Piece, ms: Int) {
   </div>
 }
 
-// The stretch in which a tap catches the gap.
+// The stretch in which a tap catches the hole.
 pub view CatchWindow(round: Round) {
   <div
     class="window"
-    style.left="{across(round.piece, round.gap_ms())}%"
+    style.left="{across(round.piece, round.hole_ms())}%"
     style.width="{width_of(round.piece, catch_ms)}%"
   >
     <span>"Time to catch it"</span>

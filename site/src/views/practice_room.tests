@@ -26,23 +26,23 @@ test "a practice round is judged and replayed, and goes into the record but not 
   expect tab.is_visible("Practice · 90 beats, with an opening of 20")
   expect tab.has_text(css(".record"), "No rounds yet") and tab.count(css(".scoreboard")) == 0
 
-  gap = start_drums(tab, trio)
-  listen_until(trio.time_of(gap.beat) + 500)
+  hole = start_drums(tab, trio)
+  listen_until(trio.time_of(hole.beat) + 500)
   tab.press("space")
   expect not tab.screen().contains("xposed") and not tab.screen().contains("uried")
   expect tab.count(css(".scoreboard")) == 0 and saved_record(tab) == Record {}
 
-  innocent: Drum = if gap.drum == :bass { :conga } else { :bass }
+  innocent: Drum = if hole.drum == :bass { :conga } else { :bass }
   tab.press("{innocent.count}")
-  kind = kind_of(gap, trio)
+  kind = kind_of(hole, trio)
   expect tab.is_visible("Practice · {kind.title} stroke") and tab.count(css(".scoreboard")) == 0
-  expect tab.is_visible("The {gap.drum.name} skipped beat {gap.beat}")
+  expect tab.is_visible("The {hole.drum.name} skipped beat {hole.beat}")
   expect tab.texts(css(".panel .won")) == ["You caught it, in 0.50 s."]
 
   // A late key neither answers again nor skips the answer.
   for key in ["space", "{innocent.count}"] { tab.press(key) }
   tab.click("Settings")
-  expect shown_record(tab, kind)[Int(gap.drum)] == "{gap.drum.title} 1 1 0"
+  expect shown_record(tab, kind)[Int(hole.drum)] == "{hole.drum.title} 1 1 0"
   expect rounds_recorded(tab) == 1
   expect tab.stored(:session, "night") == night and tab.stored(:local, "evidence") is none
   tab.click("Back to the night")
@@ -52,31 +52,31 @@ test "a practice round is judged and replayed, and goes into the record but not 
 test "there's no last round, and each has every drum, whatever the replay had muted" {
   set_time_limit(3m)
   tab = open_room()
-  var gaps = [start_drums(tab, trio)].list()
+  var holes = [start_drums(tab, trio)].list()
   for _ in 0..12 {
     listen_until(trio.time_of(21) + 10)
     tab.press("space")
     tab.press("2")
     tab.click("Mute Conga")
-    gaps.push(start_drums(tab, trio, button: "Another round"))
+    holes.push(start_drums(tab, trio, button: "Another round"))
     expect silenced() == [:tick] and tab.is_focused("I heard a hole")
   }
 
-  expect gaps.any(gap => kind_of(gap, trio) != kind_of(gaps[0], trio))
+  expect holes.any(hole => kind_of(hole, trio) != kind_of(holes[0], trio))
 }
 
 test "a practice round that's cut short stays out of the record, and its replay says so" {
   set_time_limit(2m)
   tab = open_room()
-  gap = start_drums(tab, trio)
-  listen_until(trio.time_of(gap.beat) - 500)
+  hole = start_drums(tab, trio)
+  listen_until(trio.time_of(hole.beat) - 500)
   tab.press("space")
   after_ms = each(1999, 2000)
-  listen_until(trio.time_of(gap.beat) + after_ms)
-  tab.press("{gap.drum.count}")
-  expect tab.texts(css(".panel .won")) == ["You named the {gap.drum.name}. That's the one."]
+  listen_until(trio.time_of(hole.beat) + after_ms)
+  tab.press("{hole.drum.count}")
+  expect tab.texts(css(".panel .won")) == ["You named the {hole.drum.name}. That's the one."]
   expect tab.count(css(".unrecorded")) == if after_ms == 1999 { 1 } else { 0 }
-  expect saved_record(tab).score(gap.drum, kind_of(gap, trio))
+  expect saved_record(tab).score(hole.drum, kind_of(hole, trio))
     == if after_ms == 1999 { Score {} } else { Score { rounds: 1, named: 1 } }
 }
 
@@ -84,8 +84,8 @@ test "an interruption throws away an untapped practice round, even once the nigh
   set_time_limit(3m)
   tab = open_room(played: each(0, 11))
   for interruption in Interruption.all {
-    gap = start_drums(tab, trio)
-    listen_until(trio.time_of(gap.beat) + 2100)
+    hole = start_drums(tab, trio)
+    listen_until(trio.time_of(hole.beat) + 2100)
     stops = Speaker.stop.calls.size
     interrupt(tab, interruption)
     expect Speaker.stop.calls.size == stops + 1 and saved_record(tab) == Record {}
@@ -99,8 +99,8 @@ test "a tapped practice round waits for its answer, with no way to the settings 
   set_time_limit(3m)
   tab = open_room(played: 4)
   for done, interruption in Interruption.all {
-    gap = start_drums(tab, trio)
-    listen_until(trio.time_of(gap.beat) + 100)
+    hole = start_drums(tab, trio)
+    listen_until(trio.time_of(hole.beat) + 100)
     tab.press("space")
     interrupt(tab, interruption)
     listen(3s)
@@ -115,8 +115,8 @@ test "a tapped practice round waits for its answer, with no way to the settings 
 test "two tabs that practise at once both add to the record" {
   set_time_limit(2m)
   (one, other) = (open_room(), open_room())
-  gaps = [start_drums(one, trio), start_drums(other, trio)]
-  var taps = [(gaps[0].beat, one), (gaps[1].beat, other)]
+  holes = [start_drums(one, trio), start_drums(other, trio)]
+  var taps = [(holes[0].beat, one), (holes[1].beat, other)]
   taps.sort_by(it => it.0)
   for (beat, tab) in taps {
     listen_until(trio.time_of(beat) + 100)
@@ -125,11 +125,11 @@ test "two tabs that practise at once both add to the record" {
 
   for tab in [one, other] { tab.click("I can't tell who") }
   for tab in [one, other] { tab.click("Settings") }
-  for gap in gaps {
-    kind = kind_of(gap, trio)
-    rounds = gaps.count(it => it.drum == gap.drum and kind_of(it, trio) == kind)
+  for hole in holes {
+    kind = kind_of(hole, trio)
+    rounds = holes.count(it => it.drum == hole.drum and kind_of(it, trio) == kind)
     for tab in [one, other] {
-      expect shown_record(tab, kind)[Int(gap.drum)] == "{gap.drum.title} {rounds} {rounds} 0"
+      expect shown_record(tab, kind)[Int(hole.drum)] == "{hole.drum.title} {rounds} {rounds} 0"
     }
   }
 }
@@ -158,15 +158,15 @@ test "practising a circle between a pair's rounds leaves the pair and the score 
 
   // Round 4 is dealt afresh until its hole is exposed.
   piece = levels[3].piece
-  var gap = start_drums(tab, piece)
-  while kind_of(gap, piece) != :exposed {
+  var hole = start_drums(tab, piece)
+  while kind_of(hole, piece) != :exposed {
     tab.press("escape")
-    gap = start_drums(tab, piece)
+    hole = start_drums(tab, piece)
   }
 
-  listen_until(piece.time_of(gap.beat) + 300)
+  listen_until(piece.time_of(hole.beat) + 300)
   tab.press("space")
-  tab.press("{gap.drum.count}")
+  tab.press("{hole.drum.count}")
   kept = (tab.stored(:session, "night"), tab.stored(:local, "evidence"))
   tab.click("Practise this circle")
   expect shown_settings(tab)
@@ -230,10 +230,10 @@ test "a night's round keeps its opening, and practising its circle leaves the sw
   tab = open_room(played: 3)
   for control in ["Skip the opening", "Back to the night"] { tab.click(control) }
   piece = levels[3].piece
-  gap = start_drums(tab, piece)
+  hole = start_drums(tab, piece)
   expect clicked(280) == [-3, -2, -1, 0] and heard(:bass, 280)[0] == 2
   expect tab.is_visible("Learn the weave") and tab.count(css(".dusk")) == 0
-  listen_until(piece.time_of(gap.beat) + 300)
+  listen_until(piece.time_of(hole.beat) + 300)
   for key in ["space", "2"] { tab.press(key) }
   tab.click("Practise this circle")
   expect tab.is_checked("Skip the opening") and tab.is_visible("Practice · beats 21 to 90")

@@ -72,8 +72,8 @@ test "an older night and its totals carry on, and clearing the record leaves the
 
   var skipped = List<(Drum, Kind)>()
   for level in levels[6..] {
-    gap = start_drums(tab, level.piece)
-    skipped.push((gap.drum, kind_of(gap, level.piece)))
+    hole = start_drums(tab, level.piece)
+    skipped.push((hole.drum, kind_of(hole, level.piece)))
     listen_until(level.piece.end_ms() + 2000)
     tab.click("I can't tell who")
     tab.click(css("button.primary"))

@@ -15,7 +15,7 @@ pub view Review(occasion: Occasion, outcome: Outcome) {
   // Whether the latest replay has the stroke put back.
   var is_mended = false
   live shown = outcome.round.piece.whole(
-    gap: if @is_mended and player.is_playing { none } else { outcome.round.gap }
+    hole: if @is_mended and player.is_playing { none } else { outcome.round.hole }
   )
 
   // The last screen may have been scrolled, and a short window has no room for the stage.
@@ -25,7 +25,7 @@ pub view Review(occasion: Occasion, outcome: Outcome) {
   }
 
   fn replay(passage: Passage) {
-    @is_mended = passage.gap is none
+    @is_mended = passage.hole is none
     player.play(passage)
   }
 
@@ -35,7 +35,7 @@ pub view Review(occasion: Occasion, outcome: Outcome) {
     <Hearth
       passage={@shown}
       words_first
-      on.pick={replay(Passage { ..round.piece.first_stroke(value), gap: round.gap })}
+      on.pick={replay(Passage { ..round.piece.first_stroke(value), hole: round.hole })}
     >
       <p class="eyebrow">
         if occasion is :night(number) { "Round {number}" } else { "Practice" }
@@ -43,7 +43,7 @@ pub view Review(occasion: Occasion, outcome: Outcome) {
       </p>
       // The focus goes here, so that a late press of Space doesn't skip the answer.
       <h2 id="who-skipped" tabindex="-1" autofocus>
-        "The {round.gap.drum.name} skipped beat {round.gap.beat}"
+        "The {round.hole.drum.name} skipped beat {round.hole.beat}"
       </h2>
       <p class="cover">{verdict.about_cover(round)}</p>
       <ul>
@@ -70,17 +70,17 @@ pub view Review(occasion: Occasion, outcome: Outcome) {
     <Loom title="Replay">
       view controls() {
         <button on.click={replay(round.close_up())}><Icon name={icons.play}/>"The hole"</button>
-        <button on.click={replay(Passage { ..round.close_up(), gap: none })}>
+        <button on.click={replay(Passage { ..round.close_up(), hole: none })}>
           <Icon name={icons.play}/>"Mended"
         </button>
-        <button on.click={replay(round.piece.whole(gap: round.gap))}>
+        <button on.click={replay(round.piece.whole(hole: round.hole))}>
           <Icon name={icons.play}/>"From the top"
         </button>
         <button disabled={not player.is_playing} on.click={player.stop()}>
           <Icon name={icons.square}/>"Stop"
         </button>
       }
-      <Chart passage={@shown} now_ms={player.now_ms} is_spread center={round.gap.beat}>
+      <Chart passage={@shown} now_ms={player.now_ms} is_spread center={round.hole.beat}>
         <CatchWindow round={round}/>
         if outcome.tap_ms is some(ms) { <TapMark piece={round.piece} ms={ms}/> }
       </Chart>

@@ -14,14 +14,14 @@ with test_tabs, Speaker = FakeSpeaker {}
 
 const duo = levels[0].piece
 
-// Plays the first round up to a tap, this long after its gap.
+// Plays the first round up to a tap, this long after its hole.
 fn tap_after(delay_ms: Int) -> (BrowserTab, Stroke) {
   tab = open_page()
   tab.click("Play")
-  gap = start_drums(tab, duo)
-  listen_until(duo.time_of(gap.beat) + delay_ms)
+  hole = start_drums(tab, duo)
+  listen_until(duo.time_of(hole.beat) + delay_ms)
   tab.click("I heard a hole")
-  (tab, gap)
+  (tab, hole)
 }
 
 fn middle(tab: BrowserTab, target: Str) -> F64 {
@@ -30,15 +30,15 @@ fn middle(tab: BrowserTab, target: Str) -> F64 {
 }
 
 test "a prompt tap and the right name both win" {
-  (tab, gap) = tap_after(445)
-  tab.click(css(".drummer.drum-{gap.drum.name}"))
+  (tab, hole) = tap_after(445)
+  tab.click(css(".drummer.drum-{hole.drum.name}"))
   expect tab.texts(css(".panel .won"))
-    == ["You caught it, in 0.45 s.", "You named the {gap.drum.name}. That's the one."]
+    == ["You caught it, in 0.45 s.", "You named the {hole.drum.name}. That's the one."]
 }
 
 test "a late tap and the wrong name both lose" {
-  (tab, gap) = tap_after(2095)
-  innocent: Drum = if gap.drum == :bass { :conga } else { :bass }
+  (tab, hole) = tap_after(2095)
+  innocent: Drum = if hole.drum == :bass { :conga } else { :bass }
   tab.click("Name {innocent.title}")
   expect tab.count(css(".panel .won")) == 0
   expect tab.texts(css(".panel li")) == [
@@ -47,27 +47,27 @@ test "a late tap and the wrong name both lose" {
   ]
 }
 
-test "a lucky name before the gap doesn't win" {
-  (tab, gap) = tap_after(-495)
-  tab.click("Name {gap.drum.title}")
+test "a lucky name before the hole doesn't win" {
+  (tab, hole) = tap_after(-495)
+  tab.click("Name {hole.drum.title}")
   expect tab.texts(css(".panel li")) == [
     "You tapped 0.50 s before the hole.",
-    "You blamed the {gap.drum.name} before anyone had skipped.",
+    "You blamed the {hole.drum.name} before anyone had skipped.",
   ]
 }
 
 test "a warm-up that's cut short stays out of the record, and its replay says so" {
-  (tab, gap) = tap_after(-500)
+  (tab, hole) = tap_after(-500)
   after_ms = each(1999, 2000)
-  listen_until(duo.time_of(gap.beat) + after_ms)
+  listen_until(duo.time_of(hole.beat) + after_ms)
   expect saved_record(tab) == Record {}
-  tab.click("Name {gap.drum.title}")
+  tab.click("Name {hole.drum.title}")
   expect tab.is_visible("0 caught · 1 named")
   if after_ms == 1999 {
     expect saved_record(tab) == Record {}
     expect tab.has_text(css(".unrecorded"), "isn't in your record")
   } else {
-    expect saved_record(tab).score(gap.drum, :exposed) == Score { rounds: 1, named: 1 }
+    expect saved_record(tab).score(hole.drum, :exposed) == Score { rounds: 1, named: 1 }
     expect tab.count(css(".unrecorded")) == 0
   }
 }
@@ -78,40 +78,40 @@ test "a double click on a name doesn't skip the answer" {
   expect tab.is_visible("Round 1 · Exposed stroke")
 }
 
-test "the chart has every stroke that was played, with the gap and the tap in their places" {
-  (tab, gap) = tap_after(3 * duo.beat_ms)
+test "the chart has every stroke that was played, with the hole and the tap in their places" {
+  (tab, hole) = tap_after(3 * duo.beat_ms)
   played = duo.circle.map(drum => heard(drum, duo.beat_ms))
   tab.click("I can't tell who")
   tab.click("Stop")
   expect duo.circle.map(drum => charted(tab, drum)) == played
-  expect tab.texts(css(".drum-{gap.drum.name} .gap")) == ["{gap.beat}"]
+  expect tab.texts(css(".drum-{hole.drum.name} .hole")) == ["{hole.beat}"]
 
   second = middle(tab, css(".stroke", text: "2"))
   beat_width = (middle(tab, css(".stroke", text: "40")) - second) / 38.0
-  expect middle(tab, css(".gap")).is_near(second + F64(gap.beat - 2) * beat_width, 1.0)
-  expect middle(tab, css(".tap")).is_near(second + F64(gap.beat + 1) * beat_width, 2.0)
-  expect tab.bounding_box(css(".window")).x.is_near(middle(tab, css(".gap")), 1.0)
+  expect middle(tab, css(".hole")).is_near(second + F64(hole.beat - 2) * beat_width, 1.0)
+  expect middle(tab, css(".tap")).is_near(second + F64(hole.beat + 1) * beat_width, 2.0)
+  expect tab.bounding_box(css(".window")).x.is_near(middle(tab, css(".hole")), 1.0)
   expect tab.bounding_box(css(".window")).width.is_near(2000.0 / 320.0 * beat_width, 1.0)
 }
 
 test "the hole replays by itself, and can be heard mended or from the top" {
-  (tab, gap) = tap_after(300)
-  whole = heard(gap.drum, duo.beat_ms)
+  (tab, hole) = tap_after(300)
+  whole = heard(hole.drum, duo.beat_ms)
   tab.click("Name Bass")
-  hole = heard(gap.drum, duo.beat_ms)
-  expect hole.has(gap.beat - gap.drum.count) and hole.has(gap.beat + gap.drum.count)
-  expect not hole.has(gap.beat) and hole.size < whole.size
+  close_up = heard(hole.drum, duo.beat_ms)
+  expect close_up.has(hole.beat - hole.drum.count) and close_up.has(hole.beat + hole.drum.count)
+  expect not close_up.has(hole.beat) and close_up.size < whole.size
 
   tab.click("Mended")
-  expect heard(gap.drum, duo.beat_ms) == (hole + [gap.beat]).sorted()
-  expect charted(tab, gap.drum).has(gap.beat) and tab.count(css(".gap")) == 0
+  expect heard(hole.drum, duo.beat_ms) == (close_up + [hole.beat]).sorted()
+  expect charted(tab, hole.drum).has(hole.beat) and tab.count(css(".hole")) == 0
   listen(6s)
-  expect tab.count(css(".gap")) == 1
+  expect tab.count(css(".hole")) == 1
 
   tab.click("From the top")
-  expect heard(gap.drum, duo.beat_ms) == whole
+  expect heard(hole.drum, duo.beat_ms) == whole
   tab.click("The hole")
-  expect heard(gap.drum, duo.beat_ms) == hole
+  expect heard(hole.drum, duo.beat_ms) == close_up
 }
 
 test "a round without its opening is charted and replayed from the first beat that was played" {
@@ -142,23 +142,23 @@ test "a round without its opening is charted and replayed from the first beat th
   lanes = tab.bounding_box(css("#lanes"))
   beat_width = lanes.width / 155.0
   expect middle(tab, css(".stroke", text: "46")).is_near(lanes.x + 2.0 * beat_width, 1.0)
-  expect middle(tab, css(".gap")).is_near(lanes.x + 99.0 * beat_width, 1.0)
+  expect middle(tab, css(".hole")).is_near(lanes.x + 99.0 * beat_width, 1.0)
   expect middle(tab, css(".tap")).is_near(lanes.x + 102.0 * beat_width, 2.0)
   expect tab.bounding_box(css(".window")).width.is_near(5.0 * beat_width, 1.0)
 }
 
-test "on a phone, the chart scrolls to put the gap in the middle" {
+test "on a phone, the chart scrolls to put the hole in the middle" {
   (tab, _) = tap_after(300)
   tab.resize(390, 800)
   tab.click("Name Bass")
   tab.click("Stop")
-  expect middle(tab, css(".gap")).is_near(middle(tab, css("#chart-window")), 2.0)
+  expect middle(tab, css(".hole")).is_near(middle(tab, css("#chart-window")), 2.0)
 }
 
 // Checks that the answer, its buttons and all five lanes are on a screen of 390 by 750.
 fn expect_upright_replay(tab: BrowserTab) {
   expect tab.count(css(".panel li")) == 2
-  parts: List<Text> = [".panel h2", ".panel ul", ".onward", ".gap", ".playhead"]
+  parts: List<Text> = [".panel h2", ".panel ul", ".onward", ".hole", ".playhead"]
   lanes = Drum.all.map(drum => ".lane.drum-{drum.name}")
   expect_in_view(tab, (parts + lanes).map(part => css(part)), 750)
 }
@@ -172,24 +172,24 @@ const wordiest: List<(Kind, Int, Int)> = [
 fn open_wordy_night(answer: (Kind, Int, Int)) -> (BrowserTab, Stroke) {
   (kind, tap_ms, answered_ms) = answer
   var night = night_of(11)
-  round = choices(levels[10].piece, :cymbal, kind).max_by(it => it.piece.cover(it.gap).size)
+  round = choices(levels[10].piece, :cymbal, kind).max_by(it => it.piece.cover(it.hole).size)
     else panic("the cymbal can skip")
   night.outcomes[10] = Outcome {
     round,
-    tap_ms: round.gap_ms() + tap_ms,
+    tap_ms: round.hole_ms() + tap_ms,
     named: :conga,
-    answered_ms: round.gap_ms() + answered_ms,
+    answered_ms: round.hole_ms() + answered_ms,
   }
 
-  (open_findings(night), round.gap)
+  (open_findings(night), round.hole)
 }
 
 test "on a phone, the wordiest of a night's answers are in view with all five lanes" {
   set_time_limit(3m)
-  (tab, gap) = open_wordy_night(each(wordiest))
+  (tab, hole) = open_wordy_night(each(wordiest))
   tab.resize(390, 750)
   tab.click("Replay round 11")
-  expect tab.is_visible("The cymbal skipped beat {gap.beat}")
+  expect tab.is_visible("The cymbal skipped beat {hole.beat}")
   expect_upright_replay(tab)
 }
 
@@ -205,13 +205,13 @@ test "on a phone, an answer brings its replay into view, however the round was s
     tab.type("Pace", "210")
   }
 
-  var gap = start_drums(tab, piece)
-  while gap.drum != :cymbal {
+  var hole = start_drums(tab, piece)
+  while hole.drum != :cymbal {
     tab.press("escape")
-    gap = start_drums(tab, piece)
+    hole = start_drums(tab, piece)
   }
 
-  listen_until(piece.time_of(gap.beat) + 300)
+  listen_until(piece.time_of(hole.beat) + 300)
   tab.tap("I heard a hole")
   tab.scroll_by(css("html"), 0.0, 500.0)
   expect tab.bounding_box(css("h1")).y < 0.0
@@ -234,8 +234,8 @@ fn expect_sideways_replay(tab: BrowserTab, lanes: Int, width: Int, height: Int) 
     expect not boxes[..at].any(other => other.overlaps(box))
   }
 
-  (chart, gap) = (tab.bounding_box(css("#chart-window")), tab.bounding_box(css(".gap")))
-  expect chart.x <= gap.x and gap.x + gap.width <= chart.x + chart.width
+  (chart, hole) = (tab.bounding_box(css("#chart-window")), tab.bounding_box(css(".hole")))
+  expect chart.x <= hole.x and hole.x + hole.width <= chart.x + chart.width
 }
 
 test "on a phone that's turned on its side in a round, the answer is in view as it replays" {
@@ -254,10 +254,10 @@ test "on a phone that's on its side, both verdicts and all five lanes are in vie
   tab.set_frame_rate(2)
   for control in ["Practise", "Seat Bell", "Seat Cymbal"] { tab.click(control) }
   tab.type("Pace", "210")
-  gap = start_drums(tab, piece)
+  hole = start_drums(tab, piece)
   listen_until(piece.time_of(45))
   tab.click("I heard a hole")
-  tab.click(if gap.drum == :conga { "Name Cymbal" } else { "Name Conga" })
+  tab.click(if hole.drum == :conga { "Name Cymbal" } else { "Name Conga" })
   expect tab.count(css(".panel .won")) == 0
   expect_sideways_replay(tab, 5, 750, 340)
 

@@ -1,4 +1,4 @@
-// The screens of a round before it's answered. Neither of them is given the gap.
+// The screens of a round before it's answered. Neither of them is given the hole.
 import icons { Icon }
 import ../game
 import ../player

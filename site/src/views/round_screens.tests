@@ -7,7 +7,7 @@ import ../sound/speaker { Speaker }
 
 with test_tabs, Speaker = FakeSpeaker {}
 
-// The page's words, and each part of the drawing that a gap changes once it has been told.
+// The page's words, and each part of the drawing that a hole changes once it has been told.
 fn picture(tab: BrowserTab, piece: Piece) -> List<Text> {
   var seen: List<Text> = [tab.screen()]
   for part in ["main *", ".counted", ".sounding"] { seen.push("{tab.count(css(part))}") }
@@ -28,35 +28,35 @@ fn picture(tab: BrowserTab, piece: Piece) -> List<Text> {
   seen
 }
 
-test "the picture stands still while the gap goes by, and changes with the answer" {
+test "the picture stands still while the hole goes by, and changes with the answer" {
   set_time_limit(2m)
   played = each(0, 2, 10)
   (tab, piece) = (open_after(played), levels[played].piece)
   tab.click(if played == 0 { "Play" } else { "Carry on" })
-  gap = start_drums(tab, piece)
+  hole = start_drums(tab, piece)
   listen_until(dusk_ms(piece) + 150)
   at_dusk = picture(tab, piece)
-  listen_until(piece.time_of(gap.beat) - 200)
+  listen_until(piece.time_of(hole.beat) - 200)
   for _ in 0..8 {
     listen(100ms)
     expect picture(tab, piece) == at_dusk
   }
 
   tab.click("I heard a hole")
-  expect tab.count(css(".gap, .bubble, .window")) == 0
+  expect tab.count(css(".hole, .bubble, .window")) == 0
   tab.click("I can't tell who")
-  expect tab.count(css(".gap, .bubble, .window")) == 3
-  expect tab.count(css(".drum-{gap.drum.name} .bubble")) == 1
+  expect tab.count(css(".hole, .bubble, .window")) == 3
+  expect tab.count(css(".drum-{hole.drum.name} .bubble")) == 1
 }
 
-test "rounds with different gaps look the same, whether the tap was right or wrong" {
+test "rounds with different holes look the same, whether the tap was right or wrong" {
   set_time_limit(3m)
   (tab, piece) = (open_after(0), levels[0].piece)
-  var gaps = List<Stroke>(), films = List<List<Text>>()
+  var holes = List<Stroke>(), films = List<List<Text>>()
   for _ in 0..5 {
-    gaps.push(start_first_round(tab))
+    holes.push(start_first_round(tab))
     var film = picture(tab, piece)
-    listen_until(piece.time_of(gaps[0].beat) + 160)
+    listen_until(piece.time_of(holes[0].beat) + 160)
     tab.click("I heard a hole")
     film += picture(tab, piece)
     listen_until(piece.end_ms() + 1000)
@@ -64,17 +64,17 @@ test "rounds with different gaps look the same, whether the tap was right or wro
     tab.click("I can't tell who")
   }
 
-  expect gaps.any(gap => gap.drum != gaps[0].drum)
-  expect gaps.any(gap => gap.beat > gaps[0].beat or gap.beat < gaps[0].beat - 6)
+  expect holes.any(hole => hole.drum != holes[0].drum)
+  expect holes.any(hole => hole.beat > holes[0].beat or hole.beat < holes[0].beat - 6)
   for film in films { expect film == films[0] }
 }
 
-test "the chart's dark band starts a beat after the opening, wherever the gap is" {
+test "the chart's dark band starts a beat after the opening, wherever the hole is" {
   set_time_limit(2m)
   (tab, piece) = (open_after(0), levels[0].piece)
   tab.click("Play")
-  gap = start_drums(tab, piece)
-  for ms in [0, piece.time_of(gap.beat) + 150, piece.end_ms() + 1000] {
+  hole = start_drums(tab, piece)
+  for ms in [0, piece.time_of(hole.beat) + 150, piece.end_ms() + 1000] {
     listen_until(ms)
 
     // The opening is 12 beats, and the chart is 43 wide.

@@ -17,9 +17,9 @@ fn line_for(night: Night, number: Int) -> Line {
   Line {
     number,
     counts: round.piece.circle.map(drum => "{drum.count}").join(" · "),
-    skipped: "{round.gap.drum.title}, beat {round.gap.beat}",
+    skipped: "{round.hole.drum.title}, beat {round.hole.beat}",
     stroke: round.kind().title
-      + (if outcome.reached_gap() { "" } else { ", not reached" })
+      + (if outcome.reached_hole() { "" } else { ", not reached" })
       + (if left_out(night).has(number) { ", left out" } else { "" }),
     tap: match outcome.timing() {
       :caught(ms) => "Caught in {seconds(ms)}"
@@ -53,7 +53,7 @@ pub view RoundsTable(night: Night, on.replay: Int) {
               <Icon name={icons.play}/>"{line.number}"
             </button>
           }
-          "skipped" => <span class="skipper drum-{outcome.round.gap.drum.name}">
+          "skipped" => <span class="skipper drum-{outcome.round.hole.drum.name}">
             {line.skipped}
           </span>
           "tap" => <Marked is_won={outcome.is_caught()} text={line.tap}/>

@@ -123,9 +123,9 @@ test "the switch makes the deal lean on the record, in practice and never in a n
 fn skippers(tab: BrowserTab, piece: Piece) -> List<Drum> {
   var seen = List<Drum>()
   for _ in 0..12 {
-    gap = start_drums(tab, piece)
-    expect kind_of(gap, piece) == :exposed
-    if not seen.has(gap.drum) { seen.push(gap.drum) }
+    hole = start_drums(tab, piece)
+    expect kind_of(hole, piece) == :exposed
+    if not seen.has(hole.drum) { seen.push(hole.drum) }
     tab.press("escape")
   }
 
@@ -137,19 +137,19 @@ test "a round keeps its piece and its kind when another tab changes the settings
   (one, other) = (open_room(), open_room())
   one.click("Exposed")
   trio = Piece { circle: [:bass, :conga, :block], beats: 90, beat_ms: 320 }
-  gap = start_drums(one, trio)
+  hole = start_drums(one, trio)
   screen = one.screen()
-  for control in ["Seat Cymbal", "Seat {gap.drum.title}", "Buried", "Skip the opening"] {
+  for control in ["Seat Cymbal", "Seat {hole.drum.title}", "Buried", "Skip the opening"] {
     other.click(control)
   }
 
   other.type("Pace", "400")
   expect one.screen() == screen
 
-  listen_until(trio.time_of(gap.beat) + 100)
+  listen_until(trio.time_of(hole.beat) + 100)
   one.press("space")
-  one.press("{gap.drum.count}")
-  expect shown_record(other, :exposed)[Int(gap.drum)] == "{gap.drum.title} 1 1 1"
+  one.press("{hole.drum.count}")
+  expect shown_record(other, :exposed)[Int(hole.drum)] == "{hole.drum.title} 1 1 1"
 }
 
 test "practice goes on when nothing can be saved" {
@@ -158,9 +158,9 @@ test "practice goes on when nothing can be saved" {
   tab.set_storage_full(true)
   for control in ["Seat Block", "Exposed"] { tab.click(control) }
   duo = Piece { circle: [:bass, :conga], beats: 90, beat_ms: 320 }
-  gap = start_drums(tab, duo)
-  listen_until(duo.time_of(gap.beat) + 100)
-  for key in ["space", "{gap.drum.count}"] { tab.press(key) }
+  hole = start_drums(tab, duo)
+  listen_until(duo.time_of(hole.beat) + 100)
+  for key in ["space", "{hole.drum.count}"] { tab.press(key) }
   tab.click("Settings")
-  expect shown_record(tab, :exposed)[Int(gap.drum)] == "{gap.drum.title} 1 1 1"
+  expect shown_record(tab, :exposed)[Int(hole.drum)] == "{hole.drum.title} 1 1 1"
 }

@@ -6,10 +6,10 @@ import ../rules/weave { Passage }
 import ./drummer { Drummer }
 import ./scenery { Clearing, Fire }
 
-// In the dark, nobody is seen to move. If the passage has a gap, everyone looks at who left it.
+// In the dark, nobody is seen to move. If the passage has a hole, everyone looks at who left it.
 pub view Stage(passage: Passage, is_dark: Bool, on.pick: Drum) {
   fn glance_of(drum: Drum) -> Int {
-    culprit = passage.gap?.drum else return 0
+    culprit = passage.hole?.drum else return 0
     (culprit.count - drum.count).clamp(-1, 1)
   }
 
@@ -32,7 +32,7 @@ pub view Stage(passage: Passage, is_dark: Bool, on.pick: Drum) {
           drum={drum}
           pose={if is_dark { Pose {} } else { player.pose_of(drum) }}
           glance={glance_of(drum)}
-          is_culprit={passage.gap?.drum == drum}
+          is_culprit={passage.hole?.drum == drum}
         />
       </g>
     }

@@ -91,7 +91,7 @@ test "in the room, only the drum that's tried strikes, and nobody does if it isn
 // Opens the replay of a round 2 in which the conga skipped beat 33.
 fn open_replay() -> BrowserTab {
   var night = night_of(11)
-  round = choices(levels[1].piece, :conga, :exposed).first_where(it => it.gap.beat == 33)
+  round = choices(levels[1].piece, :conga, :exposed).first_where(it => it.hole.beat == 33)
     else panic("the conga can skip 33")
   night.outcomes[1] = Outcome { ..night.outcomes[1], round }
   tab = open_findings(night)
@@ -133,8 +133,8 @@ fn blame(tab: BrowserTab) -> (List<Text>, List<Text>, List<Text>) {
     Text(if x < 9 { "left" } else if x > 9 { "right" } else { "ahead" })
   })
 
-  expect tab.count(css(".gap, .bubble")) == tab.count(css(".drum-conga :is(.gap, .bubble)"))
-  (tab.texts(css(".gap")), tab.texts(css(".bubble")), looks)
+  expect tab.count(css(".hole, .bubble")) == tab.count(css(".drum-conga :is(.hole, .bubble)"))
+  (tab.texts(css(".hole")), tab.texts(css(".bubble")), looks)
 }
 
 const conga_blamed: (List<Text>, List<Text>, List<Text>) =

@@ -43,7 +43,7 @@ claim never uses Secret.open except [game.answer]
 
 // Only an answer adds to the totals or the record, so a replay or a reload can't count a round
 // again.
-claim never uses saved.add_to_night except [game.answer]
+claim never uses saved.add_to_night_and_totals except [game.answer]
 claim never uses saved.add_to_record except [game.answer]
 
 // The record only gets a round that an answer has judged.
@@ -52,7 +52,7 @@ claim before saved.add_to_record(added) {
 }
 
 // Practice never reaches the night, or the totals of its findings.
-claim before saved.add_to_night(_) { game.phase is :playing(_, :night(_)) }
+claim before saved.add_to_night_and_totals(_) { game.phase is :playing(_, :night(_)) }
 claim never uses saved.forget_night except [game.new_night]
 
 claim never uses saved.set_settings except [game.choose]

@@ -155,7 +155,7 @@ pub fn answer(named: Drum?) {
   :playing(listening, occasion) = @phase else return
   if not listening.can_answer() { return }
   outcome = @secret?.open(listening, named) else return
-  if occasion is :night(_) { saved.add_to_night(outcome) }
+  if occasion is :night(_) { saved.add_to_night_and_totals(outcome) }
   saved.add_to_record(outcome)
   replay(occasion, outcome)
 }

@@ -3,7 +3,7 @@ import ./helpers {
   FakeSpeaker, Interruption, charted, interrupt, listen, listen_until, open_after, open_page,
   saved_night, saved_totals, silenced, start_drums, start_first_round,
 }
-import ./rules/experiment { Evidence }
+import ./rules/experiment { Totals }
 import ./rules/night { levels }
 
 with test_tabs, Speaker = FakeSpeaker {}
@@ -110,7 +110,7 @@ test "a hole that would have come while the tab was hidden isn't counted as miss
   listen(1m)
   tab.show()
   tab.press("{hole.drum.count}")
-  expect saved_totals(tab) == Evidence {}
+  expect saved_totals(tab) == Totals {}
   expect tab.is_visible("You blamed the {hole.drum.name} before anyone had skipped.")
 }
 
@@ -124,7 +124,7 @@ test "a hole isn't counted as missed when a false alarm is answered just after i
   tab.press("space")
   listen_until(trio.time_of(hole.beat) + 1)
   tab.press("{hole.drum.count}")
-  expect saved_totals(tab) == Evidence {}
+  expect saved_totals(tab) == Totals {}
   expect tab.is_visible("0 caught · 1 named")
 }
 

@@ -4,7 +4,7 @@ import random
 import test_tabs { BrowserTab, css, open_tab, wait }
 import ./rules/cues { Cue, Sound }
 import ./rules/drums { Drum, Stroke }
-import ./rules/experiment { Evidence, evidence_of }
+import ./rules/experiment { Totals, totals_of }
 import ./rules/night { Night, levels }
 import ./rules/outcome { Outcome }
 import ./rules/record { Record }
@@ -86,7 +86,7 @@ pub fn open_room(played: Int = 0) -> BrowserTab {
 // Shows the findings of a player's first night, with this text saved as their record.
 pub fn open_findings(night: Night, record: Str? = none) -> BrowserTab {
   tab = open_with(night)
-  tab.store(:local, "evidence", json.encode(evidence_of(night)))
+  tab.store(:local, "evidence", json.encode(totals_of(night)))
   tab.store(:local, "record", record)
   tab.click("Carry on")
   tab
@@ -96,8 +96,8 @@ pub fn saved_night(tab: BrowserTab) -> Night {
   json.decode<Night>(tab.stored(:session, "night") else panic("no night was saved"))
 }
 
-pub fn saved_totals(tab: BrowserTab) -> Evidence {
-  json.decode<Evidence>(tab.stored(:local, "evidence") else panic("no totals were saved"))
+pub fn saved_totals(tab: BrowserTab) -> Totals {
+  json.decode<Totals>(tab.stored(:local, "evidence") else panic("no totals were saved"))
 }
 
 pub fn saved_record(tab: BrowserTab) -> Record {

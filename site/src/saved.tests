@@ -26,7 +26,7 @@ test "the title leads back to the first screen, where a night can be started ove
   expect tab.is_visible("Round 1 of 11 · Warm-up")
 }
 
-test "the evidence of earlier nights is added to, and shown beside tonight's" {
+test "the totals of earlier nights are added to, and shown beside tonight's" {
   tab = open_after(10)
   earlier = `{"exposed":{"caught":9,"missed":4},"buried":{"caught":2,"missed":10}}`
   tab.store(:local, "evidence", earlier)
@@ -43,7 +43,7 @@ test "the evidence of earlier nights is added to, and shown beside tonight's" {
   expect tab.texts(css(".tally")) == expected
 }
 
-test "two tabs that play at once keep their own nights, and both add to the evidence" {
+test "two tabs that play at once keep their own nights, and both add to the totals" {
   set_time_limit(2m)
   (one, other) = (open_after(3), open_after(4))
   trio = levels[3].piece
@@ -55,8 +55,8 @@ test "two tabs that play at once keep their own nights, and both add to the evid
   listen_until(trio.end_ms() + 1000)
   for tab in [one, other] { tab.click("I can't tell who") }
   expect one.count(css(".played")) == 4 and other.count(css(".played")) == 5
-  totals = saved_totals(one)
-  expect totals.exposed.missed + totals.buried.missed == 2
+  kept = saved_totals(one)
+  expect kept.exposed.missed + kept.buried.missed == 2
 }
 
 test "a pair counts once, though its tab is reloaded or duplicated between its rounds" {
@@ -76,8 +76,8 @@ test "a pair counts once, though its tab is reloaded or duplicated between its r
   listen_until(trio.end_ms() + 1000)
   for tab in [one, other] {
     tab.click("I can't tell who")
-    totals = saved_totals(tab)
-    expect totals.pairs.total() == 1 and totals.pairs.alike == 0
+    kept = saved_totals(tab)
+    expect kept.pairs.total() == 1 and kept.pairs.alike == 0
   }
 }
 

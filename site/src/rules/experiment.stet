@@ -1,4 +1,4 @@
-// Whether exposed or buried strokes are easier to miss, by the evidence of the paired rounds.
+// Whether exposed or buried strokes are easier to miss, by the totals of the paired rounds.
 import big { power }
 import json { Json }
 import ./luck { Luck, falls }
@@ -28,7 +28,8 @@ fn Pairs.add(edit self, first: Outcome, second: Outcome) {
   }
 }
 
-pub data Evidence {
+// The paired rounds of one night, or of all nights.
+pub data Totals {
   exposed: Tally = Tally {},
   buried: Tally = Tally {},
   pairs: Pairs = Pairs {},
@@ -38,9 +39,9 @@ pub data Evidence {
   unpaired: List<Outcome> = [],
 }
 
-pub Evidence is Json
+pub Totals is Json
 
-pub fn Evidence.tally(self, kind: Kind) -> Tally {
+pub fn Totals.tally(self, kind: Kind) -> Tally {
   if kind == :exposed { @exposed } else { @buried }
 }
 
@@ -52,23 +53,20 @@ spec fn only_missed(kind: Kind, one: Outcome, other: Outcome) -> Int {
 }
 
 // The rounds in the bars that are neither in a pair nor waiting for one.
-spec fn rounds_to_spare(evidence: Evidence) -> Int {
-  evidence.exposed.total()
-    + evidence.buried.total()
-    - 2 * evidence.pairs.total()
-    - evidence.unpaired.size
+spec fn rounds_to_spare(totals: Totals) -> Int {
+  totals.exposed.total() + totals.buried.total() - 2 * totals.pairs.total() - totals.unpaired.size
 }
 
-// Lessons don't count, and nor does a round that was cut short without a catch.
+// Warm-ups don't count, and nor does a round that was cut short without a catch.
 // `previous` is the round before this one in its night.
-pub fn Evidence.add(edit self, level: Level, outcome: Outcome, previous: read Outcome?) {
+pub fn Totals.add(edit self, level: Level, outcome: Outcome, previous: read Outcome?) {
   // Nobody is charged with a miss unless they had the whole two seconds.
   claim if outcome.answered_ms < outcome.round.hole.beat * outcome.round.piece.beat_ms + 2000 {
     @exposed.missed == old @exposed.missed and @buried.missed == old @buried.missed
   }
 
   // A round adds one catch or one miss to its own kind, and nothing to the other.
-  spec counts = level.plan is not :lesson(_) and outcome.is_conclusive()
+  spec counts = level.plan is not :warm_up(_) and outcome.is_conclusive()
   claim every kind: Kind {
     earlier = (old self).tally(kind)
     if counts and kind == outcome.round.kind() {
@@ -102,7 +100,7 @@ pub fn Evidence.add(edit self, level: Level, outcome: Outcome, previous: read Ou
   // No round is in two pairs, since each pair uses up two rounds of the bars.
   claim rounds_to_spare(self) >= rounds_to_spare(old self)
 
-  if level.plan is :lesson(_) { return }
+  if level.plan is :warm_up(_) { return }
   if outcome.is_conclusive() {
     edit tally = if outcome.round.kind() == :exposed { @exposed } else { @buried }
     if outcome.is_caught() { tally.caught += 1 } else { tally.missed += 1 }
@@ -117,20 +115,18 @@ pub fn Evidence.add(edit self, level: Level, outcome: Outcome, previous: read Ou
   }
 }
 
-pub fn evidence_of(night: Night) -> Evidence {
-  var evidence = Evidence {}
-  for at, outcome in night.outcomes {
-    evidence.add(levels[at], outcome, night.outcomes[..at].last())
-  }
+pub fn totals_of(night: Night) -> Totals {
+  var totals = Totals {}
+  for at, outcome in night.outcomes { totals.add(levels[at], outcome, night.outcomes[..at].last()) }
 
-  evidence
+  totals
 }
 
 // The numbers of the paired rounds that don't count.
 pub fn left_out(night: Night) -> List<Int> {
   var numbers = List<Int>()
   for at, outcome in night.outcomes {
-    if levels[at].plan is not :lesson(_) and not outcome.is_conclusive() { numbers.push(at + 1) }
+    if levels[at].plan is not :warm_up(_) and not outcome.is_conclusive() { numbers.push(at + 1) }
   }
 
   numbers

@@ -35,8 +35,8 @@ fn played(at: Int, kind: Kind, hearing: Hearing) -> Outcome {
 }
 
 // The totals after these pairs have been played, night after night.
-fn after_pairs(pairs: [Pair]) -> Evidence {
-  var found = Evidence {}
+fn after_pairs(pairs: [Pair]) -> Totals {
+  var found = Totals {}
   for number, pair in pairs {
     at = 3 + 2 * (number % 4)
     other: Kind = if pair.opens_with == :exposed { :buried } else { :exposed }
@@ -102,7 +102,7 @@ test "a round is a miss only after its whole two seconds, but a catch counts at 
     (12_400, 12_400, Tally { caught: 1 }),
   ] {
     outcome = bass_skips_44(tap_ms, answered_ms)
-    var found = Evidence {}
+    var found = Totals {}
     found.add(levels[3], outcome, none)
     expect found.exposed == exposed and found.buried == Tally {}
     expect outcome.is_named() == (answered_ms != 12_319)
@@ -114,8 +114,8 @@ test "a round is a miss only after its whole two seconds, but a catch counts at 
   }
 }
 
-test "lessons aren't evidence" {
-  var found = Evidence {}
+test "warm-ups add nothing to the totals" {
+  var found = Totals {}
   found.add(levels[2], bass_skips_44(12_000, 14_320), none)
-  expect found == Evidence {}
+  expect found == Totals {}
 }

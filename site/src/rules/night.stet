@@ -1,4 +1,4 @@
-// A night is eleven rounds. Three teach the game, and then come four pairs. The two rounds of a
+// A night is eleven rounds. Three are warm-ups, and then come four pairs. The two rounds of a
 // pair play the same piece, with one exposed hole and one buried, in an order that a coin decides.
 import json { Json }
 import random { Rng }
@@ -7,7 +7,7 @@ import ./outcome { Outcome }
 import ./round { Kind, Round, choices }
 import ./weave { Piece }
 
-pub type Plan = lesson(Kind) | first_of_pair | second_of_pair
+pub type Plan = warm_up(Kind) | first_of_pair | second_of_pair
 
 pub data Level { title: Text, intro: Text, piece: Piece, plan: Plan }
 
@@ -16,19 +16,19 @@ pub const levels: List<Level> = [
     title: "Two against three",
     intro: "The simplest cross-rhythm there is. Learn its shape, and wait for it to stumble.",
     piece: Piece { circle: [:bass, :conga], beats: 42, beat_ms: 320 },
-    plan: :lesson(:exposed),
+    plan: :warm_up(:exposed),
   },
   Level {
     title: "Five sits down",
     intro: "The block falls on every fifth beat. Now the weave takes thirty beats to repeat.",
     piece: Piece { circle: [:bass, :conga, :block], beats: 60, beat_ms: 320 },
-    plan: :lesson(:exposed),
+    plan: :warm_up(:exposed),
   },
   Level {
     title: "A bell for seven",
     intro: "The block rests, and the bell comes in. Follow each voice, and not only the silences.",
     piece: Piece { circle: [:bass, :conga, :bell], beats: 63, beat_ms: 290 },
-    plan: :lesson(:buried),
+    plan: :warm_up(:buried),
   },
 ]
   + pair(
@@ -96,10 +96,10 @@ pub fn Night.deal(self, edit rng: Rng) -> Round? {
   // The piece is the level's whatever is drawn, so its length and its opening give nothing away.
   claim if result is some(round) { round.piece == levels[@outcomes.size].piece }
 
-  // A lesson has the kind of hole that it teaches, and a pair has one of each.
+  // A warm-up has the kind of hole that it teaches, and a pair has one of each.
   claim if result is some(round) {
     match levels[@outcomes.size].plan {
-      :lesson(taught) => round.kind() == taught
+      :warm_up(taught) => round.kind() == taught
       :first_of_pair => true
       :second_of_pair => round.kind() != @outcomes[@outcomes.size - 1].round.kind()
     }
@@ -107,7 +107,7 @@ pub fn Night.deal(self, edit rng: Rng) -> Round? {
 
   level = try @level()
   kind: Kind = match level.plan {
-    :lesson(taught) => taught
+    :warm_up(taught) => taught
     :first_of_pair => if rng.chance(0.5) { :exposed } else { :buried }
     :second_of_pair => opposite((try @outcomes.last()).round.kind())
   }

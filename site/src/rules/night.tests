@@ -9,7 +9,7 @@ test "in every level, any drummer can skip either kind of stroke" {
   }
 }
 
-test "a night is three lessons, and four pairs with one hole of each kind" (seed: u32) {
+test "a night is three warm-ups, and four pairs with one hole of each kind" (seed: u32) {
   night = night_of(11, seed: seed)
   var rng = random.new(seed)
   expect night.deal(edit rng) is none
@@ -60,7 +60,7 @@ fn best_blind_tap(dealt: [(Round, F64)]) -> F64 {
 }
 
 test "in a paired piece, no blind tap catches more than a quarter of either kind of hole" {
-  for level in levels.filter(level => level.plan is not :lesson(_)) {
+  for level in levels.filter(level => level.plan is not :warm_up(_)) {
     for kind in Kind.all { expect best_blind_tap(chances(level.piece, kind)) <= 0.25 }
   }
 

@@ -1,7 +1,7 @@
 // The end of the night, with the score and what the paired rounds found.
 import ../game
 import ../player
-import ../rules/experiment { Evidence, Finding, evidence_of, left_out }
+import ../rules/experiment { Totals, Finding, totals_of, left_out }
 import ../rules/night { levels }
 import ../rules/round { Kind }
 import ../saved
@@ -12,7 +12,7 @@ import ./rounds_table { RoundsTable }
 const everyone = levels[levels.size - 1].piece
 
 pub view Findings() {
-  live tonight = evidence_of(saved.night)
+  live tonight = totals_of(saved.night)
 
   <Hearth passage={everyone.whole()} on.pick={player.audition(everyone, value)}>
     view aside() { <RecordTables/> }
@@ -20,12 +20,12 @@ pub view Findings() {
       "In {levels.size} rounds, you caught {saved.night.caught().with_noun("hole", "holes")} "
       "and named {saved.night.named().with_noun("drum", "drums")}"
     </p>
-    <h2 tabindex="-1" autofocus>{headline(saved.evidence.pairs.finding())}</h2>
+    <h2 tabindex="-1" autofocus>{headline(saved.totals.pairs.finding())}</h2>
     <p class="hint">"That goes by all your nights. A kind is only named if luck is 5% or less."</p>
-    <Comparison title="Tonight's pairs" evidence={@tonight}/>
+    <Comparison title="Tonight's pairs" totals={@tonight}/>
     <LeftOut numbers={left_out(saved.night)}/>
-    if saved.evidence != @tonight {
-      <Comparison title="All your nights" evidence={saved.evidence}/>
+    if saved.totals != @tonight {
+      <Comparison title="All your nights" totals={saved.totals}/>
     }
     <button class="primary" on.click={game.play_another_night()}>"Play another night"</button>
     <button on.click={game.practise()}>"Practise"</button>
@@ -49,11 +49,11 @@ view LeftOut(numbers: [Int]) {
   </p>
 }
 
-view Comparison(title: Str, evidence: Evidence) {
+view Comparison(title: Str, totals: Totals) {
   <div class="comparison" role="group" aria-label={title}>
     <h3>{title}</h3>
     for kind in Kind.all {
-      tally = evidence.tally(kind)
+      tally = totals.tally(kind)
       <span>{kind.title}</span>
       <div class="bar" class.has-rounds={tally.total() > 0}>
         <div
@@ -64,13 +64,13 @@ view Comparison(title: Str, evidence: Evidence) {
       <span class="tally">"{tally.missed} of {tally.total()} missed"</span>
     }
     <p class="hint">
-      "{evidence.pairs.total().with_noun("pair", "pairs")} counted. "
-      "Only the exposed hole was missed in {evidence.pairs.only_exposed}, "
-      "and only the buried one in {evidence.pairs.only_buried}."
+      "{totals.pairs.total().with_noun("pair", "pairs")} counted. "
+      "Only the exposed hole was missed in {totals.pairs.only_exposed}, "
+      "and only the buried one in {totals.pairs.only_buried}."
     </p>
-    if evidence.pairs.only_exposed != evidence.pairs.only_buried {
+    if totals.pairs.only_exposed != totals.pairs.only_buried {
       <p class="hint">
-        "Luck alone gives a split this wide {evidence.pairs.luck().figure()} of the time."
+        "Luck alone gives a split this wide {totals.pairs.luck().figure()} of the time."
       </p>
     }
   </div>

@@ -5,7 +5,7 @@ import ../helpers {
   start_until,
 }
 import ../rules/drums { Drum, Stroke }
-import ../rules/experiment { Evidence, Pairs, Tally }
+import ../rules/experiment { Totals, Pairs, Tally }
 import ../rules/night { levels }
 import ../rules/record { Record, Score }
 import ../rules/weave { Piece }
@@ -187,7 +187,7 @@ test "practising a circle between a pair's rounds leaves the pair and the score 
 
   miss(tab, piece)
   expect tab.is_visible("Round 5 · Buried stroke") and rounds_recorded(tab) == 5
-  expect saved_totals(tab) == Evidence {
+  expect saved_totals(tab) == Totals {
     exposed: Tally { caught: 1 },
     buried: Tally { missed: 1 },
     pairs: Pairs { only_buried: 1 },

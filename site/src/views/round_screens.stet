@@ -17,7 +17,7 @@ pub view Ready(level: Level, was_stopped: Bool) {
   <Hearth passage={level.piece.whole()} on.pick={player.audition(level.piece, value)}>
     <p class="eyebrow">
       "Round {saved.night.outcomes.size + 1} of {levels.size} · "
-      if level.plan is :lesson(_) { "Warm-up" } else { "Exposed or buried?" }
+      if level.plan is :warm_up(_) { "Warm-up" } else { "Exposed or buried?" }
     </p>
     <h2>{level.title}</h2>
     if was_stopped { <StoppedNotice/> } else { <p>{level.intro}</p> }

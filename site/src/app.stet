@@ -30,7 +30,7 @@ claim before Speaker.play(list, from_ms) {
   }
 }
 
-claim never uses Speaker.play except [player.play_showing]
+claim never uses Speaker.play except [player.play_acting]
 
 // No screen can have the drummers act out a passage of its own.
 claim never uses pose.pose_at except [player.pose_of]

@@ -108,13 +108,13 @@ spec fn is_all_of(passage: Passage, round: Round) -> Bool {
 
 pub fn start_round() {
   // What's played is the round that was dealt, from its first beat to its last.
-  claim before player.play_showing(passage, _) {
+  claim before player.play_acting(passage, _) {
     any Night.deal(_, _) returned some(dealt) { is_all_of(passage, dealt) }
       or any Settings.deal(_, _, _) returned some(dealt) { is_all_of(passage, dealt) }
   }
 
-  // The picture follows only a part that doesn't depend on the hole.
-  claim before player.play_showing(passage, visible) { visible == before_any_hole(passage.piece) }
+  // The drummers act out only a part that doesn't depend on the hole.
+  claim before player.play_acting(passage, to_act) { to_act == before_any_hole(passage.piece) }
 
   occasion: Occasion = match @phase {
     :ready(_, _) => :night(saved.night.outcomes.size + 1)
@@ -130,7 +130,7 @@ pub fn start_round() {
 
   // A replay leads straight to another practice round, and its drums may have been muted.
   player.reset()
-  player.play_showing(round.piece.whole(hole: round.hole), before_any_hole(round.piece))
+  player.play_acting(round.piece.whole(hole: round.hole), before_any_hole(round.piece))
   @phase = :playing(Listening(round.piece, player.now_ms else return), occasion)
   @secret = Secret(round)
 }

@@ -1,4 +1,4 @@
-// Plays a passage, and keeps the picture in step with it. It only keeps the part that's shown,
+// Plays a passage, and keeps the picture in step with it. It only keeps the part that's acted out,
 // since the rest may hold a secret hole.
 import ./rules/cues { Sound, cues, start_ms }
 import ./rules/drums { Drum }
@@ -17,23 +17,24 @@ pub var has_no_sound = false
 
 var end_ms = 0
 
-// The strokes that the drummers and the chart act out.
-var shown: Passage? = none
+// The strokes for which the drummers move and the chart's dots light. It's all that's being played,
+// except in a round, where it stops short of any beat that could be the hole.
+var acted: Passage? = none
 
 pub live is_playing = @now_ms is not none
 
 pub fn play(passage: Passage) {
   claim before cues(asked) { asked == passage }
   claim Speaker.play called
-  claim @shown == some(passage)
+  claim @acted == some(passage)
 
-  play_showing(passage, passage)
+  play_acting(passage, passage)
 }
 
-pub fn play_showing(passage: Passage, visible: Passage) {
-  // A stroke is only shown being struck if it's part of what's being played.
-  proved require visible.is_within(passage)
-  claim @shown == some(visible)
+pub fn play_acting(passage: Passage, to_act: Passage) {
+  // A stroke is only acted out if it's part of what's being played.
+  proved require to_act.is_within(passage)
+  claim @acted == some(to_act)
   claim before cues(asked) { asked == passage }
   claim Speaker.play called
 
@@ -41,17 +42,17 @@ pub fn play_showing(passage: Passage, visible: Passage) {
   @end_ms = passage.piece.time_of(passage.last) + tail_ms
   @has_no_sound = not Speaker.play(cues(passage), start_ms(passage))
   @now_ms = if @has_no_sound { none } else { Speaker.position_ms() }
-  @shown = visible
+  @acted = to_act
 }
 
 pub fn audition(piece: Piece, drum: Drum) { play(piece.first_stroke(drum)) }
 
 pub fn pose_of(drum: Drum) -> Pose {
-  if @shown is some(passage) and @now_ms is some(ms) { pose_at(passage, drum, ms) } else { Pose {} }
+  if @acted is some(passage) and @now_ms is some(ms) { pose_at(passage, drum, ms) } else { Pose {} }
 }
 
 // The beat whose dot is lit in this drum's lane.
-pub fn sounding(drum: Drum) -> Int? { sounding_at(try @shown, drum, try @now_ms) }
+pub fn sounding(drum: Drum) -> Int? { sounding_at(try @acted, drum, try @now_ms) }
 
 // Each screen starts in silence, and with no drum muted.
 pub fn reset() {

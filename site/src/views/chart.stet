@@ -20,10 +20,11 @@ pub fn across(piece: Piece, ms: Int) -> F64 {
   width_of(piece, ms - piece.time_of(left_beat(piece)))
 }
 
+// Each stroke of `charted` has a dot, whatever is being played. The player says which dots are lit.
 // A chart that's spread out scrolls to the beat `center`, and its drums can be muted. Otherwise it
 // fits its box. The children are laid over the lanes.
 pub view Chart(
-  passage: Passage,
+  charted: Passage,
   now_ms: Int?,
   is_spread: Bool,
   center: Int = 0,
@@ -35,14 +36,14 @@ pub view Chart(
 
     await next_draw()
     loop {
-      scroll_lanes(passage.piece, center, now_ms)
+      scroll_lanes(charted.piece, center, now_ms)
       await Window.wait_for(["resize"])
     }
   }
 
-  <div class="chart" class.spread={is_spread} style.--beats={beats_wide(passage.piece)}>
+  <div class="chart" class.spread={is_spread} style.--beats={beats_wide(charted.piece)}>
     <div class="labels">
-      for drum in passage.piece.circle { <Label drum={drum} can_mute={is_spread}/> }
+      for drum in charted.piece.circle { <Label drum={drum} can_mute={is_spread}/> }
     </div>
     <div
       id="chart-window"
@@ -51,12 +52,12 @@ pub view Chart(
       tabindex={if is_spread { 0 } else { -1 }}
     >
       <div id="lanes">
-        for drum in passage.piece.circle {
-          <Lane passage={passage} drum={drum} is_playing={now_ms is not none}/>
+        for drum in charted.piece.circle {
+          <Lane charted={charted} drum={drum} is_playing={now_ms is not none}/>
         }
         children()
         if now_ms is some(ms) {
-          <div class="playhead" style.left="{across(passage.piece, ms)}%"></div>
+          <div class="playhead" style.left="{across(charted.piece, ms)}%"></div>
         }
       </div>
     </div>
@@ -94,11 +95,11 @@ view Label(drum: Drum, can_mute: Bool) {
   </button>
 }
 
-view Lane(passage: Passage, drum: Drum, is_playing: Bool) {
-  live part = passage.part(drum)
+view Lane(charted: Passage, drum: Drum, is_playing: Bool) {
+  live part = charted.part(drum)
   live sounding = if is_playing { player.sounding(drum) } else { none }
 
-  piece = passage.piece
+  piece = charted.piece
 
   <div
     class="lane drum-{drum.name}"
@@ -125,7 +126,7 @@ view Lane(passage: Passage, drum: Drum, is_playing: Bool) {
         "{beat}"
       </span>
     }
-    if passage.hole is some(hole) and hole.drum == drum {
+    if charted.hole is some(hole) and hole.drum == drum {
       <span
         class="hole"
         role="img"

@@ -3,7 +3,7 @@ import ../rules/drums { Drum }
 import ../rules/pose { Pose }
 
 // `glance` is -1 to look left, and 1 to look right.
-pub view Drummer(drum: Drum, pose: Pose, glance: Int, is_culprit: Bool) {
+pub view Drummer(drum: Drum, pose: Pose, glance: Int, is_skipper: Bool) {
   live nod = 3.0 * pose.flash - 122.0
 
   <g class="drummer drum-{drum.name}">
@@ -12,7 +12,7 @@ pub view Drummer(drum: Drum, pose: Pose, glance: Int, is_culprit: Bool) {
       <rect class="legs" x="-54" y="-26" width="108" height="24" rx="12"/>
       <path class="shirt" d="M-36 -18L-32 -80Q-30 -98 0 -98Q30 -98 32 -80L36 -18z"/>
       <path class="trim" d="M-30 -76l7.5 -7l7.5 7l7.5 -7l7.5 7l7.5 -7l7.5 7l7.5 -7l7.5 7"/>
-      <g transform="translate(0 {@nod})"><Head drum={drum} is_culprit={is_culprit}/></g>
+      <g transform="translate(0 {@nod})"><Head drum={drum} is_skipper={is_skipper}/></g>
       <g transform="scale({1.0 + 0.06 * pose.flash} {1.0 - 0.04 * pose.flash})">
         <Instrument drum={drum}/>
       </g>
@@ -29,7 +29,7 @@ pub view Drummer(drum: Drum, pose: Pose, glance: Int, is_culprit: Bool) {
     />
     <Beads count={drum.count} counted={pose.counted}/>
     <text class="name" y="32"><tspan class="count">"{drum.count}"</tspan>" {drum.title}"</text>
-    if is_culprit {
+    if is_skipper {
       <g class="bubble" transform="translate(0 -204)">
         <path d="M-24 -16h48a15 15 0 0 1 0 30h-16l-8 9l-8 -9h-16a15 15 0 0 1 0 -30"/>
         <text y="5">"Oops."</text>
@@ -46,11 +46,11 @@ table hair(drum: Drum) -> Literal {
   :cymbal => "M-24 -2L-27 -22L-17 -20L-14 -33L-5 -25L3 -37L9 -25L20 -30L19 -19L28 -18L24 -2Q12 -16 0 -14Q-12 -16 -24 -2"
 }
 
-view Head(drum: Drum, is_culprit: Bool) {
+view Head(drum: Drum, is_skipper: Bool) {
   <g>
     <circle class="skin" r="23"/>
     <path class="hair" d={hair(drum)}/>
-    <path class="mouth" d={if is_culprit { "M-7 13q3.5 -4 7 0t7 0" } else { "M-6 11q6 6 12 0" }}/>
+    <path class="mouth" d={if is_skipper { "M-7 13q3.5 -4 7 0t7 0" } else { "M-6 11q6 6 12 0" }}/>
   </g>
 }
 

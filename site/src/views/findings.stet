@@ -14,7 +14,7 @@ const everyone = levels[levels.size - 1].piece
 pub view Findings() {
   live tonight = totals_of(saved.night)
 
-  <Hearth passage={everyone.whole()} on.pick={player.audition(everyone, value)}>
+  <Hearth piece={everyone} on.pick={player.audition(everyone, value)}>
     view aside() { <RecordTables/> }
     <p class="eyebrow">
       "In {levels.size} rounds, you caught {saved.night.caught().with_noun("hole", "holes")} "

@@ -1,12 +1,13 @@
 // The stage, and beside it the words and buttons for this moment of the game.
 import ../rules/drums { Drum }
-import ../rules/weave { Passage }
+import ../rules/weave { Piece }
 import ./stage { Stage }
 
 // `aside` goes under the stage, or on a phone under the words. With `words_first`, a phone has
 // the stage at the foot of the page.
 pub view Hearth(
-  passage: Passage,
+  piece: Piece,
+  skipper: Drum? = none,
   is_dark: Bool = false,
   words_first: Bool = false,
   on.pick: Drum,
@@ -14,7 +15,7 @@ pub view Hearth(
   children: view(),
 ) {
   <div class="hearth" class.words-first={words_first}>
-    <Stage passage={passage} is_dark={is_dark} on.pick={on.pick(value)}/>
+    <Stage piece={piece} skipper={skipper} is_dark={is_dark} on.pick={on.pick(value)}/>
     <div class="panel">children()</div>
     aside()
   </div>

@@ -12,7 +12,7 @@ import ./settings_form { SettingsForm }
 pub view PracticeRoom(was_stopped: Bool) {
   live piece = saved.settings.piece()
 
-  <Hearth passage={@piece.whole()} on.pick={player.audition(@piece, value)}>
+  <Hearth piece={@piece} on.pick={player.audition(@piece, value)}>
     view aside() { <RecordTables/> }
     <div class="room">
       <p class="eyebrow">

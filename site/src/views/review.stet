@@ -2,6 +2,7 @@
 import icons { Icon }
 import ../game { Occasion }
 import ../player
+import ../rules/drums { Stroke }
 import ../rules/outcome { Outcome }
 import ../rules/verdict
 import ../rules/weave { Passage }
@@ -12,11 +13,17 @@ import ./loom { Loom }
 import ./marks { CatchWindow, TapMark }
 
 pub view Review(occasion: Occasion, outcome: Outcome) {
-  // Whether the latest replay has the stroke put back.
+  // Whether the latest thing to be played was "Mended".
   var is_mended = false
-  live shown = outcome.round.piece.whole(
-    hole: if @is_mended and player.is_playing { none } else { outcome.round.hole }
-  )
+
+  // The chart's ring and the drummers' looks point to this. It's gone while "Mended" is playing.
+  live marked_hole: Stroke? = if @is_mended and player.is_playing {
+    none
+  } else {
+    outcome.round.hole
+  }
+
+  live charted = outcome.round.piece.whole(hole: @marked_hole)
 
   // The last screen may have been scrolled, and a short window has no room for the stage.
   task bring_into_view {
@@ -24,8 +31,8 @@ pub view Review(occasion: Occasion, outcome: Outcome) {
     Window.scroll_into_view("who-skipped")
   }
 
-  fn replay(passage: Passage) {
-    @is_mended = passage.hole is none
+  fn play(passage: Passage, mended: Bool = false) {
+    @is_mended = mended
     player.play(passage)
   }
 
@@ -33,9 +40,10 @@ pub view Review(occasion: Occasion, outcome: Outcome) {
 
   <div class="review">
     <Hearth
-      passage={@shown}
+      piece={round.piece}
+      skipper={@marked_hole?.drum}
       words_first
-      on.pick={replay(Passage { ..round.piece.first_stroke(value), hole: round.hole })}
+      on.pick={play(round.piece.first_stroke(value))}
     >
       <p class="eyebrow">
         if occasion is :night(number) { "Round {number}" } else { "Practice" }
@@ -69,18 +77,18 @@ pub view Review(occasion: Occasion, outcome: Outcome) {
     </Hearth>
     <Loom title="Replay">
       view controls() {
-        <button on.click={replay(round.close_up())}><Icon name={icons.play}/>"The hole"</button>
-        <button on.click={replay(Passage { ..round.close_up(), hole: none })}>
+        <button on.click={play(round.close_up())}><Icon name={icons.play}/>"The hole"</button>
+        <button on.click={play(Passage { ..round.close_up(), hole: none }, mended: true)}>
           <Icon name={icons.play}/>"Mended"
         </button>
-        <button on.click={replay(round.piece.whole(hole: round.hole))}>
+        <button on.click={play(round.piece.whole(hole: round.hole))}>
           <Icon name={icons.play}/>"From the top"
         </button>
         <button disabled={not player.is_playing} on.click={player.stop()}>
           <Icon name={icons.square}/>"Stop"
         </button>
       }
-      <Chart passage={@shown} now_ms={player.now_ms} is_spread center={round.hole.beat}>
+      <Chart charted={@charted} now_ms={player.now_ms} is_spread center={round.hole.beat}>
         <CatchWindow round={round}/>
         if outcome.tap_ms is some(ms) { <TapMark piece={round.piece} ms={ms}/> }
       </Chart>

@@ -14,7 +14,7 @@ import ./marks { Darkness, TapMark }
 import ../saved
 
 pub view Ready(level: Level, was_stopped: Bool) {
-  <Hearth passage={level.piece.whole()} on.pick={player.audition(level.piece, value)}>
+  <Hearth piece={level.piece} on.pick={player.audition(level.piece, value)}>
     <p class="eyebrow">
       "Round {saved.night.outcomes.size + 1} of {levels.size} · "
       if level.plan is :warm_up(_) { "Warm-up" } else { "Exposed or buried?" }
@@ -39,11 +39,7 @@ pub view StoppedNotice() {
 }
 
 pub view Playing(listening: Listening) {
-  <Hearth
-    passage={listening.piece.whole()}
-    is_dark={listening.is_dark()}
-    on.pick={game.answer(value)}
-  >
+  <Hearth piece={listening.piece} is_dark={listening.is_dark()} on.pick={game.answer(value)}>
     (heading, hint) = prompt(listening)
     <div class="prompt" role="status"><h2>{heading}</h2><p class="hint">{hint}</p></div>
     <TapPad listening={listening}/>
@@ -140,7 +136,7 @@ pub view OpeningChart(piece: Piece, now_ms: Int?, tap_ms: Int?) {
       }
     }
   >
-    <Chart passage={@clean_opening} now_ms={now_ms} is_spread={false}>
+    <Chart charted={@clean_opening} now_ms={now_ms} is_spread={false}>
       <Darkness piece={piece} from_ms={dusk_ms(piece)}/>
       if tap_ms is some(ms) { <TapMark piece={piece} ms={ms}/> }
     </Chart>

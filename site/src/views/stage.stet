@@ -2,27 +2,25 @@
 import ../player
 import ../rules/drums { Drum }
 import ../rules/pose { Pose }
-import ../rules/weave { Passage }
+import ../rules/weave { Piece }
 import ./drummer { Drummer }
 import ./scenery { Clearing, Fire }
 
-// In the dark, nobody is seen to move. If the passage has a hole, everyone looks at who left it.
-pub view Stage(passage: Passage, is_dark: Bool, on.pick: Drum) {
-  fn glance_of(drum: Drum) -> Int {
-    culprit = passage.hole?.drum else return 0
-    (culprit.count - drum.count).clamp(-1, 1)
-  }
+// The piece only seats the drummers, who take their moves from the player. In the dark, nobody is
+// seen to move. A skipper owns up, and everyone looks at them.
+pub view Stage(piece: Piece, skipper: Drum? = none, is_dark: Bool = false, on.pick: Drum) {
+  fn glance_of(drum: Drum) -> Int { ((skipper else drum).count - drum.count).clamp(-1, 1) }
 
   <svg
     class="stage"
     class.dusk={is_dark}
     viewBox="-400 0 800 450"
     role="img"
-    aria-label="{passage.piece.circle.size} drummers {if is_dark { "in the dark" } else { "round a fire" }}"
+    aria-label="{piece.circle.size} drummers {if is_dark { "in the dark" } else { "round a fire" }}"
   >
     <Clearing/>
-    for drum in passage.piece.circle {
-      seat = passage.piece.seat(drum)
+    for drum in piece.circle {
+      seat = piece.seat(drum)
       <g
         transform="translate({seat * 385.0} {272.0 + 95.0 * seat * seat}) scale({1.02 + 0.2 * seat * seat})"
         role="presentation"
@@ -32,7 +30,7 @@ pub view Stage(passage: Passage, is_dark: Bool, on.pick: Drum) {
           drum={drum}
           pose={if is_dark { Pose {} } else { player.pose_of(drum) }}
           glance={glance_of(drum)}
-          is_culprit={passage.hole?.drum == drum}
+          is_skipper={skipper == drum}
         />
       </g>
     }

@@ -11,10 +11,10 @@ import ./hearth { Hearth }
 import ./loom { Loom }
 
 // It ends on the first beat that 2, 3, 5 and 7 all share.
-const jam = Piece { circle: Drum.all, beats: 210, beat_ms: 240 }.whole()
+const jam = Piece { circle: Drum.all, beats: 210, beat_ms: 240 }
 
 pub view Welcome() {
-  <Hearth passage={jam} on.pick={player.audition(jam.piece, value)}>
+  <Hearth piece={jam} on.pick={player.audition(jam, value)}>
     <h2>"Five drummers, five primes," <br/> "one missing stroke."</h2>
     <p>
       "Each keeps their own count: every second beat, every third, every fifth. When the fire burns low, one of them leaves a stroke out."
@@ -30,12 +30,12 @@ pub view Welcome() {
       </div>
     }
     <button on.click={game.practise()}>"Practise"</button>
-    <button on.click={if player.is_playing { player.stop() } else { player.play(jam) }}>
+    <button on.click={if player.is_playing { player.stop() } else { player.play(jam.whole()) }}>
       <Icon name={if player.is_playing { icons.square } else { icons.play }}/>
       if player.is_playing { "Stop" } else { "Hear the circle" }
     </button>
   </Hearth>
-  <Loom title="The weave"><Chart passage={jam} now_ms={player.now_ms} is_spread/></Loom>
+  <Loom title="The weave"><Chart charted={jam.whole()} now_ms={player.now_ms} is_spread/></Loom>
 }
 
 action ask_to_start_over() {

@@ -7,7 +7,7 @@ section {
 
 header { display: flex; flex-wrap: wrap; align-items: center; gap: 0.5rem }
 h2 { margin-inline-end: 0.75rem; font-size: 1.25rem }
-label { margin-inline-start: auto; color: var(--soft-ink) }
+.tick { margin-inline-start: auto; color: var(--soft-ink) }
 
 /* On a phone the chart comes before its controls, so that it's in view when a replay starts. */
 @media (max-width: 40rem) {

@@ -1,22 +1,18 @@
 // The frame round the beat chart, with its heading and its controls.
 import ../player
+import ./switch { Switch }
 
 pub view Loom(title: Str, controls: view() = view() {}, children: view()) {
   <section aria-label={title}>
     <header>
       <h2>{title}</h2>
       controls()
-      // In a round Space taps, so Enter has to work the switch.
-      <label>
-        <input
-          type="checkbox"
-          role="switch"
-          checked={player.is_ticking}
-          on.change={player.set_ticking(checked)}
-          on.keydown.enter={if not event.repeat { player.set_ticking(not player.is_ticking) }}
-        />
-        "Tick every beat"
-      </label>
+      <Switch
+        class="tick"
+        title="Tick every beat"
+        is_on={player.is_ticking}
+        on.flip={player.set_ticking(value)}
+      />
     </header>
     children()
   </section>

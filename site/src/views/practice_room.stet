@@ -5,9 +5,10 @@ import ../player
 import ../rules/round { opening }
 import ../saved
 import ./hearth { Hearth }
+import ./opening_chart { OpeningChart }
 import ./record_tables { RecordTables }
-import ./round_screens { OpeningChart, StoppedNotice }
 import ./settings_form { SettingsForm }
+import ./stopped_notice { StoppedNotice }
 
 pub view PracticeRoom(was_stopped: Bool) {
   live piece = saved.settings.piece()

@@ -2,16 +2,13 @@
 import icons { Icon }
 import ../game
 import ../player
-import ../rules/drums { Drum }
-import ../rules/listening { Listening, dusk_ms }
+import ../rules/listening { Listening }
 import ../rules/night { Level, levels }
-import ../rules/round { opening }
-import ../rules/weave { Passage, Piece }
-import ./chart { Chart }
-import ./hearth { Hearth }
-import ./loom { Loom }
-import ./marks { Darkness, TapMark }
 import ../saved
+import ./drum_buttons { DrumButtons }
+import ./hearth { Hearth }
+import ./opening_chart { OpeningChart }
+import ./stopped_notice { StoppedNotice }
 
 pub view Ready(level: Level, was_stopped: Bool) {
   <Hearth piece={level.piece} on.pick={player.audition(level.piece, value)}>
@@ -32,10 +29,6 @@ pub view Ready(level: Level, was_stopped: Bool) {
     </button>
   </Hearth>
   <OpeningChart piece={level.piece} now_ms={none} tap_ms={none}/>
-}
-
-pub view StoppedNotice() {
-  <p>"That round was stopped, so it doesn't count. The hole will be drawn afresh."</p>
 }
 
 pub view Playing(listening: Listening) {
@@ -106,39 +99,4 @@ view Answers(listening: Listening) {
       <button class="quiet" on.click={game.stop_round()}>"Stop this round"</button>
     }
   </div>
-}
-
-pub view DrumButtons(circle: [Drum], verb: Str, is_disabled: Bool = false, on.pick: Drum) {
-  <div class="drums">
-    for drum in circle {
-      <button
-        class="drum-{drum.name}"
-        aria-label="{verb} {drum.title}"
-        disabled={is_disabled}
-        on.click={on.pick(drum)}
-      >
-        <b>"{drum.count}"</b>
-        {drum.title}
-      </button>
-    }
-  </div>
-}
-
-pub view OpeningChart(piece: Piece, now_ms: Int?, tap_ms: Int?) {
-  live clean_opening = Passage { ..piece.whole(), last: opening(piece) }
-
-  <Loom
-    title={
-      if piece.has_opening() {
-        "A clean opening, and then the dark"
-      } else {
-        "Straight into the dark"
-      }
-    }
-  >
-    <Chart charted={@clean_opening} now_ms={now_ms} is_spread={false}>
-      <Darkness piece={piece} from_ms={dusk_ms(piece)}/>
-      if tap_ms is some(ms) { <TapMark piece={piece} ms={ms}/> }
-    </Chart>
-  </Loom>
 }

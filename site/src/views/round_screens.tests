@@ -3,6 +3,8 @@ import ../helpers {
   FakeSpeaker, clicked, heard, listen, listen_until, open_after, start_drums, start_first_round,
 }
 import ../rules/drums { Stroke }
+import ../rules/listening { dusk_ms }
+import ../rules/weave { Piece }
 import ../sound/speaker { Speaker }
 
 with test_tabs, Speaker = FakeSpeaker {}

@@ -3,8 +3,9 @@ import ../game
 import ../player
 import ../rules/drums { Drum }
 import ../rules/practice { Settings, kind_choices }
+import ./drum_buttons { DrumButtons }
 import ./pace_slider { PaceSlider }
-import ./round_screens { DrumButtons }
+import ./switch { Switch }
 
 pub view SettingsForm(settings: Settings) {
   <fieldset>
@@ -46,26 +47,13 @@ pub view SettingsForm(settings: Settings) {
     </div>
   </fieldset>
   <Switch
-    label="Lean on my weak drums"
+    title="Lean on my weak drums"
     is_on={settings.is_leaning}
     on.flip={game.choose(Settings { ..settings, is_leaning: value })}
   />
   <Switch
-    label="Skip the opening"
+    title="Skip the opening"
     is_on={settings.skips_opening}
     on.flip={game.choose(Settings { ..settings, skips_opening: value })}
   />
-}
-
-view Switch(label: Str, is_on: Bool, on.flip: Bool) {
-  <label>
-    <input
-      type="checkbox"
-      role="switch"
-      checked={is_on}
-      on.change={on.flip(checked)}
-      on.keydown.enter={if not event.repeat { on.flip(not is_on) }}
-    />
-    {label}
-  </label>
 }

@@ -1,5 +1,6 @@
 import site
 import widgets/dialog
+import ./double_press
 import ./game
 import ./keys
 import ./player
@@ -11,7 +12,6 @@ import ./rules/secret { Secret }
 import ./saved
 import ./sound/speaker { Speaker }
 import ./sound/web_audio { WebAudio }
-import ./taps
 import ./views/findings { Findings }
 import ./views/practice_room { PracticeRoom }
 import ./views/review { Review }
@@ -64,7 +64,8 @@ claim before saved.forget_night() { dialog.confirm returned true or game.phase i
 claim before saved.clear_record() { dialog.confirm returned true }
 
 view Page() {
-  <main class="dark" on.keydown={keys.press(event)} on.pointerup={taps.remember(event)}>
+  // The pace slider needs every lift, to tell a double press that began on the screen before it.
+  <main class="dark" on.keydown={keys.press(event)} on.pointerup={double_press.note_lift(event)}>
     <header>
       <h1>
         <button class="plain" on.click={game.go_home()}>

@@ -192,7 +192,7 @@ test "no touch that the browser takes over changes the pace, wherever it starts 
   }
 }
 
-test "a click, a tap or a drag sets the pace, which is shown on the way" {
+test "a click, a touch or a drag sets the pace, which is shown on the way" {
   set_time_limit(2m)
   tab = open_on_phone()
   pointer = each(Pointer.all)

@@ -1,4 +1,14 @@
-.chart { --lane: 2.2rem; --margin: 1.4rem; display: flex; gap: 0.5rem }
+/* A screen can resize the chart by these, as review.css does for a phone on its side:
+     --chart-lane    the height of a lane
+     --chart-margin  the room for the marks' labels, above the lanes and below them
+     --chart-beat    the least width of a beat when it's spread out, where 100cqw is all that shows
+   review.css counts on the chart's height being just its lanes, two margins and a scrollbar. */
+.chart {
+  --lane: var(--chart-lane, 2.2rem);
+  --margin: var(--chart-margin, 1.4rem);
+  display: flex;
+  gap: 0.5rem;
+}
 
 .labels { flex: none; padding-block: var(--margin) }
 
@@ -31,7 +41,7 @@
 }
 
 #lanes { position: relative; overflow: hidden; padding-block: var(--margin) }
-.spread #lanes { min-width: calc(var(--beats) * 1.25rem) }
+.spread #lanes { min-width: calc(var(--beats) * var(--chart-beat, 1.25rem)) }
 
 .lane { position: relative; height: var(--lane) }
 .lane svg { position: absolute; width: 100%; height: 62% }

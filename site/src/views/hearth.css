@@ -26,11 +26,3 @@
 .panel :global(.primary) { min-height: 3rem; font-size: 1.05rem }
 .panel :global(.hint) { color: var(--soft-ink); font-size: 0.9rem }
 .panel :global(.eyebrow) { color: var(--flame); font-size: 0.85rem; font-weight: 700 }
-
-/* The panel and the stage become rows of the page, so that what follows can come between them. */
-@media (max-width: 40rem) {
-  .words-first { display: contents }
-  .words-first > :global(*) { border: 1px solid var(--edge); border-radius: 20px }
-  .words-first > :global(.stage) { order: 1 }
-  .words-first .panel { gap: 0.5rem; padding-block: 0.7rem; background: var(--surface); line-height: 1.3 }
-}

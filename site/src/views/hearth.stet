@@ -3,20 +3,22 @@ import ../rules/drums { Drum }
 import ../rules/weave { Piece }
 import ./stage { Stage }
 
-// `aside` goes under the stage, or on a phone under the words. With `words_first`, a phone has
-// the stage at the foot of the page.
+// `aside` goes under the stage, or on a phone under the words.
 pub view Hearth(
   piece: Piece,
-  skipper: Drum? = none,
   is_dark: Bool = false,
-  words_first: Bool = false,
   on.pick: Drum,
   aside: view() = view() {},
   children: view(),
 ) {
-  <div class="hearth" class.words-first={words_first}>
-    <Stage piece={piece} skipper={skipper} is_dark={is_dark} on.pick={on.pick(value)}/>
-    <div class="panel">children()</div>
+  <Frame>
+    <Stage piece={piece} is_dark={is_dark} on.pick={on.pick(value)}/>
+    <Panel>children()</Panel>
     aside()
-  </div>
+  </Frame>
 }
+
+// The replay puts these together itself, since on a phone it moves them apart.
+pub view Frame(children: view(), ...div) {<div class="hearth" ...>children()</div>}
+
+pub view Panel(children: view(), ...div) {<div class="panel" ...>children()</div>}

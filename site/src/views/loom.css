@@ -9,8 +9,19 @@ header { display: flex; flex-wrap: wrap; align-items: center; gap: 0.5rem }
 h2 { margin-inline-end: 0.75rem; font-size: 1.25rem }
 .tick { margin-inline-start: auto; color: var(--soft-ink) }
 
-/* On a phone the chart comes before its controls, so that it's in view when a replay starts. */
+/* Where room is short, the chart comes before its controls and the heading goes. A screen asks for
+   that with `--loom-chart-first: ;`. While it's unset, the two variables that are made from it have
+   no value, so their fallbacks are used. */
+section {
+  --layout: var(--loom-chart-first) flex;
+  --heading: var(--loom-chart-first) none;
+  display: var(--layout, block);
+  flex-direction: column-reverse;
+}
+
+h2 { display: var(--heading, block) }
+
+/* Room is short on every screen of an upright phone. */
 @media (max-width: 40rem) {
-  section { display: flex; flex-direction: column-reverse; padding-block: 0.3rem 0.8rem }
-  h2 { display: none }
+  section { --loom-chart-first: ; padding-block: 0.3rem 0.8rem }
 }

@@ -2,8 +2,8 @@
 import ../player
 import ./switch { Switch }
 
-pub view Loom(title: Str, controls: view() = view() {}, children: view()) {
-  <section aria-label={title}>
+pub view Loom(title: Str, controls: view() = view() {}, children: view(), ...section) {
+  <section aria-label={title} ...>
     <header>
       <h2>{title}</h2>
       controls()

@@ -8,9 +8,10 @@ import ../rules/verdict
 import ../rules/weave { Passage }
 import ../saved
 import ./chart { Chart }
-import ./hearth { Hearth }
+import ./hearth { Frame, Panel }
 import ./loom { Loom }
 import ./marks { CatchWindow, TapMark }
+import ./stage { Stage }
 
 pub view Review(occasion: Occasion, outcome: Outcome) {
   // Whether the latest thing to be played was "Mended".
@@ -39,43 +40,46 @@ pub view Review(occasion: Occasion, outcome: Outcome) {
   round = outcome.round
 
   <div class="review">
-    <Hearth
-      piece={round.piece}
-      skipper={@marked_hole?.drum}
-      words_first
-      on.pick={play(round.piece.first_stroke(value))}
-    >
-      <p class="eyebrow">
-        if occasion is :night(number) { "Round {number}" } else { "Practice" }
-        " · {round.kind().title} stroke"
-      </p>
-      // The focus goes here, so that a late press of Space doesn't skip the answer.
-      <h2 id="who-skipped" tabindex="-1" autofocus>
-        "The {round.hole.drum.name} skipped beat {round.hole.beat}"
-      </h2>
-      <p class="cover">{verdict.about_cover(round)}</p>
-      <ul>
-        <Point is_won={outcome.is_caught()} text={verdict.about_tap(outcome)}/>
-        <Point is_won={outcome.is_named()} text={verdict.about_name(outcome)}/>
-      </ul>
-      if not outcome.is_conclusive() {
-        <p class="hint unrecorded">
-          "This round isn't in your record, since you didn't have two seconds to catch the hole."
+    <Frame class="answer">
+      <Stage
+        class="drummers"
+        piece={round.piece}
+        skipper={@marked_hole?.drum}
+        on.pick={play(round.piece.first_stroke(value))}
+      />
+      <Panel class="words">
+        <p class="eyebrow">
+          if occasion is :night(number) { "Round {number}" } else { "Practice" }
+          " · {round.kind().title} stroke"
         </p>
-      }
-      <div class="onward">
-        if occasion == :practice {
-          <button class="primary" on.click={game.start_round()}>"Another round"</button>
-          <button on.click={game.practise()}>"Settings"</button>
-        } else {
-          <button class="primary" on.click={game.go_on()}>
-            if saved.night.level() is none { "See the findings" } else { "Next round" }
-          </button>
-          <button on.click={game.practise_circle_of(round)}>"Practise this circle"</button>
+        // The focus goes here, so that a late press of Space doesn't skip the answer.
+        <h2 id="who-skipped" tabindex="-1" autofocus>
+          "The {round.hole.drum.name} skipped beat {round.hole.beat}"
+        </h2>
+        <p class="cover">{verdict.about_cover(round)}</p>
+        <ul>
+          <Point is_won={outcome.is_caught()} text={verdict.about_tap(outcome)}/>
+          <Point is_won={outcome.is_named()} text={verdict.about_name(outcome)}/>
+        </ul>
+        if not outcome.is_conclusive() {
+          <p class="hint unrecorded">
+            "This round isn't in your record, since you didn't have two seconds to catch the hole."
+          </p>
         }
-      </div>
-    </Hearth>
-    <Loom title="Replay">
+        <div class="onward">
+          if occasion == :practice {
+            <button class="primary" on.click={game.start_round()}>"Another round"</button>
+            <button on.click={game.practise()}>"Settings"</button>
+          } else {
+            <button class="primary" on.click={game.go_on()}>
+              if saved.night.level() is none { "See the findings" } else { "Next round" }
+            </button>
+            <button on.click={game.practise_circle_of(round)}>"Practise this circle"</button>
+          }
+        </div>
+      </Panel>
+    </Frame>
+    <Loom class="replay" title="Replay">
       view controls() {
         <button on.click={play(round.close_up())}><Icon name={icons.play}/>"The hole"</button>
         <button on.click={play(Passage { ..round.close_up(), hole: none }, mended: true)}>

@@ -8,7 +8,7 @@ import ./scenery { Clearing, Fire }
 
 // The piece only seats the drummers, who take their moves from the player. In the dark, nobody is
 // seen to move. A skipper owns up, and everyone looks at them.
-pub view Stage(piece: Piece, skipper: Drum? = none, is_dark: Bool = false, on.pick: Drum) {
+pub view Stage(piece: Piece, skipper: Drum? = none, is_dark: Bool = false, on.pick: Drum, ...svg) {
   fn glance_of(drum: Drum) -> Int { ((skipper else drum).count - drum.count).clamp(-1, 1) }
 
   <svg
@@ -17,6 +17,7 @@ pub view Stage(piece: Piece, skipper: Drum? = none, is_dark: Bool = false, on.pi
     viewBox="-400 0 800 450"
     role="img"
     aria-label="{piece.circle.size} drummers {if is_dark { "in the dark" } else { "round a fire" }}"
+    ...
   >
     <Clearing/>
     for drum in piece.circle {

@@ -41,7 +41,7 @@ export async function withChromium(use) {
   }
 }
 
-// Plays each scene in a tab of its own. A scene is a function, and the arguments that follow its tab.
+// Plays each scene in a tab of its own. A scene is a function, and its arguments after the tab.
 export function playScenes(scenes) {
   return withChromium(async openTab => {
     for (const [scene, ...args] of scenes) {
